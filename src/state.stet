@@ -1,0 +1,47 @@
+// The stored data, and the rules that every change to it follows.
+import server/private_rows { Private }
+import server/saved_state { Tx }
+import server/store
+import ./dishes { Dish }
+
+const max_recipes = 1_000
+
+pub type Title = Text where 1 <= it.size <= 200
+
+// An editor's work on one dish.
+pub data Recipe { title: Title, dish: Dish }
+
+// The editor's id and the recipe's.
+pub type RecipeKey = (Text, Text)
+
+pub type State { pub recipes: store.Table<RecipeKey, Private<Recipe>> = store.Table() }
+pub State is store.Tables
+
+pub const database = saved_state.Database<State>.new()
+
+// Deletes a removed editor's rows. The library calls it as that editor.
+pub fn State.remove_member(edit self, edit tx: Tx, _member_id: Str) {
+  State { recipes: _ } = self  // A new table won't compile until it's listed here.
+  _ = @recipes.remove_range(:under(tx.user_id))
+}
+
+pub State is saved_state.Stored {
+  keeps_members = true
+
+  fn rules(before: State, after: State, edit tx: Tx) {
+    State { recipes } = after  // A new table won't compile until it's listed here.
+
+    only_own_rows = recipes.all_changes(before.recipes, (key, _, _) => key.0 == tx.user_id)
+    tx.guard_rule("an editor can change only their own rows", only_own_rows)
+
+    // A row's owner decides who can read it.
+    true_owner = recipes.all_new_values(before.recipes, row => row.owner, id => id == tx.user_id)
+    tx.guard_rule("a row belongs to the editor it was saved for", true_owner)
+
+    tx.guard_rule(
+      "an editor's recipes are within the quota",
+      recipes.count_under(tx.user_id) <= max_recipes,
+      message: "You have too many recipes. Delete one first.",
+    )
+  }
+}
