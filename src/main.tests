@@ -66,7 +66,7 @@ fn set_up_customer(name: Str) -> Customer {
 // This fails if one customer can see or change another's data.
 test "each route keeps customers apart" with scenarios {
   set_time_limit(5m)
-  access_test.run(with_server, set_up_customer)
+  access_test.run(with_server, set_up_customer, [:shared("/cooks")])
 }
 
 // This sends thousands of generated requests, and fails if one breaks a rule in state.stet, causes
@@ -94,5 +94,14 @@ test "an old session needs the password to delete the account" with scenarios {
     wait(day)
     expect ann.delete("/me").status() == 403
     expect ann.call("DELETE", "/me", `{"password":"ann password"}`).status() == 204
+  })
+}
+
+test "anyone can read about the cooks" with scenarios {
+  with_server(() => {
+    reply = anonymous().get("/cooks")
+    expect reply.int_at("cooks.size") == 12
+    expect reply.text_at("cooks.9.name") == "jasper"
+    expect reply.int_at("cooks.9.kitchen.oven_error_celsius") == 22
   })
 }
