@@ -1,0 +1,32 @@
+// Shorthand for writing methods in tests.
+import format
+import ./ingredients { Amount, Ingredient, Portion, Unit }
+import ./method { Add, Dial, Flame, Heat, Method, Oven, Pour, Step, Tend, Until, Vessel }
+
+// Lists exactly what the steps add.
+pub fn method_of(steps: List<Step>, serve: Vessel) -> Method {
+  listed =
+    steps.filter_map(step => if step is :add(added) { some(added.portion.value) } else { none })
+  Method { ingredients: listed, steps, serve }
+}
+
+pub fn add(amount: Amount, unit: Unit, ingredient: Ingredient, to: Vessel) -> Step {
+  :add(Add { portion: format.Flat(Portion { ingredient, amount, unit }), to })
+}
+
+pub fn pour(from: Vessel, to: Vessel) -> Step { :pour(Pour { from, to }) }
+pub fn stir(vessel: Vessel, until: Until) -> Step { :stir(Tend { vessel, until }) }
+pub fn whisk(vessel: Vessel, until: Until) -> Step { :whisk(Tend { vessel, until }) }
+pub fn rest(vessel: Vessel, until: Until) -> Step { :rest(Tend { vessel, until }) }
+pub fn preheat(celsius: Dial, until: Until) -> Step { :preheat(Oven { celsius, until }) }
+pub fn bake(celsius: Dial, until: Until) -> Step { :bake(Oven { celsius, until }) }
+
+pub fn heat(
+  vessel: Vessel,
+  flame: Flame,
+  until: Until,
+  stirring: Bool = false,
+  covered: Bool = false,
+) -> Step {
+  :heat(Heat { vessel, flame, stirring, covered, until })
+}
