@@ -1,0 +1,142 @@
+// A kitchen in use: its vessels, its oven and the time that the cook has spent.
+import math { pi }
+import ./cooks { Cook, Eye, Kitchen }
+import ./method { Dial, Sign, Step, Until, Vessel }
+import ./mixture { Mixture, room_celsius }
+import ./physics { Conditions, Cookware, tick_seconds }
+
+pub const night_seconds = 60 * method.night_minutes
+
+const oven_cooling_per_minute = 5.0
+const fan_feels_hotter_by = 15.0
+
+pub type Seconds = Int where 0 <= it <= night_seconds and it % tick_seconds == 0
+
+pub data Bench {
+  vessels: [Mixture; 5] = [Mixture {}; 5],
+  dial: Dial? = none,
+  oven_celsius: F64 = room_celsius,
+  is_oven_ready: Bool = false,
+  seconds: Seconds = 0,
+}
+
+pub fn Bench.contents(self, vessel: Vessel) -> Mixture { @vessels[Int(vessel)] }
+
+pub fn Bench.tip_in(edit self, vessel: Vessel, food: Mixture) {
+  @vessels[Int(vessel)] = @contents(vessel).plus(food)
+}
+
+pub fn Bench.pour(edit self, from: Vessel, to: Vessel) {
+  food = replace(edit @vessels[Int(from)], Mixture {})
+  @tip_in(to, food)
+}
+
+// Keeps doing the step until its time is up or the cook sees its sign. Returns false if the night
+// ends first.
+pub fn Bench.work(edit self, cook: Cook, step: Step, until: Until) -> Bool {
+  claim result or @seconds == night_seconds
+  claim if until is :minutes(minutes) {
+    result == (old @seconds + 6 * minutes.units <= night_seconds)
+      and if result { @seconds == old @seconds + 6 * minutes.units }
+  }
+
+  if step is :preheat(oven) | :bake(oven) {
+    @dial = oven.celsius
+    @is_oven_ready = false
+  }
+
+  is_hands_on = @conditions(step, cook.kitchen).beating > 0.0
+  between_looks = if is_hands_on { tick_seconds } else { cook.habits.seconds_between_looks }
+  started = @seconds
+  loop {
+    invariant if until is :minutes(minutes) { @seconds <= started + 6 * minutes.units }
+
+    spent = @seconds - started
+    is_looking = spent % between_looks == 0
+    is_done = match until {
+      :minutes(minutes) => spent >= minutes.units * 60 / 10
+      :sign(sign) => is_looking and @shows(sign, step, cook.habits.eye)
+      :celsius(celsius) => is_looking and @has_reached(F64(celsius), step)
+    }
+
+    if is_done { return true }
+    if @seconds == night_seconds { return false }
+    @pass_tick(cook.kitchen, step)
+  }
+}
+
+fn Bench.shows(self, sign: Sign, step: Step, eye: Eye) -> Bool {
+  match (sign.cue, step.vessel()) {
+    (:oven_light, _) => @is_oven_ready
+    (:rises_to(mark), some(vessel)) =>
+      @contents(vessel).level(mark.quality) >= mark.level + eye.lateness * mark.leeway
+    (:falls_to(mark), some(vessel)) =>
+      @contents(vessel).level(mark.quality) <= mark.level - eye.lateness * mark.leeway
+    (_, none) => false
+  }
+}
+
+// A cook waits for the thermometer to climb while the food is on the heat, and otherwise to fall.
+fn Bench.has_reached(self, celsius: F64, step: Step) -> Bool {
+  food = @contents(step.vessel() else return false)
+  if step is :heat(_) | :bake(_) {
+    food.celsius.round() >= celsius
+  } else {
+    food.celsius.round() <= celsius
+  }
+}
+
+// Only the step's vessel is heated or stirred. The others stand on the counter meanwhile.
+fn Bench.pass_tick(edit self, kitchen: Kitchen, step: Step) {
+  @run_oven(kitchen)
+  for vessel in Vessel.all {
+    conditions = if step.vessel() == vessel { @conditions(step, kitchen) } else { Conditions {} }
+    physics.advance(edit @vessels[Int(vessel)], cookware(kitchen, vessel), conditions)
+  }
+
+  @seconds += tick_seconds
+}
+
+// The light goes by the oven's own thermostat, so it doesn't give away that the dial is wrong.
+fn Bench.run_oven(edit self, kitchen: Kitchen) {
+  dial = @dial else return
+  gap = F64(dial + kitchen.oven_error_celsius) - @oven_celsius
+  minutes = F64(tick_seconds) / 60.0
+  change =
+    gap.clamp(-oven_cooling_per_minute * minutes, F64(kitchen.oven_degrees_per_minute) * minutes)
+  @oven_celsius += change
+  @is_oven_ready = change == gap
+}
+
+fn Bench.conditions(self, step: Step, kitchen: Kitchen) -> Conditions {
+  match step {
+    :add(_) | :pour(_) | :rest(_) | :preheat(_) => Conditions {}
+    :stir(_) => Conditions { beating: 1.0 }
+    :whisk(_) => Conditions { beating: if kitchen.equipment.has(:mixer) { 4.0 } else { 2.0 } }
+    :heat(heat) => Conditions {
+      place: :hob(heat.flame.power * F64(kitchen.hob_watts)),
+      beating: if heat.stirring { 1.0 } else { 0.0 },
+      is_covered: heat.covered,
+    }
+    :bake(_) => Conditions {
+      place: :oven(@oven_celsius + if kitchen.has_fan_oven { fan_feels_hotter_by } else { 0.0 }),
+    }
+  }
+}
+
+fn cookware(kitchen: Kitchen, vessel: Vessel) -> Cookware {
+  (heat_capacity, hot_spots) = (kitchen.pans.heat_capacity, kitchen.pans.hot_spots)
+  match vessel {
+    :bowl => Cookware { area: area_across(20), heat_capacity: 100.0 }
+    :small_bowl => Cookware { area: area_across(14), heat_capacity: 100.0 }
+    :saucepan => Cookware { area: area_across(kitchen.saucepan_cm), heat_capacity, hot_spots }
+    :skillet => Cookware { area: area_across(26), heat_capacity, hot_spots }
+    :tin => Cookware {
+      area: area_across(kitchen.tin_cm),
+      heat_capacity: 150.0,
+      absorbs: kitchen.tin.absorbs,
+    }
+  }
+}
+
+fn area_across(cm: Int) -> F64 { pi * (F64(cm) / 200.0).powi(2) }
