@@ -1,5 +1,6 @@
 // Shorthand for writing methods in tests.
 import format
+import ./cooks { Cook }
 import ./ingredients { Amount, Ingredient, Portion, Unit }
 import ./method { Add, Dial, Flame, Heat, Method, Oven, Pour, Step, Tend, Until, Vessel }
 
@@ -29,4 +30,8 @@ pub fn heat(
   covered: Bool = false,
 ) -> Step {
   :heat(Heat { vessel, flame, stirring, covered, until })
+}
+
+pub fn cook_named(name: Str) -> Cook {
+  cooks.dozen.first_where(cook => cook.name == name) else panic("no such cook")
 }

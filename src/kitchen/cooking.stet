@@ -1,0 +1,124 @@
+// One cook following one method, to the letter.
+import ./bench { Bench }
+import ./cooks { Cook, Equipment, Kitchen }
+import ./ingredients { Ingredient, Milligrams }
+import ./method { Method, Step }
+import ./mixture { Mixture }
+import ./pantry { Pantry }
+
+// How things stand after a step. `added` is what the step took from the pantry.
+pub data Stage { pantry: Pantry, bench: Bench, added: Added? = none, is_cut_short: Bool = false }
+pub data Added { ingredient: Ingredient, weight: Milligrams }
+
+pub type Ending = served | lacked(Equipment) | out_of_time
+
+// `stages[0]` is the start, and `stages[n]` follows the nth step, for each that the cook began.
+pub data Attempt { stages: List<Stage>, ending: Ending }
+
+pub fn Attempt.last_bench(self) -> Bench { @stages[@stages.size - 1].bench }
+
+pub spec fn used(stages: [Stage], ingredient: Ingredient) -> Int {
+  stages.sum(stage => if stage.added is some(added) and added.ingredient == ingredient {
+    added.weight
+  } else {
+    0
+  })
+}
+
+// Whether the kitchen has all that the step mentions.
+pub spec fn is_equipped(kitchen: Kitchen, step: Step) -> Bool {
+  has_skillet = kitchen.equipment.has(:skillet)
+  has_thermometer = kitchen.equipment.has(:thermometer)
+  match step {
+    :add(add) => has_skillet or add.to is not :skillet
+    :pour(pour) => has_skillet or (pour.from is not :skillet and pour.to is not :skillet)
+    :stir(tend) | :whisk(tend) | :rest(tend) => (has_skillet or tend.vessel is not :skillet)
+      and (has_thermometer or tend.until is not :celsius(_))
+    :heat(heat) => (has_skillet or heat.vessel is not :skillet)
+      and (has_thermometer or heat.until is not :celsius(_))
+      and (kitchen.equipment.has(:lid) or not heat.covered)
+    :preheat(oven) | :bake(oven) => has_thermometer or oven.until is not :celsius(_)
+  }
+}
+
+pub fn follow(written: Method, cook: Cook) -> Attempt uses nothing {
+  // No ingredient is used beyond the amount listed, even by a method that wasn't proofread.
+  claim every ingredient: Ingredient {
+    used(result.stages, ingredient) <= ingredients.total(written.ingredients, ingredient)
+  }
+
+  resume(written.steps, cook, Pantry(written.ingredients), Bench {})
+}
+
+// Follows the steps with this pantry and bench, which may be another cook's work so far.
+pub fn resume(steps: [Step], cook: Cook, pantry: Pantry, bench: Bench) -> Attempt {
+  // Each stage comes from the one before by the next step, in a kitchen that's equipped for it.
+  claim 1 <= result.stages.size <= steps.size + 1
+  claim every n in 1..result.stages.size {
+    identical(result.stages[n], perform(steps[n - 1], cook, result.stages[n - 1]))
+      and is_equipped(cook.kitchen, steps[n - 1])
+  }
+
+  // A cook stops early only for want of equipment or of time.
+  claim match result.ending {
+    :served => result.stages.size == steps.size + 1
+    :lacked(_) => result.stages.size <= steps.size
+      and not is_equipped(cook.kitchen, steps[result.stages.size - 1])
+    :out_of_time => result.stages.size >= 2 and result.last_bench().seconds == 4 * 60 * 60
+  }
+
+  claim every ingredient: Ingredient { used(result.stages, ingredient) <= pantry.left(ingredient) }
+
+  var stages: List<Stage> = [Stage { pantry, bench }]
+  for done, step in steps {
+    invariant stages.size == done + 1
+    invariant every n in 1..stages.size {
+      identical(stages[n], perform(steps[n - 1], cook, stages[n - 1]))
+        and is_equipped(cook.kitchen, steps[n - 1])
+    }
+
+    invariant every ingredient: Ingredient {
+      used(stages, ingredient) + stages[done].pantry.left(ingredient) == pantry.left(ingredient)
+    }
+
+    if lacking(cook.kitchen, step) is some(piece) {
+      return Attempt { stages, ending: :lacked(piece) }
+    }
+
+    stages.push(perform(step, cook, stages[done]))
+    if stages[done + 1].is_cut_short { return Attempt { stages, ending: :out_of_time } }
+  }
+
+  Attempt { stages, ending: :served }
+}
+
+fn lacking(kitchen: Kitchen, step: Step) -> Equipment? {
+  claim (result is none) == is_equipped(kitchen, step)
+
+  Equipment.all.first_where(piece => step.needs(piece) and not kitchen.equipment.has(piece))
+}
+
+pub fn perform(step: Step, cook: Cook, before: Stage) -> Stage {
+  // Nothing leaves the pantry but the ingredient that the step names.
+  claim if result.added is some(added) {
+    step is :add(add) and add.portion.value.ingredient == added.ingredient
+  }
+
+  claim every ingredient: Ingredient {
+    result.pantry.left(ingredient) == before.pantry.left(ingredient) - used([result], ingredient)
+  }
+
+  claim if result.is_cut_short { result.bench.seconds == 4 * 60 * 60 }
+
+  var stage = Stage { pantry: before.pantry, bench: before.bench }
+  if step is :add(add) {
+    ingredient = add.portion.value.ingredient
+    weight = stage.pantry.draw(ingredient, cook.measure(add.portion.value))
+    stage.bench.tip_in(add.to, Mixture.of(ingredient, ingredients.grams(weight)))
+    stage.added = Added { ingredient, weight }
+  }
+
+  if step is :pour(pour) { stage.bench.pour(pour.from, pour.to) }
+  if step.until() is some(until) { stage.is_cut_short = not stage.bench.work(cook, step, until) }
+  stage
+}
