@@ -83,6 +83,11 @@ pub fn targets(dish: Dish) -> List<Target> {
 
 pub data Miss { target: Target, is_high: Bool }
 
+pub fn Miss.applies_to(self, food: Mixture) -> Bool {
+  reading = food.reading(@target.quality)
+  if @is_high { reading > @target.high } else { reading < @target.low }
+}
+
 pub fn misses(aims: [Target], served: Mixture) -> List<Miss> {
   claim result.is_empty()
     == every target in aims { target.low <= served.reading(target.quality) <= target.high }

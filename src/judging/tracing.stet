@@ -1,0 +1,96 @@
+// Traces a miss that isn't down to the cook, by looking at how its quality moved at each step.
+import /src/dishes { Miss }
+import /src/kitchen/cooking { Stage }
+import /src/kitchen/method { Method }
+import /src/kitchen/mixture { Mixture, Quality }
+
+pub type Mistake =
+  | went_too_far  // The step took the quality off target, and nothing brought it back.
+  | fell_short    // The step did the most to bring it on target, and that wasn't enough.
+  | left_out      // No step worked on it, so the last one is named.
+
+// `step` counts from 1. `before` and `after` are the quality's levels on either side of it.
+pub data Trace { step: Int, mistake: Mistake, before: F64, after: F64 }
+
+// `stages` are those of an attempt that was served.
+pub fn trace_miss(miss: Miss, written: Method, stages: [Stage]) -> Trace {
+  require stages.size == written.steps.size + 1
+  claim 1 <= result.step <= written.steps.size
+
+  dish = dish_so_far(written, stages)
+  (step, mistake) = culprit(miss, written, dish) else (written.steps.size, Mistake.left_out)
+  quality = miss.target.quality
+  Trace { step, mistake, before: dish[step - 1].level(quality), after: dish[step].level(quality) }
+}
+
+// For each stage, all that will end up being served, as if it were already in one vessel.
+fn dish_so_far(written: Method, stages: [Stage]) -> List<Mixture> {
+  var sources = Set.of([written.serve]), dish = List<Mixture>()
+  for n, stage in reverse stages {
+    var combined = Mixture {}
+    for vessel in sources { combined = combined.plus(stage.bench.contents(vessel)) }
+    dish.push(combined)
+
+    if n > 0 and written.steps[n - 1] is :pour(pour) {
+      if sources.has(pour.to) { sources.add(pour.from) } else { _ = sources.swap_remove(pour.from) }
+    }
+  }
+
+  dish.reversed()
+}
+
+type Course =
+  | measured_out  // It's set by what is added.
+  | passing       // It's meant to go up and come down again.
+  | developed     // It's built up by beating or cooking.
+
+table course(quality: Quality) -> Course {
+  :weight or :water or :sugar or :fat or :salt       => :measured_out
+  :temperature or :streaks                           => :passing
+  :lumps or :thickness or :doneness or :curdling     => :developed
+  :airiness or :toughness or :browning or :scorching => :developed
+}
+
+fn culprit(miss: Miss, written: Method, dish: [Mixture]) -> (Int, Mistake)? {
+  quality = miss.target.quality
+  numbers = List.filled_by(written.steps.size, index => index + 1)
+  additions = numbers.filter(n => written.steps[n - 1] is :add(_))
+  timed = numbers.filter(n => written.steps[n - 1].until() is not none)
+  levels = dish.map(food => food.level(quality))
+
+  // The step after which the miss never went away. A level that was still to be diluted says
+  // little, so for most qualities that only counts once every ingredient is in.
+  turn: Int? = numbers.last_where(n => not miss.applies_to(dish[n - 1]))
+  late_turn = if turn is some(n) and additions.all(addition => addition < n) { turn } else { none }
+
+  match (course(quality), miss.is_high) {
+    (:measured_out, _) => {
+      if late_turn is some(n) { return (n, :went_too_far) }
+      grams = dish.map(food => grams_of(quality, food))
+      largest = try most(additions, n => grams[n] - grams[n - 1])
+      (largest, if miss.is_high { :went_too_far } else { :fell_short })
+    }
+    (:passing, true) => {
+      peak = try numbers.last_where(n => levels[n] - levels[n - 1] > noticeable)
+      remedy = most(timed.filter(n => n > peak), n => levels[n - 1] - levels[n])
+      if remedy is some(n) { (n, :fell_short) } else { (peak, :went_too_far) }
+    }
+    (:developed, true) => (try turn, :went_too_far)
+    (kind, false) => {
+      if (if kind is :passing { turn } else { late_turn }) is some(n) { return (n, :went_too_far) }
+      (try most(timed, n => levels[n] - levels[n - 1]), :fell_short)
+    }
+  }
+}
+
+fn grams_of(quality: Quality, food: Mixture) -> F64 {
+  food.makeup.weight() * if quality is :weight { 1.0 } else { food.level(quality) / 100.0 }
+}
+
+// A smaller change than this may not show in a reading.
+const noticeable = 0.1
+
+// The step that made the largest change, unless none made a noticeable one.
+fn most(steps: [Int], change: fn(Int) -> F64) -> Int? {
+  steps.filter(n => change(n) > noticeable).max_by(n => change(n))
+}
