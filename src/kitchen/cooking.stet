@@ -2,7 +2,7 @@
 import ./bench { Bench }
 import ./cooks { Cook, Equipment, Kitchen }
 import ./ingredients { Ingredient, Milligrams }
-import ./method { Method, Step }
+import ./method { Method, Step, Vessel }
 import ./mixture { Mixture }
 import ./pantry { Pantry }
 
@@ -16,6 +16,21 @@ pub type Ending = served | lacked(Equipment) | out_of_time
 pub data Attempt { stages: List<Stage>, ending: Ending }
 
 pub fn Attempt.last_bench(self) -> Bench { @stages[@stages.size - 1].bench }
+
+// What's in the vessel at the end, unless the cook stopped early.
+pub fn Attempt.served(self, vessel: Vessel) -> Mixture? {
+  if @ending is :served { @last_bench().contents(vessel) } else { none }
+}
+
+// Whether it has as many stages as an attempt at these steps could, given how it ended.
+pub fn Attempt.fits(self, steps: [Step]) -> Bool {
+  begun = @stages.size - 1
+  match @ending {
+    :served => begun == steps.size
+    :lacked(_) => 0 <= begun < steps.size
+    :out_of_time => 1 <= begun <= steps.size
+  }
+}
 
 pub spec fn used(stages: [Stage], ingredient: Ingredient) -> Int {
   stages.sum(stage => if stage.added is some(added) and added.ingredient == ingredient {
@@ -42,6 +57,8 @@ pub spec fn is_equipped(kitchen: Kitchen, step: Step) -> Bool {
 }
 
 pub fn follow(written: Method, cook: Cook) -> Attempt uses nothing {
+  claim result.fits(written.steps)
+
   // No ingredient is used beyond the amount listed, even by a method that wasn't proofread.
   claim every ingredient: Ingredient {
     used(result.stages, ingredient) <= ingredients.total(written.ingredients, ingredient)

@@ -1,0 +1,83 @@
+// Finds the step where each of a cook's failures first went astray.
+//
+// The test kitchen takes over the cook's work before each step in turn, and follows the rest of the
+// method. The last step at which that avoids a failure is where the cook lost it for good. If it
+// never does, the method is at fault, and tracing.stet looks for the step.
+import /src/dishes { Dish, Miss }
+import /src/kitchen/cooking { Attempt, Stage }
+import /src/kitchen/cooks { Equipment, test_kitchen }
+import /src/kitchen/method { Method }
+import /src/kitchen/mixture { Mixture }
+import ./tracing { Trace }
+
+pub type Fault = missed(Miss) | lacked(Equipment) | out_of_time
+
+pub type Reason =
+  | quirk          // The test kitchen could have done the step, and the rest, without this fault.
+  | traced(Trace)  // The method misses this target, whoever finishes it.
+  | too_long       // The method outlasts the night, whoever finishes it.
+
+// `step` counts from 1.
+pub data Failure { fault: Fault, step: Int, reason: Reason }
+
+pub spec fn is_success(dish: Dish, written: Method, attempt: Attempt) -> Bool {
+  attempt.ending is :served and every target in dishes.targets(dish) {
+    target.low
+      <= attempt.last_bench().contents(written.serve).reading(target.quality)
+      <= target.high
+  }
+}
+
+pub fn failures(dish: Dish, written: Method, attempt: Attempt) -> List<Failure> {
+  require attempt.fits(written.steps)
+  claim result.is_empty() == is_success(dish, written, attempt)
+  claim every failure in result { 1 <= failure.step <= written.steps.size }
+
+  begun = attempt.stages.size - 1
+  match attempt.ending {
+    :lacked(piece) => [Failure { fault: :lacked(piece), step: begun + 1, reason: :quirk }]
+    :out_of_time => match last_chance(takeovers(written, attempt.stages), :out_of_time) {
+      some(step) => [Failure { fault: :out_of_time, step, reason: :quirk }]
+      none => [Failure { fault: :out_of_time, step: begun, reason: :too_long }]
+    }
+    :served => {
+      misses = dishes.misses(dishes.targets(dish), attempt.last_bench().contents(written.serve))
+      if misses.is_empty() { return [] }
+      outcomes = takeovers(written, attempt.stages)
+      misses.map(miss => blame_miss(miss, written, attempt.stages, outcomes))
+    }
+  }
+}
+
+fn blame_miss(miss: Miss, written: Method, stages: [Stage], outcomes: [Mixture?]) -> Failure {
+  fault = Fault.missed(miss)
+  if last_chance(outcomes, fault) is some(step) { return Failure { fault, step, reason: :quirk } }
+  found = tracing.trace_miss(miss, written, stages)
+  Failure { fault, step: found.step, reason: :traced(found) }
+}
+
+// For each step that the cook began, what the test kitchen serves if it takes over just before it.
+fn takeovers(written: Method, stages: [Stage]) -> List<Mixture?> {
+  claim result.size == stages.size - 1
+
+  List.filled_by(stages.size - 1, done => {
+    rest =
+      cooking.resume(written.steps[done..], test_kitchen, stages[done].pantry, stages[done].bench)
+    rest.served(written.serve)
+  })
+}
+
+fn last_chance(outcomes: [Mixture?], fault: Fault) -> Int? {
+  claim if result is some(step) {
+    1 <= step <= outcomes.size and avoids(outcomes[step - 1], fault)
+  }
+
+  claim every later in (result else 0)..outcomes.size { not avoids(outcomes[later], fault) }
+
+  1 + try outcomes.find_last_where(outcome => avoids(outcome, fault))
+}
+
+fn avoids(outcome: Mixture?, fault: Fault) -> Bool {
+  served = outcome else return false
+  not (fault is :missed(miss) and miss.applies_to(served))
+}
