@@ -10,7 +10,7 @@ pub type Mistake =
   | left_out      // No step worked on it, so the last one is named.
 
 // `step` counts from 1. `before` and `after` are the quality's levels on either side of it.
-pub data Trace { step: Int, mistake: Mistake, before: F64, after: F64 }
+pub data Trace { step: Int, mistake: Mistake, quality: Quality, before: F64, after: F64 }
 
 // `stages` are those of an attempt that was served.
 pub fn trace_miss(miss: Miss, written: Method, stages: [Stage]) -> Trace {
@@ -20,7 +20,13 @@ pub fn trace_miss(miss: Miss, written: Method, stages: [Stage]) -> Trace {
   dish = dish_so_far(written, stages)
   (step, mistake) = culprit(miss, written, dish) else (written.steps.size, Mistake.left_out)
   quality = miss.target.quality
-  Trace { step, mistake, before: dish[step - 1].level(quality), after: dish[step].level(quality) }
+  Trace {
+    step,
+    mistake,
+    quality,
+    before: dish[step - 1].level(quality),
+    after: dish[step].level(quality),
+  }
 }
 
 // For each stage, all that will end up being served, as if it were already in one vessel.

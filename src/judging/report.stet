@@ -1,0 +1,62 @@
+// A night's trial of one method by all twelve cooks.
+import json { Json }
+import /src/dishes { Dish }
+import /src/kitchen/cooking
+import /src/kitchen/cooks { Cook }
+import /src/kitchen/method { Method }
+import /src/kitchen/mixture { Mixture, Quality, Reading }
+import ./blame
+import ./wording
+
+pub data Report { results: List<Result> }
+
+// `served` has the dish's reading for each target, or is none if the cook stopped early.
+pub data Result is Json { cook: Text, succeeded: Bool, served: Readings?, failures: List<Finding> }
+pub data Finding { problem: Text, step: Int, cause: Cause, explanation: Text }
+
+// Whether something about this cook or their kitchen made the difference.
+pub type Cause = kitchen | recipe
+
+// By the name of each quality.
+pub type Readings = Map<Text, Reading>
+
+pub fn readings(food: Mixture, qualities: [Quality]) -> Readings {
+  Map.of(qualities, quality => (copy quality.name, food.reading(quality)))
+}
+
+// It uses no port, so neither the clock nor chance can make two trials of one method differ.
+pub fn try_out(dish: Dish, written: Method) -> Report uses nothing {
+  claim result.results.size == 12
+  claim every index, own in result.results { is_result_of(own, dish, written, cooks.dozen[index]) }
+
+  Report { results: cooks.dozen.map(cook => result_for(dish, written, cook)) }
+}
+
+// A result says truly whether the dish was on target, and if not, it names steps of the method.
+pub spec fn is_result_of(own: Result, dish: Dish, written: Method, cook: Cook) -> Bool {
+  own.cook == cook.name
+    and own.succeeded == blame.is_success(dish, written, cooking.follow(written, cook))
+    and own.succeeded == own.failures.is_empty()
+    and every finding in own.failures { 1 <= finding.step <= written.steps.size }
+}
+
+fn result_for(dish: Dish, written: Method, cook: Cook) -> Result {
+  claim is_result_of(result, dish, written, cook)
+
+  attempt = cooking.follow(written, cook)
+  food = attempt.last_bench().contents(written.serve)
+  findings = blame.failures(dish, written, attempt).map(failure => Finding {
+    problem: wording.problem(failure.fault, food),
+    step: failure.step,
+    cause: if failure.reason is :quirk { :kitchen } else { :recipe },
+    explanation: wording.explanation(failure, written, attempt.stages),
+  })
+
+  qualities = dishes.targets(dish).map(target => target.quality)
+  Result {
+    cook: cook.name,
+    succeeded: findings.is_empty(),
+    served: attempt.served(written.serve).map(served => readings(served, qualities)),
+    failures: findings.sorted_by(finding => finding.step),
+  }
+}

@@ -1,0 +1,98 @@
+// Puts what happened in a kitchen into an editor's words.
+import /src/kitchen/cooking { Stage }
+import /src/kitchen/cooks { test_kitchen }
+import /src/kitchen/ingredients
+import /src/kitchen/method { Method, Step }
+import /src/kitchen/mixture { Mixture, Quality, Reading, rounded }
+import ./blame { Failure, Fault }
+import ./tracing { Trace }
+
+// What was wrong with `food`, which is what the cook had at the end.
+pub fn problem(fault: Fault, food: Mixture) -> Text {
+  match fault {
+    :lacked(piece) => "stopped for want of a {piece.name}"
+    :out_of_time => "still cooking when the night ended"
+    :missed(miss) => {
+      quality = miss.target.quality
+      verdict = if miss.is_high { quality.too_high } else { quality.too_low }
+      wanted = "{number(miss.target.low)} to {amount(miss.target.high, quality)}"
+      "{verdict} ({quality.name} {amount(food.reading(quality), quality)}, wanted {wanted})"
+    }
+  }
+}
+
+// Why the failure's step is the one to look at.
+pub fn explanation(failure: Failure, written: Method, stages: [Stage]) -> Text {
+  if failure.fault is :lacked(piece) {
+    return "The step needs a {piece.name}, and this kitchen has none."
+  }
+
+  quality: Quality? = if failure.fault is :missed(miss) { miss.target.quality } else { none }
+  (step, before) = (written.steps[failure.step - 1], stages[failure.step - 1])
+  did = deed(step, before, stages[failure.step], quality)
+  match failure.reason {
+    :quirk => {
+      would_have = deed(step, before, cooking.perform(step, test_kitchen, before), quality)
+      "The cook {did}. From the same start, the test kitchen {would_have}, and avoided this."
+    }
+    :too_long => "The cook {did}. The test kitchen couldn't finish in a night either."
+    :traced(found) => "The test kitchen couldn't have saved this. {mistake(found)}"
+  }
+}
+
+fn mistake(found: Trace) -> Text {
+  quality = found.quality
+  (before, after) = (amount(rounded(found.before), quality), amount(rounded(found.after), quality))
+  moved = "This step took the dish's {quality.name} from {before} to {after}"
+  match found.mistake {
+    :went_too_far => "{moved}, and no later one made up for it."
+    :fell_short => "{moved}, and in the end that wasn't enough."
+    :left_out => "The recipe ends here, and no step has seen to the dish's {quality.name}."
+  }
+}
+
+// What a cook did in a step, as in "added 31 g of flour to the bowl". If the step took time, this
+// also says where it left `quality`, and whatever the step was for.
+pub fn deed(step: Step, before: Stage, after: Stage, quality: Quality? = none) -> Text {
+  if step is :pour(pour) {
+    return "emptied the {pour.from.name} into the {pour.to.name}"
+  }
+
+  if step is :add(add) and after.added is some(added) {
+    weight = ingredients.grams(added.weight).to_fixed(2).without_trailing_zeros()
+    return "added {weight} g of {added.ingredient.name} to the {add.to.name}"
+  }
+
+  var text = "spent {span(after.bench.seconds - before.bench.seconds)}"
+  if step is :preheat(_) | :bake(_) {
+    text += ", with the oven reaching {after.bench.oven_celsius.round()}°C"
+  }
+
+  if step.vessel() is some(vessel) {
+    food = after.bench.contents(vessel)
+    text += ", leaving the {vessel.name} at {amount(food.reading(:temperature), :temperature)}"
+    shown = Quality.all.filter(
+      other => other is not :temperature and (quality == other or aims_at(step, other))
+    )
+    levels = shown.map(other => "{other.name} {amount(food.reading(other), other)}")
+    if not levels.is_empty() { text += " with {levels.join(" and ")}" }
+  }
+
+  text
+}
+
+fn aims_at(step: Step, quality: Quality) -> Bool {
+  if step.until() is some(:sign(sign)) and sign.cue is :rises_to(mark) | :falls_to(mark) {
+    return mark.quality == quality
+  }
+
+  (step, quality) is (:stir(_), :streaks) | (:whisk(_), :airiness)
+}
+
+fn span(seconds: Int) -> Text {
+  if seconds < 60 { return "{seconds} s" }
+  if seconds % 60 == 0 { "{seconds / 60} min" } else { "{seconds / 60} min {seconds % 60} s" }
+}
+
+fn amount(reading: Reading, quality: Quality) -> Text { "{number(reading)}{quality.unit}" }
+fn number(reading: Reading) -> Text { reading.text().without_trailing_zeros() }
