@@ -1,7 +1,10 @@
 // Who may see what. Rows are opened only through these functions, and an editor sees only their
 // own.
+import error
 import server/http
 import server/private_rows { Private, Reader }
+import server/saved_state { Tx }
+import ./state { Recipe, Revision, State }
 
 // Who is asking. The field is private, so that handlers can't read a row themselves.
 pub check Viewer { reader: Reader }
@@ -12,6 +15,13 @@ pub fn viewer_for(caller: http.SignedIn<Text>) -> Viewer {
   Viewer { reader: private_rows.read_as(caller.id) }
 }
 
+// Who a change is for, which a handler can't set.
+pub fn writer_for(tx: Tx) -> Viewer {
+  claim result.reader.owner == tx.user_id
+
+  Viewer { reader: private_rows.read_as(tx.user_id) }
+}
+
 // The id of the editor whose rows the viewer works with. Every key begins with it.
 pub fn Viewer.editor(self) -> Str { @reader.owner }
 
@@ -20,4 +30,15 @@ pub fn open<T: Copy + Owned>(viewer: Viewer, stored: Private<T>) -> T? {
   claim if result is not none { stored.owner == viewer.reader.owner }
 
   stored.read(viewer.reader)
+}
+
+// Someone else's recipe gets 404, as if it didn't exist.
+pub fn recipe(state: State, viewer: Viewer, id: Str) -> Recipe {
+  stored = error.found(state.recipes.get((viewer.editor(), id)))
+  error.found(open(viewer, stored))
+}
+
+pub fn revision(state: State, viewer: Viewer, id: Str, number: Int) -> Revision {
+  stored = error.found(state.revisions.get((viewer.editor(), id, number)))
+  error.found(open(viewer, stored))
 }

@@ -14,16 +14,18 @@ import ./access
 import ./accounts
 import ./handbook
 import ./recipes
+import ./revisions
 import ./state { database }
 
 // A saved row can only be read for its owner. That takes this claim and those in access.stet. It
 // trusts sign-in, and doesn't hide keys or counts.
-claim never uses private_rows.read_as except [access.viewer_for]
+claim never uses private_rows.read_as except [access.viewer_for, access.writer_for]
 
 fn add_routes(edit router: http.Router<Text>) {
   accounts.add_routes(edit router)
   handbook.add_routes(edit router)
   recipes.add_routes(edit router)
+  revisions.add_routes(edit router)
   router.health("/healthz", () => true)
 }
 

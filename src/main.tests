@@ -1,11 +1,16 @@
 // These tests run the real server on a simulated network, disk and clock.
+import json
 import tasks
 import server/access_test { Customer }
 import server/request_search
 import server/scenarios { Reply, TestClient, anonymous, as_user, day, kill, start, wait }
 import server/two_worlds
+import ./cookbook
+import ./kitchen/method { Method }
+import ./kitchen/writing
 
 const new_rice = `{"title":"Plain rice","dish":"rice"}`
+const timed_rice = cookbook.first_draft(:rice)
 
 fn with_server(scenario: fn()) { scenarios.run(main, scenario) }
 
@@ -16,6 +21,15 @@ fn sign_up(name: Str) -> TestClient {
 fn log_in(name: Str) -> TestClient {
   as_user(name)
     .with_login(anonymous().post("/login", "name={name}&password={name}+password", :form))
+}
+
+// Returns the path of a new recipe for rice.
+fn start_rice(editor: TestClient) -> Text {
+  "/recipes/{editor.post("/recipes", new_rice).text_at("id")}"
+}
+
+fn hand_in(editor: TestClient, recipe: Str, written: Method) -> Reply {
+  editor.post("{recipe}/revisions", json.encode(written))
 }
 
 test "a recipe is saved once for each idempotency key, and survives a crash" with scenarios {
@@ -60,6 +74,9 @@ test "whatever fails, an acknowledged recipe is kept and a retry doesn't save it
 // Creates one editor. The next three tests find each route by themselves.
 fn set_up_customer(name: Str) -> Customer {
   (owner, spare) = (sign_up(name), log_in(name))
+  id = owner.post("/recipes", new_rice.replace("Plain", name)).text_at("id")
+  expect hand_in(owner, "/recipes/{id}", timed_rice).status() == 201
+  expect spare.get("/recipes/{id}/revisions/1").status() == 200
   Customer { people: [owner], leavers: [(spare, spare.new_request("POST", "/logout", ""))] }
 }
 
@@ -103,5 +120,48 @@ test "anyone can read about the cooks" with scenarios {
     expect reply.int_at("cooks.size") == 12
     expect reply.text_at("cooks.9.name") == "jasper"
     expect reply.int_at("cooks.9.kitchen.oven_error_celsius") == 22
+  })
+}
+
+test "revisions are numbered, kept as they were written, and deleted with their recipe"
+    with scenarios {
+  with_server(() => {
+    ann = sign_up("ann")
+    recipe = start_rice(ann)
+    expect hand_in(ann, recipe, timed_rice).int_at("number") == 1
+    expect hand_in(ann, recipe, cookbook.reliable(:rice)).int_at("number") == 2
+    expect hand_in(sign_up("bo"), recipe, timed_rice).status() == 404
+
+    kill()
+    start([])
+    expect ann.get("{recipe}/revisions/1").json_at("method") == json.encode(timed_rice)
+    expect ann.get("{recipe}/revisions/3").status() == 404
+    expect ann.delete(recipe).status() == 204
+    expect ann.get("{recipe}/revisions/1").status() == 404
+  })
+}
+
+test "a method that can't be followed is sent back at once" with scenarios {
+  with_server(() => {
+    ann = sign_up("ann")
+    recipe = start_rice(ann)
+    steps = timed_rice.steps + [writing.add(1, :g, :salt, :saucepan)]
+    greedy = hand_in(ann, recipe, Method { ..timed_rice, steps })
+    expect greedy.status() == 422 and greedy.text_at("error") == "cannot_be_followed"
+    expect greedy.text_at("message").ends_with("past the amount that's listed")
+    expect greedy.text_at("field") == "steps[6]"
+
+    custard = hand_in(ann, recipe, cookbook.reliable(:custard))
+    expect custard.status() == 422 and custard.text_at("field") == "ingredients[0]"
+    expect ann.get("{recipe}/revisions/1").status() == 404
+  })
+}
+
+test "revisions that are handed in together get different numbers" with scenarios {
+  with_server(() => {
+    ann = sign_up("ann")
+    recipe = start_rice(ann)
+    replies = simulate(only: [], () => tasks.map_index(3, _ => hand_in(ann, recipe, timed_rice)))
+    expect replies.map(reply => reply.int_at("number")).sorted() == [1, 2, 3]
   })
 }

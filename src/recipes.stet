@@ -10,6 +10,7 @@ import ./state { database, Recipe, Title }
 pub fn add_routes(edit router: http.Router<Text>) {
   router.read("GET /recipes", list)
   router.write("POST /recipes", create)
+  router.write("DELETE /recipes/:id", delete)
 }
 
 data Heading is Json { id: Text, title: Text, dish: Dish }
@@ -41,5 +42,13 @@ fn create(caller: SignedIn<Text>, request: Request, new: NewRecipe) -> Response 
     recipe = Recipe { title: new.title, dish: new.dish }
     state.recipes.insert((tx.user_id, id), Private(tx.user_id, recipe))
     Created(Heading { id, title: new.title, dish: new.dish }).respond()
+  })
+}
+
+fn delete(caller: SignedIn<Text>, request: Request, id: Str) -> Response {
+  database.write(request, caller, (state, tx) => {
+    _ = access.recipe(state, access.writer_for(tx), id)
+    state.remove_recipe((tx.user_id, id))
+    http.empty(204)
   })
 }

@@ -3,8 +3,11 @@ import server/private_rows { Private }
 import server/saved_state { Tx }
 import server/store
 import ./dishes { Dish }
+import ./kitchen/method { Method }
 
+// These are for each editor.
 const max_recipes = 1_000
+const max_revisions = 1_000
 
 pub type Title = Text where 1 <= it.size <= 200
 
@@ -14,29 +17,59 @@ pub data Recipe { title: Title, dish: Dish }
 // The editor's id and the recipe's.
 pub type RecipeKey = (Text, Text)
 
-pub type State { pub recipes: store.Table<RecipeKey, Private<Recipe>> = store.Table() }
+// One version of a recipe.
+pub data Revision { method: Method }
+
+// The recipe's key, and the revision's number, which counts from 1.
+pub type RevisionKey = (Text, Text, Int)
+
+pub type State {
+  pub recipes: store.Table<RecipeKey, Private<Recipe>> = store.Table(),
+  pub revisions: store.Table<RevisionKey, Private<Revision>> = store.Table(),
+}
+
 pub State is store.Tables
 
 pub const database = saved_state.Database<State>.new()
 
+pub fn State.remove_recipe(edit self, key: RecipeKey) {
+  @recipes.remove(key)
+  _ = @revisions.remove_range(:under(key))
+}
+
 // Deletes a removed editor's rows. The library calls it as that editor.
 pub fn State.remove_member(edit self, edit tx: Tx, _member_id: Str) {
-  State { recipes: _ } = self  // A new table won't compile until it's listed here.
+  State { recipes: _, revisions: _ } = self  // A new table won't compile until it's listed here.
   _ = @recipes.remove_range(:under(tx.user_id))
+  _ = @revisions.remove_range(:under(tx.user_id))
 }
 
 pub State is saved_state.Stored {
   keeps_members = true
 
   fn rules(before: State, after: State, edit tx: Tx) {
-    State { recipes } = after  // A new table won't compile until it's listed here.
+    State { recipes, revisions } = after  // A new table won't compile until it's listed here.
 
     only_own_rows = recipes.all_changes(before.recipes, (key, _, _) => key.0 == tx.user_id)
+      and revisions.all_changes(before.revisions, (key, _, _) => key.0 == tx.user_id)
     tx.guard_rule("an editor can change only their own rows", only_own_rows)
 
     // A row's owner decides who can read it.
     true_owner = recipes.all_new_values(before.recipes, row => row.owner, id => id == tx.user_id)
+      and revisions.all_new_values(before.revisions, row => row.owner, id => id == tx.user_id)
     tx.guard_rule("a row belongs to the editor it was saved for", true_owner)
+
+    is_fixed = revisions.all_changes(
+      before.revisions,
+      (key, was, _) => (was is none) == recipes.has((key.0, key.1)),
+    )
+    tx.guard_rule("a revision stays as it is for as long as its recipe does", is_fixed)
+
+    tx.guard_rule(
+      "an editor's revisions are within the quota",
+      revisions.count_under(tx.user_id) <= max_revisions,
+      message: "You have too many revisions. Delete a recipe first.",
+    )
 
     tx.guard_rule(
       "an editor's recipes are within the quota",

@@ -1,11 +1,13 @@
 // These tests break each rule in `State.rules` on purpose. The routes never do, so nothing else
 // would notice if a rule were weakened or removed.
+import ./cookbook
 
 // Returns whether the rules let `user_id` make this edit, starting from a State in which Ann has
-// one recipe.
+// one recipe with one revision.
 fn is_allowed(user_id: Str, make_edit: fn(edit State)) -> Bool {
   var before = State {}
   add_recipe(edit before, "ann", 0)
+  add_revision(edit before, "ann", 1)
   var after = copy before, tx = saved_state.fake_tx(user_id, Moment.epoch())
   make_edit(edit after)
   saved_state.run_rules(before, after, edit tx)
@@ -16,10 +18,16 @@ fn add_recipe(edit state: State, owner: Str, id: Int) {
   state.recipes.put((owner, "{id}"), Private(owner, Recipe { title: "Rice", dish: :rice }))
 }
 
+fn add_revision(edit state: State, owner: Str, number: Int, dish: Dish = :rice) {
+  revision = Revision { method: cookbook.first_draft(dish) }
+  state.revisions.put((owner, "0", number), Private(owner, revision))
+}
+
 test "an editor can change only their own recipes" {
-  expect is_allowed("ann", state => state.recipes.remove(("ann", "0")))
-  expect not is_allowed("bo", state => state.recipes.remove(("ann", "0")))
+  expect is_allowed("ann", state => state.remove_recipe(("ann", "0")))
+  expect not is_allowed("bo", state => state.remove_recipe(("ann", "0")))
   expect not is_allowed("bo", state => add_recipe(edit state, "ann", 1))
+  expect not is_allowed("bo", state => add_revision(edit state, "ann", 2))
 }
 
 test "a recipe belongs to the editor who wrote it" {
@@ -32,9 +40,25 @@ test "an editor has at most 1,000 recipes" {
   expect not is_allowed("ann", state => for i in 1..1_001 { add_recipe(edit state, "ann", i) })
 }
 
+test "a revision is neither edited, nor removed without its recipe, nor added without one" {
+  expect not is_allowed("ann", state => add_revision(edit state, "ann", 1, :custard))
+  expect not is_allowed("ann", state => state.revisions.remove(("ann", "0", 1)))
+  expect not is_allowed("bo", state => add_revision(edit state, "bo", 1))
+}
+
+test "an editor has at most 1,000 revisions" {
+  expect is_allowed("ann", state => for i in 2..=1_000 { add_revision(edit state, "ann", i) })
+  expect not is_allowed("ann", state => for i in 2..=1_001 { add_revision(edit state, "ann", i) })
+}
+
 test "a removed editor's rows are deleted, and nobody else's are" {
   var state = State {}, tx = saved_state.fake_tx("ann", Moment.epoch())
-  for owner in ["ann", "bo"] { add_recipe(edit state, owner, 0) }
+  for owner in ["ann", "bo"] {
+    add_recipe(edit state, owner, 0)
+    add_revision(edit state, owner, 1)
+  }
+
   state.remove_member(edit tx, "ann")
   expect state.recipes.all().keys() == [("bo", "0")]
+  expect state.revisions.all().keys() == [("bo", "0", 1)]
 }

@@ -1,8 +1,9 @@
 // Finds the slips that make a method impossible in any kitchen, so that no night is lost on one.
+import error
 import ./ingredients { Portion }
 import ./method { Method, Step, Vessel }
 
-pub table Slip      | message: Literal {
+pub table Slip      | message: error.Sentence {
   not_listed        | "adds an ingredient that isn't listed"
   more_than_listed  | "takes the ingredient past the amount that's listed"
   empty_vessel      | "names a vessel that has nothing in it"
