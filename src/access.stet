@@ -3,8 +3,11 @@
 import error
 import server/http
 import server/private_rows { Private, Reader }
-import server/saved_state { Tx }
-import ./state { Recipe, Revision, State }
+import server/saved_state { Operator, Tx }
+import ./dishes { Dish }
+import ./judging/report { Report }
+import ./kitchen/method { Method }
+import ./state { Recipe, Revision, RevisionKey, State }
 
 // Who is asking. The field is private, so that handlers can't read a row themselves.
 pub check Viewer { reader: Reader }
@@ -41,4 +44,16 @@ pub fn recipe(state: State, viewer: Viewer, id: Str) -> Recipe {
 pub fn revision(state: State, viewer: Viewer, id: Str, number: Int) -> Revision {
   stored = error.found(state.revisions.get((viewer.editor(), id, number)))
   error.found(open(viewer, stored))
+}
+
+// What the cooks are sent of anyone's revision. No route has an Operator to call this with.
+pub fn for_the_cooks(_operator: Operator, state: State, key: RevisionKey) -> (Dish, Method)? {
+  viewer = Viewer { reader: private_rows.read_as(key.0) }
+  dish = (try open(viewer, try state.recipes.get((key.0, key.1)))).dish
+  (dish, (try open(viewer, try state.revisions.get(key))).method)
+}
+
+// Returns none until the revision has been cooked.
+pub fn results(state: State, viewer: Viewer, id: Str, number: Int) -> Report? {
+  open(viewer, try state.reports.get((viewer.editor(), id, number)))
 }

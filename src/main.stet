@@ -13,19 +13,26 @@ import server/saved_state
 import ./access
 import ./accounts
 import ./handbook
+import ./overnight
 import ./recipes
 import ./revisions
+import ./schedule
 import ./state { database }
 
-// A saved row can only be read for its owner. That takes this claim and those in access.stet. It
-// trusts sign-in, and doesn't hide keys or counts.
-claim never uses private_rows.read_as except [access.viewer_for, access.writer_for]
+// A saved row can only be read for its owner, or by the night's job. That takes this claim and
+// those in access.stet. It trusts sign-in, and doesn't hide keys or counts.
+claim never uses private_rows.read_as except [
+  access.viewer_for,
+  access.writer_for,
+  access.for_the_cooks,
+]
 
 fn add_routes(edit router: http.Router<Text>) {
   accounts.add_routes(edit router)
   handbook.add_routes(edit router)
   recipes.add_routes(edit router)
   revisions.add_routes(edit router)
+  overnight.add_work(edit router)
   router.health("/healthz", () => true)
 }
 
@@ -38,6 +45,7 @@ fn main() {
   system.private_file_modes()  // so that this machine's other users can't read what it saves
   host = settings.host("HOST") else "127.0.0.1"
   port = settings.port("PORT") else 8080
+  nights = schedule.from_settings()
 
   http_config = http.Config {
     max_body: 65_536,
@@ -46,7 +54,7 @@ fn main() {
 
   // Check the settings first, since opening the data may upgrade it, and that can't be undone.
   http_config.validate(host)
-  with saved_state.Store = database.open() {
+  with saved_state.Store = database.open(), settings.Given = settings.give(nights) {
     // Up to four cores serve requests. They share what's provided above, and each has its own
     // copy of anything that's created inside this call.
     cores.each(config.core_count(port), _ => {

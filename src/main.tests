@@ -1,6 +1,8 @@
 // These tests run the real server on a simulated network, disk and clock.
 import json
+import sim
 import tasks
+import time
 import server/access_test { Customer }
 import server/request_search
 import server/scenarios { Reply, TestClient, anonymous, as_user, day, kill, start, wait }
@@ -163,5 +165,83 @@ test "revisions that are handed in together get different numbers" with scenario
     recipe = start_rice(ann)
     replies = simulate(only: [], () => tasks.map_index(3, _ => hand_in(ann, recipe, timed_rice)))
     expect replies.map(reply => reply.int_at("number")).sorted() == [1, 2, 3]
+  })
+}
+
+test "results come overnight and no sooner, with the step where each failure went astray"
+    with scenarios {
+  with_server(() => {
+    ann = sign_up("ann")
+    recipe = start_rice(ann)
+    expect hand_in(ann, recipe, timed_rice).text_at("night") == "2027-03-02T02:00:00.000Z"
+    wait(16h + 59m)
+    expect ann.get("{recipe}/revisions/1").json_at("results") == "null"
+
+    wait(2m)
+    morning = ann.get("{recipe}/revisions/1")
+    expect morning.int_at("results.size") == 12
+    expect morning.json_at("results.0.succeeded") == "true"
+    expect morning.text_at("results.2.failures.0.problem") == "stopped for want of a lid"
+    expect morning.int_at("results.2.failures.0.step") == 6
+  })
+}
+
+test "the same steps get the same results on another night, which the server slept through"
+    with scenarios {
+  with_server(() => {
+    ann = sign_up("ann")
+    recipe = start_rice(ann)
+    _ = hand_in(ann, recipe, timed_rice)
+    wait(day)
+    _ = hand_in(ann, recipe, timed_rice)
+    kill()
+    wait(day * 3)
+    start([])
+    wait(1m)
+
+    again = ann.get("{recipe}/revisions/2")
+    expect again.int_at("results.size") == 12
+    expect again.json_at("results") == ann.get("{recipe}/revisions/1").json_at("results")
+  })
+}
+
+// Dry rice takes no time to cook, which keeps the many runs of a simulation cheap.
+const dry_rice = writing.method_of([writing.add(1, :cup, :rice, :bowl)], :bowl)
+
+fn with_short_days(scenario: fn()) {
+  scenarios.run(main, settings: ["NIGHT_EVERY_SECONDS=5"], scenario)
+}
+
+test "whatever fails in the night, each revision gets its results" with scenarios {
+  with_short_days(() => {
+    ann = sign_up("ann")
+    recipe = start_rice(ann)
+    for _ in 0..2 { _ = hand_in(ann, recipe, dry_rice) }
+    simulate(() => wait(6s))
+
+    for number in 1..=2 {
+      expect scenarios.becomes_true(
+        15m,
+        () => ann.get("{recipe}/revisions/{number}").json_at("results") != "null",
+      )
+    }
+  })
+}
+
+test "a recipe can be deleted just as it's cooked" with scenarios {
+  with_short_days(() => {
+    ann = sign_up("ann")
+    (doomed, kept) = (start_rice(ann), start_rice(ann))
+    _ = hand_in(ann, doomed, dry_rice)
+    night = time.parse(hand_in(ann, kept, dry_rice).text_at("night")) else panic("that's a time")
+    simulate(only: [], () => {
+      wait(night - Clock.now() + 1ms * (Sim.below(12) - 4))
+      expect ann.delete(doomed).status() == 204
+      wait(1s)
+    })
+
+    wait(1m)
+    expect ann.get("{doomed}/revisions/1").status() == 404
+    expect ann.get("{kept}/revisions/1").int_at("results.size") == 12
   })
 }

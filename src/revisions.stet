@@ -1,13 +1,16 @@
-// The routes for handing in a revision of a recipe, and for reading it.
+// The routes for handing in a revision of a recipe, and for reading how it went.
 import error
 import json { Json }
+import settings
 import server/http { Created, Reply, Request, Response, SignedIn }
 import server/private_rows { Private }
 import server/verbs { Verbs }
 import ./access
 import ./dishes { Dish }
+import ./judging/report { Result }
 import ./kitchen/method { Method }
 import ./kitchen/proofreading
+import ./schedule { Schedule }
 import ./state { database, Revision }
 
 pub fn add_routes(edit router: http.Router<Text>) {
@@ -15,19 +18,20 @@ pub fn add_routes(edit router: http.Router<Text>) {
   router.read("GET /recipes/:id/revisions/:number", show)
 }
 
-data Receipt is Json { number: Int }
+data Receipt is Json { number: Int, night: Moment }
 
 fn hand_in(caller: SignedIn<Text>, request: Request, id: Str, written: Method) -> Response {
+  nights = settings.Given<Schedule>.get()
   database.write(request, caller, (state, tx) => {
     recipe = access.recipe(state, access.writer_for(tx), id)
     check_method(recipe.dish, written)
 
     number = state.revisions.count_under((tx.user_id, id)) + 1
-    state.revisions.insert((tx.user_id, id, number), Private(tx.user_id, Revision {
-      method: written,
-    }))
-
-    Created(Receipt { number }).respond()
+    key = (copy tx.user_id, copy id, number)
+    night = nights.next_night(tx.now)
+    state.revisions.insert(key, Private(tx.user_id, Revision { method: written, night }))
+    state.waiting.insert(key, night)
+    Created(Receipt { number, night }).respond()
   })
 }
 
@@ -44,11 +48,15 @@ fn check_method(dish: Dish, written: Method) {
   }
 }
 
-data RevisionView is Json { number: Int, method: Method }
+// `results` is null until the revision has been cooked.
+data RevisionView { number: Int, night: Moment, results: List<Result>?, method: Method }
+RevisionView is Json { writes_null = true }
 
 fn show(caller: SignedIn<Text>, request: Request, id: Str, number: Int) -> RevisionView {
   database.read(request, state => {
-    revision = access.revision(state, access.viewer_for(caller), id, number)
-    RevisionView { number, method: revision.method }
+    viewer = access.viewer_for(caller)
+    revision = access.revision(state, viewer, id, number)
+    results = access.results(state, viewer, id, number)?.results
+    RevisionView { number, night: revision.night, results, method: revision.method }
   })
 }

@@ -3,6 +3,7 @@ import server/private_rows { Private }
 import server/saved_state { Tx }
 import server/store
 import ./dishes { Dish }
+import ./judging/report { Report }
 import ./kitchen/method { Method }
 
 // These are for each editor.
@@ -17,15 +18,24 @@ pub data Recipe { title: Title, dish: Dish }
 // The editor's id and the recipe's.
 pub type RecipeKey = (Text, Text)
 
-// One version of a recipe.
-pub data Revision { method: Method }
+// One version of a recipe, and when it goes to the cooks.
+pub data Revision { method: Method, night: Moment }
 
 // The recipe's key, and the revision's number, which counts from 1.
 pub type RevisionKey = (Text, Text, Int)
 
+pub data Nights { night: store.Due }
+
+pub Nights is store.Indexes<RevisionKey, Moment> {
+  fn add_keys(edit self, _key: RevisionKey, night: Moment) { @night.add(night) }
+}
+
 pub type State {
   pub recipes: store.Table<RecipeKey, Private<Recipe>> = store.Table(),
   pub revisions: store.Table<RevisionKey, Private<Revision>> = store.Table(),
+  // The revisions whose night hasn't come yet.
+  pub waiting: store.Table<RevisionKey, Moment, store.InMemory, Nights> = store.Table(),
+  pub reports: store.Table<RevisionKey, Private<Report>> = store.Table(),
 }
 
 pub State is store.Tables
@@ -35,35 +45,55 @@ pub const database = saved_state.Database<State>.new()
 pub fn State.remove_recipe(edit self, key: RecipeKey) {
   @recipes.remove(key)
   _ = @revisions.remove_range(:under(key))
+  _ = @waiting.remove_range(:under(key))
+  _ = @reports.remove_range(:under(key))
 }
 
 // Deletes a removed editor's rows. The library calls it as that editor.
 pub fn State.remove_member(edit self, edit tx: Tx, _member_id: Str) {
-  State { recipes: _, revisions: _ } = self  // A new table won't compile until it's listed here.
+  // A new table won't compile until it's listed here.
+  State { recipes: _, revisions: _, waiting: _, reports: _ } = self
   _ = @recipes.remove_range(:under(tx.user_id))
   _ = @revisions.remove_range(:under(tx.user_id))
+  _ = @waiting.remove_range(:under(tx.user_id))
+  _ = @reports.remove_range(:under(tx.user_id))
 }
 
 pub State is saved_state.Stored {
   keeps_members = true
+  keeps_jobs = true
 
   fn rules(before: State, after: State, edit tx: Tx) {
-    State { recipes, revisions } = after  // A new table won't compile until it's listed here.
+    // A new table won't compile until it's listed here.
+    State { recipes, revisions, waiting, reports } = after
 
     only_own_rows = recipes.all_changes(before.recipes, (key, _, _) => key.0 == tx.user_id)
       and revisions.all_changes(before.revisions, (key, _, _) => key.0 == tx.user_id)
+      and waiting.all_changes(before.waiting, (key, _, _) => key.0 == tx.user_id)
+      and reports.all_changes(before.reports, (key, _, _) => key.0 == tx.user_id)
     tx.guard_rule("an editor can change only their own rows", only_own_rows)
 
     // A row's owner decides who can read it.
     true_owner = recipes.all_new_values(before.recipes, row => row.owner, id => id == tx.user_id)
       and revisions.all_new_values(before.revisions, row => row.owner, id => id == tx.user_id)
+      and reports.all_new_values(before.reports, row => row.owner, id => id == tx.user_id)
     tx.guard_rule("a row belongs to the editor it was saved for", true_owner)
 
+    // The only changes are a new row under a recipe that's there, and a removal along with it.
     is_fixed = revisions.all_changes(
       before.revisions,
       (key, was, _) => (was is none) == recipes.has((key.0, key.1)),
+    ) and reports.all_changes(before.reports, (key, was, _) => (was is none) == revisions.has(key))
+    tx.guard_rule(
+      "a revision and its report stay as they are for as long as the recipe does",
+      is_fixed,
     )
-    tx.guard_rule("a revision stays as it is for as long as its recipe does", is_fixed)
+
+    is_booked = revisions.all_changes(
+      before.revisions,
+      (key, was, _) => waiting.has(key) == (was is none) and not reports.has(key),
+    )
+    tx.guard_rule("a new revision waits for a night, and a removed one leaves nothing", is_booked)
 
     tx.guard_rule(
       "an editor's revisions are within the quota",

@@ -3,11 +3,12 @@
 import ./cookbook
 
 // Returns whether the rules let `user_id` make this edit, starting from a State in which Ann has
-// one recipe with one revision.
+// one recipe with two revisions, of which the first has a report.
 fn is_allowed(user_id: Str, make_edit: fn(edit State)) -> Bool {
   var before = State {}
   add_recipe(edit before, "ann", 0)
-  add_revision(edit before, "ann", 1)
+  for number in 1..=2 { add_revision(edit before, "ann", number) }
+  add_report(edit before, "ann", 1)
   var after = copy before, tx = saved_state.fake_tx(user_id, Moment.epoch())
   make_edit(edit after)
   saved_state.run_rules(before, after, edit tx)
@@ -19,15 +20,20 @@ fn add_recipe(edit state: State, owner: Str, id: Int) {
 }
 
 fn add_revision(edit state: State, owner: Str, number: Int, dish: Dish = :rice) {
-  revision = Revision { method: cookbook.first_draft(dish) }
+  revision = Revision { method: cookbook.first_draft(dish), night: Moment.epoch() }
+  state.waiting.put((owner, "0", number), revision.night)
   state.revisions.put((owner, "0", number), Private(owner, revision))
+}
+
+fn add_report(edit state: State, owner: Str, number: Int, results: List<report.Result> = []) {
+  state.reports.put((owner, "0", number), Private(owner, Report { results }))
 }
 
 test "an editor can change only their own recipes" {
   expect is_allowed("ann", state => state.remove_recipe(("ann", "0")))
   expect not is_allowed("bo", state => state.remove_recipe(("ann", "0")))
   expect not is_allowed("bo", state => add_recipe(edit state, "ann", 1))
-  expect not is_allowed("bo", state => add_revision(edit state, "ann", 2))
+  expect not is_allowed("bo", state => add_revision(edit state, "ann", 3))
 }
 
 test "a recipe belongs to the editor who wrote it" {
@@ -46,9 +52,25 @@ test "a revision is neither edited, nor removed without its recipe, nor added wi
   expect not is_allowed("bo", state => add_revision(edit state, "bo", 1))
 }
 
+test "a report is saved once, for a revision that's there, as its editor" {
+  other = report.Result { cook: "agnes", succeeded: true, served: none, failures: [] }
+  expect is_allowed("ann", state => add_report(edit state, "ann", 2))
+  expect not is_allowed("bo", state => add_report(edit state, "ann", 2))
+  expect not is_allowed("ann", state => add_report(edit state, "ann", 3))
+  expect not is_allowed("ann", state => add_report(edit state, "ann", 1, [other]))
+  expect not is_allowed("ann", state => state.reports.remove(("ann", "0", 1)))
+}
+
+test "a new revision has to be waiting for a night" {
+  expect not is_allowed("ann", state => {
+    add_revision(edit state, "ann", 3)
+    state.waiting.remove(("ann", "0", 3))
+  })
+}
+
 test "an editor has at most 1,000 revisions" {
-  expect is_allowed("ann", state => for i in 2..=1_000 { add_revision(edit state, "ann", i) })
-  expect not is_allowed("ann", state => for i in 2..=1_001 { add_revision(edit state, "ann", i) })
+  expect is_allowed("ann", state => for i in 3..=1_000 { add_revision(edit state, "ann", i) })
+  expect not is_allowed("ann", state => for i in 3..=1_001 { add_revision(edit state, "ann", i) })
 }
 
 test "a removed editor's rows are deleted, and nobody else's are" {
@@ -56,9 +78,12 @@ test "a removed editor's rows are deleted, and nobody else's are" {
   for owner in ["ann", "bo"] {
     add_recipe(edit state, owner, 0)
     add_revision(edit state, owner, 1)
+    add_report(edit state, owner, 1)
   }
 
   state.remove_member(edit tx, "ann")
   expect state.recipes.all().keys() == [("bo", "0")]
   expect state.revisions.all().keys() == [("bo", "0", 1)]
+  expect state.waiting.all().keys() == [("bo", "0", 1)]
+  expect state.reports.all().keys() == [("bo", "0", 1)]
 }

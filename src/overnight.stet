@@ -1,0 +1,68 @@
+// The night's work. When a revision's night comes it joins a queue, in which editors take turns.
+// The cooking itself happens outside any change, so that it holds up nobody's writes.
+import cores
+import error
+import json { Json }
+import server/http
+import server/jobs
+import server/private_rows { Private }
+import server/saved_state { Operator, Tx }
+import ./access
+import ./judging/report { Report }
+import ./state { database, RevisionKey, State }
+
+data Trial { editor: Text, recipe: Text, number: Int }
+Trial is Json { is_saved = true }
+
+fn Trial.key(self) -> RevisionKey { (@editor, @recipe, @number) }
+
+data Trials {}
+
+Trials is jobs.Queue {
+  name = "trials"
+  Value = Trial
+}
+
+pub fn add_work(edit router: http.Router<Text>) {
+  database.background(
+    edit router,
+    operator => jobs.when_due(
+      database,
+      state => state.waiting.times(it => it.night),
+      (state, tx, key) => {
+        tx.act_for(operator, key.0)
+        state.waiting.remove(key)
+        Trials {}.add(edit tx, key.0, Trial { editor: key.0, recipe: key.1, number: key.2 })
+      },
+    ),
+  )
+
+  database.background(
+    edit router,
+    operator => Trials {}.run(
+      database,
+      :one_peer,
+      job => cook(operator, job.value),
+      (state, tx, trial, outcome) => {
+        results = outcome else return
+        tx.act_for(operator, trial.editor)
+        file(edit state, trial, results)
+      },
+    ),
+  )
+}
+
+// Returns none if the recipe has been deleted.
+fn cook(operator: Operator, trial: Trial) -> Report? {
+  (dish, written) = try access.for_the_cooks(operator, database.state(), trial.key())
+  results = cores.compute(() => report.try_out(dish, written))
+    else fail error.unavailable("the kitchens are busy")
+  results
+}
+
+// The recipe may have been deleted while it was being cooked.
+fn file(edit state: State, trial: Trial, results: Report) {
+  if state.revisions.has(trial.key()) {
+    state.reports.insert(trial.key(), Private(trial.editor, results))
+  }
+}
