@@ -245,3 +245,24 @@ test "a recipe can be deleted just as it's cooked" with scenarios {
     expect ann.get("{kept}/revisions/1").int_at("results.size") == 12
   })
 }
+
+test "a recipe's history shows which cooks each revision gained and lost" with scenarios {
+  with_server(() => {
+    ann = sign_up("ann")
+    recipe = start_rice(ann)
+    for written in [timed_rice, cookbook.reliable(:rice), timed_rice] {
+      _ = hand_in(ann, recipe, written)
+    }
+
+    expect ann.get(recipe).json_at("revisions.0.score") == "null"
+
+    wait(day)
+    history = ann.get(recipe)
+    five = `["chidi","dolores","fern","hana","lowell"]`
+    expect history.json_at("revisions.0.score")
+      == `{"succeeded":7,"out_of":12,"gained":[],"lost":[]}`
+    expect history.int_at("revisions.1.score.succeeded") == 12
+    expect history.json_at("revisions.1.score.gained") == five
+    expect history.json_at("revisions.2.score.lost") == five
+  })
+}

@@ -5,11 +5,13 @@ import server/private_rows { Private }
 import server/verbs { Verbs }
 import ./access
 import ./dishes { Dish }
+import ./judging/report { Report, Score }
 import ./state { database, Recipe, Title }
 
 pub fn add_routes(edit router: http.Router<Text>) {
   router.read("GET /recipes", list)
   router.write("POST /recipes", create)
+  router.read("GET /recipes/:id", show)
   router.write("DELETE /recipes/:id", delete)
 }
 
@@ -42,6 +44,29 @@ fn create(caller: SignedIn<Text>, request: Request, new: NewRecipe) -> Response 
     recipe = Recipe { title: new.title, dish: new.dish }
     state.recipes.insert((tx.user_id, id), Private(tx.user_id, recipe))
     Created(Heading { id, title: new.title, dish: new.dish }).respond()
+  })
+}
+
+data History { id: Text, title: Text, dish: Dish, revisions: List<Summary> }
+History is Json
+
+// `score` is null until the revision has been cooked.
+data Summary { number: Int, night: Moment, score: Score? }
+Summary is Json { writes_null = true }
+
+fn show(caller: SignedIn<Text>, request: Request, id: Str) -> History {
+  database.read(request, state => {
+    viewer = access.viewer_for(caller)
+    recipe = access.recipe(state, viewer, id)
+    var revisions = List<Summary>(), previous: Report? = none
+    for number in 1..=state.revisions.count_under((viewer.editor(), id)) {
+      night = access.revision(state, viewer, id, number).night
+      current = access.results(state, viewer, id, number)
+      revisions.push(Summary { number, night, score: current?.score(previous) })
+      previous = current
+    }
+
+    History { id, title: recipe.title, dish: recipe.dish, revisions }
   })
 }
 

@@ -60,3 +60,22 @@ fn result_for(dish: Dish, written: Method, cook: Cook) -> Result {
     failures: findings.sorted_by(finding => finding.step),
   }
 }
+
+// `gained` has the cooks who succeed now and didn't with the revision before, and `lost` the
+// reverse.
+pub data Score is Json { succeeded: Int, out_of: Int, gained: List<Text>, lost: List<Text> }
+
+pub fn Report.score(self, previous: Report?) -> Score {
+  now = @successful_cooks()
+  before = previous?.successful_cooks() else now
+  Score {
+    succeeded: now.size,
+    out_of: @results.size,
+    gained: now.filter(name => not before.has(name)),
+    lost: before.filter(name => not now.has(name)),
+  }
+}
+
+fn Report.successful_cooks(self) -> List<Text> {
+  @results.filter_map(own => if own.succeeded { some(copy own.cook) } else { none })
+}
