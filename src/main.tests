@@ -14,7 +14,14 @@ import ./kitchen/writing
 const new_rice = `{"title":"Plain rice","dish":"rice"}`
 const timed_rice = cookbook.first_draft(:rice)
 
+// Dry rice takes no time to cook, which keeps the many runs of a simulation cheap.
+const dry_rice = writing.method_of([writing.add(1, :cup, :rice, :bowl)], :bowl)
+
 fn with_server(scenario: fn()) { scenarios.run(main, scenario) }
+
+fn with_short_days(scenario: fn()) {
+  scenarios.run(main, settings: ["NIGHT_EVERY_SECONDS=5"], scenario)
+}
 
 fn sign_up(name: Str) -> TestClient {
   as_user(name).with_login(anonymous().post("/join", "name={name}&password={name}+password", :form))
@@ -73,32 +80,40 @@ test "whatever fails, an acknowledged recipe is kept and a retry doesn't save it
   })
 }
 
-// Creates one editor. The next three tests find each route by themselves.
+// Creates one editor, with a revision that has been cooked. The next three tests find each route by
+// themselves.
 fn set_up_customer(name: Str) -> Customer {
   (owner, spare) = (sign_up(name), log_in(name))
   id = owner.post("/recipes", new_rice.replace("Plain", name)).text_at("id")
-  expect hand_in(owner, "/recipes/{id}", timed_rice).status() == 201
-  expect spare.get("/recipes/{id}/revisions/1").status() == 200
+  expect hand_in(owner, "/recipes/{id}", dry_rice).status() == 201
+  wait(6s)
+  expect spare.get("/recipes/{id}/revisions/1/diaries").status() == 200
   Customer { people: [owner], leavers: [(spare, spare.new_request("POST", "/logout", ""))] }
 }
 
 // This fails if one customer can see or change another's data.
 test "each route keeps customers apart" with scenarios {
   set_time_limit(5m)
-  access_test.run(with_server, set_up_customer, [:shared("/cooks")])
+  access_test.run(with_short_days, set_up_customer, [:shared("/cooks")])
 }
 
 // This sends thousands of generated requests, and fails if one breaks a rule in state.stet, causes
 // a panic or gets a 500.
 test "no sequence of requests breaks a rule" (seed: request_search.Seed) with scenarios {
-  request_search.run(with_server, seed, set_up_customer)
+  set_time_limit(5m)
+  request_search.run(with_short_days, seed, set_up_customer)
 }
 
 // This runs in two worlds, and Ann writes her recipe in only one. Then Bo and a guest try every
 // route, and the test fails if they're sent anything different.
 test "nobody else can tell that Ann has a recipe" with scenarios {
+  set_time_limit(2m)
   two_worlds.run(with_server, worlds => {
-    (ann, bo) = (set_up_customer("ann").people[0], set_up_customer("bo").people[0])
+    (ann, bo) = (sign_up("ann"), sign_up("bo"))
+    for editor in [ann, bo] {
+      expect hand_in(editor, start_rice(editor), dry_rice).status() == 201
+    }
+
     _ = worlds.secretly(
       owner: ann,
       outsiders: [bo, anonymous()],
@@ -205,13 +220,6 @@ test "the same steps get the same results on another night, which the server sle
   })
 }
 
-// Dry rice takes no time to cook, which keeps the many runs of a simulation cheap.
-const dry_rice = writing.method_of([writing.add(1, :cup, :rice, :bowl)], :bowl)
-
-fn with_short_days(scenario: fn()) {
-  scenarios.run(main, settings: ["NIGHT_EVERY_SECONDS=5"], scenario)
-}
-
 test "whatever fails in the night, each revision gets its results" with scenarios {
   with_short_days(() => {
     ann = sign_up("ann")
@@ -264,5 +272,23 @@ test "a recipe's history shows which cooks each revision gained and lost" with s
     expect history.int_at("revisions.1.score.succeeded") == 12
     expect history.json_at("revisions.1.score.gained") == five
     expect history.json_at("revisions.2.score.lost") == five
+  })
+}
+
+test "in the morning, a cook's diary shows every mixture after every step" with scenarios {
+  with_server(() => {
+    ann = sign_up("ann")
+    recipe = start_rice(ann)
+    _ = hand_in(ann, recipe, timed_rice)
+    expect ann.get("{recipe}/revisions/1/diaries").status() == 409
+
+    wait(day)
+    reply = ann.get("{recipe}/revisions/1/diaries")
+    expect reply.text_at("diaries.hana.1.did") == "added 368.64 g of water to the saucepan"
+    expect reply.json_at("diaries.hana.4.mixtures.saucepan.temperature") == "70.2"
+    expect reply.int_at("diaries.chidi.size") == 5
+
+    served_water = ann.get("{recipe}/revisions/1").json_at("results.7.served.water")
+    expect reply.json_at("diaries.hana.5.mixtures.saucepan.water") == served_water
   })
 }

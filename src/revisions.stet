@@ -7,7 +7,9 @@ import server/private_rows { Private }
 import server/verbs { Verbs }
 import ./access
 import ./dishes { Dish }
+import ./judging/diary
 import ./judging/report { Result }
+import ./kitchen/cooks
 import ./kitchen/method { Method }
 import ./kitchen/proofreading
 import ./schedule { Schedule }
@@ -16,6 +18,7 @@ import ./state { database, Revision }
 pub fn add_routes(edit router: http.Router<Text>) {
   router.write("POST /recipes/:id/revisions", hand_in)
   router.read("GET /recipes/:id/revisions/:number", show)
+  router.read("GET /recipes/:id/revisions/:number/diaries", show_diaries)
 }
 
 data Receipt is Json { number: Int, night: Moment }
@@ -58,5 +61,23 @@ fn show(caller: SignedIn<Text>, request: Request, id: Str, number: Int) -> Revis
     revision = access.revision(state, viewer, id, number)
     results = access.results(state, viewer, id, number)?.results
     RevisionView { number, night: revision.night, results, method: revision.method }
+  })
+}
+
+data Diaries is Json { diaries: Map<Text, List<diary.Entry>> }
+
+fn show_diaries(caller: SignedIn<Text>, request: Request, id: Str, number: Int) -> Diaries {
+  written = database.read(request, state => {
+    viewer = access.viewer_for(caller)
+    revision = access.revision(state, viewer, id, number)
+    if access.results(state, viewer, id, number) is none {
+      fail error.conflict("this revision hasn't been cooked yet", code: "not_cooked_yet")
+    }
+
+    revision.method
+  })
+
+  request.compute(() => Diaries {
+    diaries: Map.of(cooks.dozen, cook => (copy cook.name, diary.entries(written, cook))),
   })
 }

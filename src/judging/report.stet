@@ -67,7 +67,7 @@ pub data Score is Json { succeeded: Int, out_of: Int, gained: List<Text>, lost: 
 
 pub fn Report.score(self, previous: Report?) -> Score {
   now = @successful_cooks()
-  before = previous?.successful_cooks() else now
+  before = previous?.successful_cooks() else copy now
   Score {
     succeeded: now.size,
     out_of: @results.size,

@@ -1,0 +1,31 @@
+// One cook's night, step by step. It isn't stored, since the cook would do just the same again.
+import json { Json }
+import /src/kitchen/bench { Bench }
+import /src/kitchen/cooking
+import /src/kitchen/cooks { Cook }
+import /src/kitchen/method { Method, Vessel }
+import /src/kitchen/mixture { Quality }
+import ./report { Readings }
+import ./wording
+
+// `mixtures` has each vessel that isn't empty after the step, by name.
+pub data Entry is Json { step: Int, did: Text, seconds_so_far: Int, mixtures: Map<Text, Readings> }
+
+// Has an entry for each step that the cook began.
+pub fn entries(written: Method, cook: Cook) -> List<Entry> {
+  stages = cooking.follow(written, cook).stages
+  List.filled_by(stages.size - 1, index => {
+    after = stages[index + 1]
+    Entry {
+      step: index + 1,
+      did: wording.deed(written.steps[index], stages[index], after),
+      seconds_so_far: after.bench.seconds,
+      mixtures: mixtures_on(after.bench),
+    }
+  })
+}
+
+fn mixtures_on(bench: Bench) -> Map<Text, Readings> {
+  filled = Vessel.all.filter(vessel => not bench.contents(vessel).is_empty())
+  Map.of(filled, vessel => (copy vessel.name, report.readings(bench.contents(vessel), Quality.all)))
+}
