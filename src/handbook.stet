@@ -2,12 +2,103 @@
 import json { Json }
 import server/http { Anyone }
 import server/verbs { Verbs }
+import ./dishes { Dish, Target }
 import ./kitchen/cooks { Cook }
+import ./kitchen/ingredients { Ingredient, Portion, Unit }
+import ./kitchen/method { Cue, Flame, Sign, Step, Vessel }
 
-pub fn add_routes(edit router: http.Router<Text>) { router.read("GET /cooks", list_cooks) }
+pub fn add_routes(edit router: http.Router<Text>) {
+  router.read("GET /cooks", list_cooks)
+  router.read("GET /dishes", list_dishes)
+  router.read("GET /vocabulary", vocabulary)
+}
 
 data Cooks is Json { cooks: List<Cook>, test_kitchen: Cook }
 
 fn list_cooks(_: Anyone) -> Cooks {
   Cooks { cooks: cooks.dozen, test_kitchen: cooks.test_kitchen }
+}
+
+data Assignment { name: Dish, brief: Text, ingredients: List<Ingredient>, targets: List<Target> }
+data Dishes is Json { dishes: List<Assignment> }
+
+fn list_dishes(_: Anyone) -> Dishes {
+  assignments = Dish.all.map(dish => Assignment {
+    name: dish,
+    brief: dish.brief,
+    ingredients: dishes.allowed(dish),
+    targets: dishes.targets(dish),
+  })
+
+  Dishes { dishes: assignments }
+}
+
+data Action { means: Text, example: Step }
+
+// What each action means, with an example of it.
+const actions: List<(Text, Text)> = [
+  (
+    "Measures out some of a listed ingredient. It isn't stirred in.",
+    `{"action":"add","ingredient":"milk","amount":1.5,"unit":"cup","to":"saucepan"}`,
+  ),
+  ("Empties one vessel into another.", `{"action":"pour","from":"bowl","to":"tin"}`),
+  (
+    "Mixes with a spoon, off the heat.",
+    `{"action":"stir","vessel":"bowl","until":{"sign":"smooth"}}`,
+  ),
+  (
+    "Mixes faster and beats in air, with a mixer if there is one.",
+    `{"action":"whisk","vessel":"bowl","until":{"minutes":2.5}}`,
+  ),
+  (
+    "Leaves a vessel on the counter. Ending any step at `celsius` needs a thermometer.",
+    `{"action":"rest","vessel":"tin","until":{"celsius":40}}`,
+  ),
+  (
+    "Puts a saucepan or a skillet on the hob, for this step only. Covering it needs a lid.",
+    `{"action":"heat","vessel":"saucepan","flame":"low","stirring":true,"until":{"sign":"thick"}}`,
+  ),
+  (
+    "Sets the oven's dial and waits. The oven stays on.",
+    `{"action":"preheat","celsius":180,"until":{"sign":"oven_ready"}}`,
+  ),
+  (
+    "Sets the dial and puts the tin in, for this step only, whether or not the oven is hot.",
+    `{"action":"bake","celsius":180,"until":{"sign":"golden"}}`,
+  ),
+]
+
+data Vocabulary is Json {
+  actions: List<Action>,
+  signs: Map<Text, Text>,
+  vessels: List<Vessel>,
+  flames: List<Flame>,
+  units: List<Unit>,
+  grams_per_cup: Map<Text, F64>,
+}
+
+fn vocabulary(_: Anyone) -> Vocabulary {
+  Vocabulary {
+    actions: actions.map(((means, example)) => Action {
+      means,
+      example: json.try_decode<Step>(example) else panic("each example is a step"),
+    }),
+    signs: Map.of(Sign.all, sign => (copy sign.name, meaning(sign.cue))),
+    vessels: Vessel.all,
+    flames: Flame.all,
+    units: Unit.all,
+    grams_per_cup: Map.of(Ingredient.all, ingredient => (copy ingredient.name, cupful(ingredient))),
+  }
+}
+
+fn cupful(ingredient: Ingredient) -> F64 {
+  ingredients.grams(Portion { ingredient, amount: 1, unit: :cup }.weight())
+}
+
+fn meaning(cue: Cue) -> Text {
+  match cue {
+    :rises_to(mark) => "{mark.quality.name} is up to {mark.level}, give or take {mark.leeway}"
+    :falls_to(mark) => "{mark.quality.name} is down to {mark.level}, give or take {mark.leeway}"
+    :oven_light => "the oven's own thermostat says that it has reached the dial's temperature"
+  }
 }

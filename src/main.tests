@@ -94,7 +94,11 @@ fn set_up_customer(name: Str) -> Customer {
 // This fails if one customer can see or change another's data.
 test "each route keeps customers apart" with scenarios {
   set_time_limit(5m)
-  access_test.run(with_short_days, set_up_customer, [:shared("/cooks")])
+  access_test.run(with_short_days, set_up_customer, [
+    :shared("/cooks"),
+    :shared("/dishes"),
+    :shared("/vocabulary"),
+  ])
 }
 
 // This sends thousands of generated requests, and fails if one breaks a rule in state.stet, causes
@@ -290,5 +294,19 @@ test "in the morning, a cook's diary shows every mixture after every step" with 
 
     served_water = ann.get("{recipe}/revisions/1").json_at("results.7.served.water")
     expect reply.json_at("diaries.hana.5.mixtures.saucepan.water") == served_water
+  })
+}
+
+test "anyone can read the dishes and the vocabulary" with scenarios {
+  with_server(() => {
+    menu = anonymous().get("/dishes")
+    expect menu.int_at("dishes.size") == 5 and menu.text_at("dishes.2.name") == "rice"
+    expect menu.json_at("dishes.2.targets.2") == `{"quality":"water","low":55.0,"high":72.0}`
+
+    words = anonymous().get("/vocabulary")
+    named =
+      List.filled_by(words.int_at("actions.size"), i => words.text_at("actions.{i}.example.action"))
+    expect named.join(" ") == "add pour stir whisk rest heat preheat bake"
+    expect words.text_at("signs.golden") == "browning is up to 30, give or take 5"
   })
 }
