@@ -71,29 +71,36 @@ pub State is saved_state.Stored {
       and revisions.all_changes(before.revisions, (key, _, _) => key.0 == tx.user_id)
       and waiting.all_changes(before.waiting, (key, _, _) => key.0 == tx.user_id)
       and reports.all_changes(before.reports, (key, _, _) => key.0 == tx.user_id)
-    tx.guard_rule("an editor can change only their own rows", only_own_rows)
+    kept_only_own_rows = tx.keeps_rule("an editor can change only their own rows", only_own_rows)
+    proved require kept_only_own_rows
 
     // A row's owner decides who can read it.
     true_owner = recipes.all_new_values(before.recipes, row => row.owner, id => id == tx.user_id)
       and revisions.all_new_values(before.revisions, row => row.owner, id => id == tx.user_id)
       and reports.all_new_values(before.reports, row => row.owner, id => id == tx.user_id)
-    tx.guard_rule("a row belongs to the editor it was saved for", true_owner)
+    kept_true_owner = tx.keeps_rule("a row belongs to the editor it was saved for", true_owner)
+    proved require kept_true_owner
 
     // The only changes are a new row under a recipe that's there, and a removal along with it.
     is_fixed = revisions.all_changes(
       before.revisions,
       (key, was, _) => (was is none) == recipes.has((key.0, key.1)),
     ) and reports.all_changes(before.reports, (key, was, _) => (was is none) == revisions.has(key))
-    tx.guard_rule(
+    kept_is_fixed = tx.keeps_rule(
       "a revision and its report stay as they are for as long as the recipe does",
       is_fixed,
     )
+    proved require kept_is_fixed
 
-    is_booked = revisions.all_changes(
-      before.revisions,
-      (key, was, _) => waiting.has(key) == (was is none) and not reports.has(key),
-    )
-    tx.guard_rule("a new revision waits for a night, and a removed one leaves nothing", is_booked)
+    is_booked = revisions.all_changes(before.revisions, (key, was, _) => if was is none {
+      waiting.has(key)
+    } else {
+      not waiting.has(key) and not reports.has(key)
+    })
+
+    kept_is_booked =
+      tx.keeps_rule("a new revision waits for a night, and a removed one leaves nothing", is_booked)
+    proved require kept_is_booked
 
     tx.guard_rule(
       "an editor's revisions are within the quota",

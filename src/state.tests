@@ -68,6 +68,17 @@ test "a new revision has to be waiting for a night" {
   })
 }
 
+test "a removed revision leaves neither a report nor a night behind" {
+  expect not is_allowed("ann", state => {
+    state.remove_recipe(("ann", "0"))
+    if each(true, false) {
+      add_report(edit state, "ann", 1)
+    } else {
+      state.waiting.put(("ann", "0", 2), Moment.epoch())
+    }
+  })
+}
+
 test "an editor has at most 1,000 revisions" {
   expect is_allowed("ann", state => for i in 3..=1_000 { add_revision(edit state, "ann", i) })
   expect not is_allowed("ann", state => for i in 3..=1_001 { add_revision(edit state, "ann", i) })

@@ -28,10 +28,25 @@ pub spec fn is_success(dish: Dish, written: Method, attempt: Attempt) -> Bool {
   }
 }
 
+// A cook is blamed only at a step before which the dish could still be saved, and after which it
+// never could. The method is blamed only if it couldn't be saved at any step.
+pub spec fn is_fair(failure: Failure, outcomes: [Mixture?]) -> Bool {
+  if failure.reason is :quirk {
+    1 <= failure.step <= outcomes.size
+      and avoids(outcomes[failure.step - 1], failure.fault)
+      and every later in failure.step..outcomes.size { not avoids(outcomes[later], failure.fault) }
+  } else {
+    every outcome in outcomes { not avoids(outcome, failure.fault) }
+  }
+}
+
 pub fn failures(dish: Dish, written: Method, attempt: Attempt) -> List<Failure> {
   require attempt.fits(written.steps)
   claim result.is_empty() == is_success(dish, written, attempt)
   claim every failure in result { 1 <= failure.step <= written.steps.size }
+  claim every failure in result {
+    failure.fault is :lacked(_) or is_fair(failure, takeovers(written, attempt.stages))
+  }
 
   begun = attempt.stages.size - 1
   match attempt.ending {
