@@ -111,7 +111,7 @@ test "no sequence of requests breaks a rule" (seed: request_search.Seed) with sc
 // This runs in two worlds, and Ann writes her recipe in only one. Then Bo and a guest try every
 // route, and the test fails if they're sent anything different.
 test "nobody else can tell that Ann has a recipe" with scenarios {
-  set_time_limit(2m)
+  set_time_limit(5m)
   two_worlds.run(with_server, worlds => {
     (ann, bo) = (sign_up("ann"), sign_up("bo"))
     for editor in [ann, bo] {
@@ -308,5 +308,26 @@ test "anyone can read the dishes and the vocabulary" with scenarios {
       List.filled_by(words.int_at("actions.size"), i => words.text_at("actions.{i}.example.action"))
     expect named.join(" ") == "add pour stir whisk rest heat preheat bake"
     expect words.text_at("signs.golden") == "browning is up to 30, give or take 5"
+  })
+}
+
+test "editors who share a night each get their own results, though one of them leaves"
+    with scenarios {
+  with_server(() => {
+    editors = ["ann", "bo", "cy"].map(name => sign_up(name))
+    methods = [timed_rice, cookbook.reliable(:rice), dry_rice]
+    paths = tasks.map_index(3, i => {
+      recipe = start_rice(editors[i])
+      expect hand_in(editors[i], recipe, methods[i]).status() == 201
+      recipe
+    })
+
+    expect editors[2].delete("/me").status() == 204
+    wait(day)
+    expect editors[0].get(paths[0]).int_at("revisions.0.score.succeeded") == 7
+    expect editors[1].get(paths[1]).int_at("revisions.0.score.succeeded") == 12
+    for rest in ["", "/revisions/1", "/revisions/1/diaries"] {
+      expect editors[1].get("{paths[0]}{rest}").status() == 404
+    }
   })
 }

@@ -4,21 +4,60 @@
 import exec
 import json { Json }
 import settings
+import tasks
 import unix
 import web
 
 data Login is Json { name: Text, password: Text }
 data Joined is Json { token: Text }
-data Draft is Json { title: Text, dish: Text }
-data Recipe is Json { id: Text, title: Text }
-data Recipes is Json { recipes: List<Recipe> }
+data Recipe is Json { id: Text }
+data Receipt is Json { number: Int }
+data Failure { step: Int }
+data Result { cook: Text, failures: List<Failure> }
+data Revision is Json { results: List<Result>? }
+data Entry { step: Int }
+data Diaries is Json { diaries: Map<Text, List<Entry>> }
 
-const longest_title = 200
+// The most work that a method can be: thirty steps, which fill every vessel and then take all
+// night. Every cook fails, so the test kitchen does that night again from each of their steps.
+fn largest_method() -> Text {
+  ingredients = ["flour", "sugar", "egg", "milk", "butter", "baking_powder"]
+  vessels = ["bowl", "small_bowl", "saucepan", "skillet", "tin"]
+  portions = List.filled_by(
+    30,
+    i => `"amount":2000,"unit":"cup","ingredient":` + json.quote(ingredients[i % 6]),
+  )
+  additions =
+    List.filled_by(29, i => `{"action":"add","to":` + "{json.quote(vessels[i % 5])},{portions[i]}}")
+  `{"ingredients":[{`
+    + portions.join("},\{")
+    + `}],"steps":[`
+    + additions.join(",")
+    + `,{"action":"bake","celsius":260,"until":{"minutes":240}}],"serve":"tin"}`
+}
+
+fn wait_for_results(api: web.Client, id: Str) -> List<Result> {
+  for _ in 0..600 {
+    if api.get_json<Revision>("/recipes/{id}/revisions/1").results is some(results) {
+      return results
+    }
+
+    _ = tasks.sleep(100ms)
+  }
+
+  panic("the revision wasn't cooked")
+}
 
 // Starts the server, and waits until it says that it's ready.
 fn start() -> exec.Child {
   program = settings.program("PROGRAM") else panic("PROGRAM isn't set")
-  options = exec.Start { output: :pipe, error: :inherit, overrides: exec.any_environment() }
+  options = exec.Start {
+    output: :pipe,
+    error: :inherit,
+    settings: [exec.EnvVar { name: "NIGHT_EVERY_SECONDS", value: "1" }],
+    overrides: exec.any_environment(),
+  }
+
   :started(server) = exec.start(program, options) else panic("the server didn't start")
   if Exec.stream(server, :output)?.next() is none { panic("the server didn't start") }
   server
@@ -30,15 +69,27 @@ fn main() {
   login = Login { name: "ann", password: "a long password" }
   token = api.post_json<Joined>("/join", json.encode(login)).token
   api.auth = web.bearer_from_secret(copy token, url)
-  recipe = api.post_json<Recipe>("/recipes", json.encode(Draft {
-    title: "a".repeat(longest_title),
-    dish: "rice",
-  }))
+  id = api.post_json<Recipe>("/recipes", `{"title":"Too much cake","dish":"butter_cake"}`).id
+  _ = api.post_json<Receipt>("/recipes/{id}/revisions", largest_method())
 
-  // The recipe is really on the disk.
+  // The revision is really on the disk, and then so are its results.
   _ = exec.stop(server, :kill, 0s)
   server = start()
-  if api.get_json<Recipes>("/recipes").recipes != [recipe] { panic("the recipe is lost") }
+  results = wait_for_results(api, id)
+  if results.count(own => not own.failures.is_empty()) != 12 { panic("twelve cooks should fail") }
+
+  _ = exec.stop(server, :kill, 0s)
+  server = start()
+  if api.get_json<Revision>("/recipes/{id}/revisions/1").results != results {
+    panic("the results are lost")
+  }
+
+  diaries = api.get_json<Diaries>("/recipes/{id}/revisions/1/diaries").diaries
+  for own in results {
+    // These two have no skillet, and stop before the fourth step.
+    steps = if own.cook == "chidi" or own.cook == "hana" { 3 } else { 30 }
+    if diaries.get(own.cook)?.size != steps { panic("a diary is missing steps") }
+  }
 
   // On Windows, :term is a kill.
   stopped = exec.stop(server, :term, 10s)
