@@ -35,6 +35,8 @@ pub fn Bench.pour(edit self, from: Vessel, to: Vessel) {
 // ends first.
 pub fn Bench.work(edit self, cook: Cook, step: Step, until: Until) -> Bool {
   claim result or @seconds == night_seconds
+
+  // A unit of Minutes is six seconds.
   claim if until is :minutes(minutes) {
     result == (old @seconds + 6 * minutes.units <= night_seconds)
       and if result { @seconds == old @seconds + 6 * minutes.units }

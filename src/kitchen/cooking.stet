@@ -57,6 +57,7 @@ pub spec fn is_equipped(kitchen: Kitchen, step: Step) -> Bool {
 }
 
 pub fn follow(written: Method, cook: Cook) -> Attempt uses nothing {
+  claim identical(result, resume(written.steps, cook, Pantry(written.ingredients), Bench {}))
   claim result.fits(written.steps)
 
   // No ingredient is used beyond the amount listed, even by a method that wasn't proofread.
@@ -125,7 +126,11 @@ pub fn perform(step: Step, cook: Cook, before: Stage) -> Stage {
     result.pantry.left(ingredient) == before.pantry.left(ingredient) - used([result], ingredient)
   }
 
+  // Only the end of the night cuts a step short. Otherwise a timed one lasts just its time.
   claim if result.is_cut_short { result.bench.seconds == 4 * 60 * 60 }
+  claim if step.until() is some(:minutes(minutes)) {
+    result.bench.seconds == min(before.bench.seconds + 6 * minutes.units, 4 * 60 * 60)
+  }
 
   var stage = Stage { pantry: before.pantry, bench: before.bench }
   if step is :add(add) {
