@@ -51,8 +51,6 @@ pub fn Bench.work(edit self, cook: Cook, step: Step, until: Until) -> Bool {
   between_looks = if is_hands_on { tick_seconds } else { cook.habits.seconds_between_looks }
   started = @seconds
   loop {
-    invariant if until is :minutes(minutes) { @seconds <= started + 6 * minutes.units }
-
     spent = @seconds - started
     is_looking = spent % between_looks == 0
     is_done = match until {

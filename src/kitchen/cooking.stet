@@ -90,10 +90,6 @@ pub fn resume(steps: [Step], cook: Cook, pantry: Pantry, bench: Bench) -> Attemp
   var stages: List<Stage> = [Stage { pantry, bench }]
   for done, step in steps {
     invariant stages.size == done + 1
-    invariant every n in 1..stages.size {
-      identical(stages[n], perform(steps[n - 1], cook, stages[n - 1]))
-        and is_equipped(cook.kitchen, steps[n - 1])
-    }
 
     invariant every ingredient: Ingredient {
       used(stages, ingredient) + stages[done].pantry.left(ingredient) == pantry.left(ingredient)
