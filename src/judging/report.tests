@@ -1,6 +1,6 @@
 import /src/cookbook
 import /src/kitchen/method { Step }
-import /src/kitchen/writing { add, heat, method_of, rest }
+import /src/kitchen/writing { add, bake, heat, method_of, preheat, rest, stir, with_step }
 
 fn first_slips(dish: Dish) -> Text {
   failed = try_out(dish, cookbook.first_draft(dish)).results.filter(own => not own.succeeded)
@@ -62,4 +62,92 @@ test "whatever the steps, each failure is explained" (
   expect own.failures.all(
     finding => not finding.problem.is_empty() and finding.explanation.ends_with(".")
   )
+}
+
+// These three work for all twelve cooks. Each test below spoils one of them.
+const sauce = cookbook.reliable(:white_sauce)
+const rice = cookbook.reliable(:rice)
+
+const cake = with_step(
+  cookbook.butter_cake([
+    preheat(170, :sign(:oven_ready)),
+    bake(170, :sign(:cooked_through)),
+    bake(170, :sign(:golden)),
+  ]),
+  8,
+  stir(:bowl, :minutes(1.6)),
+)
+
+// Every cook's failures of one kind that are put down to the recipe.
+fn Report.recipe_failures(self, problem: Str) -> List<Finding> {
+  @results.flat_map(
+    own => own.failures.filter(
+      finding => finding.cause is :recipe and finding.problem.starts_with(problem)
+    )
+  )
+}
+
+fn Report.steps_blamed(self, problem: Str) -> List<Int> {
+  @recipe_failures(problem).map(finding => finding.step)
+}
+
+test "the cake, the sauce and the rice work until they're spoiled" {
+  (dish, written) = each((Dish.butter_cake, cake), (Dish.white_sauce, sauce), (Dish.rice, rice))
+  expect try_out(dish, written).results.all(own => own.succeeded)
+}
+
+test "a dense cake is blamed on too little baking powder, and not on the whisking" {
+  night = try_out(:butter_cake, with_step(cake, 7, add(0.5, :tsp, :baking_powder, :bowl)))
+  expect night.steps_blamed("dense") == List.filled(12, 7)
+  expect night.recipe_failures("dense").all(finding => finding.explanation.contains(" 2 tsp"))
+}
+
+test "an airy cake is blamed on too much baking powder, and not on the baking" {
+  night = try_out(:butter_cake, with_step(cake, 7, add(6, :tsp, :baking_powder, :bowl)))
+  expect night.steps_blamed("too airy") == List.filled(12, 7)
+  expect night.recipe_failures("too airy").all(
+    finding => finding.explanation.contains(" 2 tsp") or finding.explanation.contains(" 3 tsp")
+  )
+}
+
+test "lumps are blamed on the brief stirring, though they form in the oven" {
+  night = try_out(:butter_cake, with_step(cake, 8, stir(:bowl, :minutes(0.4))))
+  expect night.steps_blamed("lumpy") == List.filled(12, 8)
+  expect night.steps_blamed("not mixed") == List.filled(12, 8)
+}
+
+test "a thick sauce is blamed on too much flour" {
+  night = try_out(:white_sauce, with_step(sauce, 3, add(10, :tbsp, :flour, :saucepan)))
+  expect night.steps_blamed("too thick") == List.filled(12, 3)
+}
+
+test "two wrong amounts are each blamed for their own failure" {
+  floury = with_step(sauce, 3, add(15, :tbsp, :flour, :saucepan))
+  night = try_out(:white_sauce, with_step(floury, 6, add(2, :tsp, :salt, :saucepan)))
+  expect night.steps_blamed("too thick") == List.filled(12, 3)
+  expect night.steps_blamed("too salty") == List.filled(12, 6)
+}
+
+test "rice that never cooks through is blamed on too little water" {
+  night = try_out(:rice, with_step(rice, 2, add(0.8, :cup, :water, :saucepan)))
+  expect night.steps_blamed("still cooking") == List.filled(10, 2)
+  expect night.steps_blamed("too little") == [2, 2]
+  expect night.steps_blamed("too dry") == [2, 2]
+}
+
+test "the step where a failure showed is named if no other has a better repair" {
+  simmer = heat(:saucepan, :low, :minutes(60), stirring: true)
+  night = try_out(:rice, with_step(rice, 6, simmer))
+  expect night.steps_blamed("too little") == List.filled(11, 6)
+  expect night.steps_blamed("too dry") == List.filled(9, 6)
+}
+
+test "a wait that no trial repairs is blamed where the night ended" {
+  simmer = heat(:saucepan, :low, :sign(:oven_ready), stirring: true)
+  night = try_out(:rice, with_step(rice, 6, simmer))
+  expect night.steps_blamed("still cooking") == List.filled(12, 6)
+  for finding in night.recipe_failures("still cooking") {
+    expect finding.explanation.starts_with("The cook spent ")
+    expect finding.explanation.ends_with(". The test kitchen couldn't finish in a night either.")
+  }
 }

@@ -11,6 +11,13 @@ pub fn method_of(steps: List<Step>, serve: Vessel) -> Method {
   Method { ingredients: listed, steps, serve }
 }
 
+// Replaces a step, counting from 1, and lists exactly what the steps then add.
+pub fn with_step(written: Method, number: Int, step: Step) -> Method {
+  var steps: List<Step> = written.steps
+  steps[number - 1] = step
+  method_of(steps, written.serve)
+}
+
 pub fn add(amount: Amount, unit: Unit, ingredient: Ingredient, to: Vessel) -> Step {
   :add(Add { portion: format.Flat(Portion { ingredient, amount, unit }), to })
 }
