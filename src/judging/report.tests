@@ -1,6 +1,8 @@
+import sim
 import /src/cookbook
 import /src/kitchen/method { Step }
 import /src/kitchen/writing { add, bake, heat, method_of, preheat, rest, stir, with_step }
+import ./repair_model
 
 fn first_slips(dish: Dish) -> Text {
   failed = try_out(dish, cookbook.first_draft(dish)).results.filter(own => not own.succeeded)
@@ -149,5 +151,43 @@ test "a wait that no trial repairs is blamed where the night ended" {
   for finding in night.recipe_failures("still cooking") {
     expect finding.explanation.starts_with("The cook spent ")
     expect finding.explanation.ends_with(". The test kitchen couldn't finish in a night either.")
+  }
+}
+
+type Slips = Int where 1 <= it <= 3
+
+// Gets some of the method's amounts or times wrong, by up to six times either way.
+fn spoiled(sound: Method, slips: Slips) -> Method {
+  numbers = List
+    .filled_by(sound.steps.size, index => index + 1)
+    .filter(n => sound.steps[n - 1] is :add(_) or sound.steps[n - 1].until() is some(:minutes(_)))
+
+  var written = sound
+  for _ in 0..slips {
+    n = sim.one_of(numbers)
+    twelfths = sim.one_of([2, 3, 4, 5, 6, 8, 18, 24, 30, 36, 48, 72])
+    written = with_step(written, n, repair_model.in_twelfths(sound.steps[n - 1], twelfths))
+  }
+
+  written
+}
+
+test "whichever numbers are wrong, a recipe's failure names a step with one of the best repairs" (
+  dish: Dish,
+  is_timed: Bool,
+  slips: Slips,
+  who: u8,
+) {
+  set_time_limit(120s)
+  written =
+    spoiled(if is_timed { cookbook.first_draft(dish) } else { cookbook.reliable(dish) }, slips)
+  findings = try_out(dish, written).results[Int(who) % 12].failures
+  attempt = cooking.follow(written, cooks.dozen[Int(who) % 12])
+  for fault in repair_model.faults(dish, written, attempt) {
+    problem = wording.problem(fault, attempt.last_bench().contents(written.serve))
+    finding = findings.first_where(own => own.problem == problem) else panic("it isn't reported")
+    if finding.cause is :recipe {
+      expect finding.step == repair_model.step_to_name(dish, written, attempt, fault)
+    }
   }
 }

@@ -1,0 +1,69 @@
+// A slow, plain model of which step is named when the recipe is at fault. It rewrites the whole
+// method for each trial, and cooks it again for each failure.
+import /src/dishes { Dish }
+import /src/kitchen/cooking { Attempt }
+import /src/kitchen/cooks { test_kitchen }
+import /src/kitchen/ingredients { Hundredths }
+import /src/kitchen/method { Method, Step, Tenths, Until }
+import /src/kitchen/writing { add, bake, heat, preheat, rest, stir, whisk, with_step }
+import ./blame { Fault }
+import ./tracing
+
+// Returns the step as it is if it has no number, or can't have the new one.
+pub fn in_twelfths(step: Step, twelfths: Int) -> Step {
+  if step is :add(added) {
+    portion = added.portion.value
+    hundredths = (portion.amount.units * twelfths + 6) / 12
+    if hundredths < 1 or hundredths > 200_000 { return step }
+    return add(Hundredths.units(hundredths), portion.unit, portion.ingredient, added.to)
+  }
+
+  some(:minutes(minutes)) = step.until() else return step
+  tenths = (minutes.units * twelfths + 6) / 12
+  if tenths < 1 or tenths > 2_400 { return step }
+  until = Until.minutes(Tenths.units(tenths))
+  match step {
+    :add(_) | :pour(_) => step
+    :stir(tend) => stir(tend.vessel, until)
+    :whisk(tend) => whisk(tend.vessel, until)
+    :rest(tend) => rest(tend.vessel, until)
+    :heat(hob) => heat(hob.vessel, hob.flame, until, hob.stirring, hob.covered)
+    :preheat(oven) => preheat(oven.celsius, until)
+    :bake(oven) => bake(oven.celsius, until)
+  }
+}
+
+pub fn faults(dish: Dish, written: Method, attempt: Attempt) -> List<Fault> {
+  if attempt.ending is :lacked(piece) { return [:lacked(piece)] }
+  served = attempt.served(written.serve) else return [:out_of_time]
+  dishes.misses(dishes.targets(dish), served).map(miss => Fault.missed(miss))
+}
+
+// `written` has to list exactly what its steps add.
+pub fn step_to_name(dish: Dish, written: Method, attempt: Attempt, fault: Fault) -> Int {
+  had = faults(dish, written, cooking.follow(written, test_kitchen))
+  var fewest = Int.max_value(), best_steps = List<Int>()
+  for index, step in written.steps {
+    for twelfths in [3, 4, 6, 8, 18, 24, 36, 48] {
+      changed = in_twelfths(step, twelfths)
+      if changed == step { continue }
+      trial = with_step(written, index + 1, changed)
+      left = faults(dish, trial, cooking.follow(trial, test_kitchen))
+      if left.has(:out_of_time) or left.has(fault) or left.any(own => not had.has(own)) { continue }
+      if left.size < fewest {
+        fewest = left.size
+        best_steps.clear()
+      }
+
+      if left.size == fewest { best_steps.push(index + 1) }
+    }
+  }
+
+  showed_at = if fault is :missed(miss) {
+    tracing.trace_miss(miss, written, attempt.stages).step
+  } else {
+    attempt.stages.size - 1
+  }
+
+  if best_steps.has(showed_at) { showed_at } else { best_steps.first() else showed_at }
+}
