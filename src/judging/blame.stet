@@ -2,12 +2,15 @@
 //
 // The test kitchen takes over the cook's work before each step in turn, and follows the rest of the
 // method. The last step at which that avoids a failure is where the cook lost it for good. If it
-// never does, the method is at fault, and tracing.stet looks for the step.
+// never does, the method is at fault, and the step with the best repair is named. The step where
+// the failure showed, which tracing.stet finds for a miss, wins a tie, and is named if there's no
+// repair.
 import /src/dishes { Dish, Miss }
 import /src/kitchen/cooking { Attempt, Stage }
 import /src/kitchen/cooks { Equipment, test_kitchen }
-import /src/kitchen/method { Method }
+import /src/kitchen/method { Method, Step }
 import /src/kitchen/mixture { Mixture }
+import ./repairing { Trial }
 import ./tracing { Trace }
 
 pub type Fault = missed(Miss) | lacked(Equipment) | out_of_time
@@ -16,9 +19,10 @@ pub type Reason =
   | quirk          // The test kitchen could have done the step, and the rest, without this fault.
   | traced(Trace)  // The method misses this target, whoever finishes it.
   | too_long       // The method outlasts the night, whoever finishes it.
+  | indirect       // The method's fault showed at another step, but this one has a better repair.
 
-// `step` counts from 1.
-pub data Failure { fault: Fault, step: Int, reason: Reason }
+// `step` counts from 1. `repair` is what a trial that repaired the fault did in that step's place.
+pub data Failure { fault: Fault, step: Int, reason: Reason, repair: Step? = none }
 
 pub spec fn is_success(dish: Dish, written: Method, attempt: Attempt) -> Bool {
   attempt.ending is :served and every target in dishes.targets(dish) {
@@ -40,7 +44,7 @@ pub spec fn is_fair(failure: Failure, outcomes: [Mixture?]) -> Bool {
   }
 }
 
-pub fn failures(dish: Dish, written: Method, attempt: Attempt) -> List<Failure> {
+pub fn failures(dish: Dish, written: Method, attempt: Attempt, trials: [Trial]) -> List<Failure> {
   require attempt.fits(written.steps)
   claim result.is_empty() == is_success(dish, written, attempt)
   claim every failure in result { 1 <= failure.step <= written.steps.size }
@@ -53,22 +57,44 @@ pub fn failures(dish: Dish, written: Method, attempt: Attempt) -> List<Failure> 
     :lacked(piece) => [Failure { fault: :lacked(piece), step: begun + 1, reason: :quirk }]
     :out_of_time => match last_chance(takeovers(written, attempt.stages), :out_of_time) {
       some(step) => [Failure { fault: :out_of_time, step, reason: :quirk }]
-      none => [Failure { fault: :out_of_time, step: begun, reason: :too_long }]
+      none => [
+        blame_method(Failure { fault: :out_of_time, step: begun, reason: :too_long }, trials),
+      ]
     }
     :served => {
       misses = dishes.misses(dishes.targets(dish), attempt.last_bench().contents(written.serve))
       if misses.is_empty() { return [] }
       outcomes = takeovers(written, attempt.stages)
-      misses.map(miss => blame_miss(miss, written, attempt.stages, outcomes))
+      misses.map(miss => blame_miss(miss, written, attempt.stages, outcomes, trials))
     }
   }
 }
 
-fn blame_miss(miss: Miss, written: Method, stages: [Stage], outcomes: [Mixture?]) -> Failure {
+fn blame_miss(
+  miss: Miss,
+  written: Method,
+  stages: [Stage],
+  outcomes: [Mixture?],
+  trials: [Trial],
+) -> Failure {
   fault = Fault.missed(miss)
   if last_chance(outcomes, fault) is some(step) { return Failure { fault, step, reason: :quirk } }
   found = tracing.trace_miss(miss, written, stages)
-  Failure { fault, step: found.step, reason: :traced(found) }
+  blame_method(Failure { fault, step: found.step, reason: :traced(found) }, trials)
+}
+
+// `seen` names the step where the failure showed.
+fn blame_method(seen: Failure, trials: [Trial]) -> Failure {
+  candidates = trials.filter(trial => repairs(trial, seen.fault))
+  best = candidates.min_by(trial => (trial.misses.size, trial.step != seen.step, trial.step))
+    else return seen
+  reason = if best.step == seen.step { seen.reason } else { Reason.indirect }
+  Failure { fault: seen.fault, step: best.step, reason, repair: best.changed }
+}
+
+// Every trial was served, so any of them repairs running out of night.
+fn repairs(trial: Trial, fault: Fault) -> Bool {
+  not (fault is :missed(miss) and trial.misses.has(miss))
 }
 
 // For each step that the cook began, what the test kitchen serves if it takes over just before it.

@@ -3,7 +3,8 @@ import /src/kitchen/cooks { Cook, Habits, Kitchen }
 import /src/kitchen/writing { add, bake, cook_named, heat, preheat, rest }
 
 fn blamed(dish: Dish, written: Method, cook: Cook) -> List<Text> {
-  failures(dish, written, cooking.follow(written, cook)).map(failure => {
+  trials = repairing.harmless_trials(dish, written)
+  failures(dish, written, cooking.follow(written, cook), trials).map(failure => {
     fault = if failure.fault is :missed(miss) { "{miss.target.quality}" } else { "{failure.fault}" }
     "{fault} at {failure.step}, by the {if failure.reason is :quirk { "cook" } else { "method" }}"
   })

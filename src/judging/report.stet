@@ -1,4 +1,4 @@
-// A night's trial of one method by all twelve cooks.
+// A night's cooking of one method by all twelve cooks.
 import json { Json }
 import /src/dishes { Dish }
 import /src/kitchen/cooking
@@ -6,6 +6,7 @@ import /src/kitchen/cooks { Cook }
 import /src/kitchen/method { Method }
 import /src/kitchen/mixture { Mixture, Quality, Reading }
 import ./blame
+import ./repairing { Trial }
 import ./wording
 
 pub data Report { results: List<Result> }
@@ -24,12 +25,13 @@ pub fn readings(food: Mixture, qualities: [Quality]) -> Readings {
   Map.of(qualities, quality => (copy quality.name, food.reading(quality)))
 }
 
-// It uses no port, so neither the clock nor chance can make two trials of one method differ.
+// It uses no port, so neither the clock nor chance can make two reports on one method differ.
 pub fn try_out(dish: Dish, written: Method) -> Report uses nothing {
   claim result.results.size == 12
   claim every index, own in result.results { is_result_of(own, dish, written, cooks.dozen[index]) }
 
-  Report { results: cooks.dozen.map(cook => result_for(dish, written, cook)) }
+  trials = repairing.harmless_trials(dish, written)
+  Report { results: cooks.dozen.map(cook => result_for(dish, written, cook, trials)) }
 }
 
 // A result says truly whether the dish was on target, and if not, it names steps of the method.
@@ -40,12 +42,12 @@ pub spec fn is_result_of(own: Result, dish: Dish, written: Method, cook: Cook) -
     and every finding in own.failures { 1 <= finding.step <= written.steps.size }
 }
 
-fn result_for(dish: Dish, written: Method, cook: Cook) -> Result {
+fn result_for(dish: Dish, written: Method, cook: Cook, trials: [Trial]) -> Result {
   claim is_result_of(result, dish, written, cook)
 
   attempt = cooking.follow(written, cook)
   food = attempt.last_bench().contents(written.serve)
-  findings = blame.failures(dish, written, attempt).map(failure => Finding {
+  findings = blame.failures(dish, written, attempt, trials).map(failure => Finding {
     problem: wording.problem(failure.fault, food),
     step: failure.step,
     cause: if failure.reason is :quirk { :kitchen } else { :recipe },

@@ -49,7 +49,13 @@ test "a cook who stops early serves nothing" {
 
 test "the method's own fault shows how the step moved the dish" {
   agnes = try_out(:rice, cookbook.rice([heat(:saucepan, :high, :sign(:golden))])).results[0]
-  expect agnes.failures[0].explanation.contains("took the dish's weight from 574.2 g to 167.7 g")
+  expect agnes.failures.has(Finding {
+    problem: "too dry (water 0%, wanted 55 to 72%)",
+    step: 5,
+    cause: :recipe,
+    explanation: "The test kitchen couldn't have saved this. "
+      + "This step took the dish's water from 70.8% to 0%, and no later one made up for it.",
+  })
 }
 
 test "whatever the steps, each failure is explained" (
@@ -60,7 +66,8 @@ test "whatever the steps, each failure is explained" (
 ) {
   set_time_limit(120s)
   written = method_of([add(1, :cup, :milk, serve)] + steps.first_items(9), serve)
-  own = result_for(dish, written, cooks.dozen[Int(who) % 12])
+  trials = repairing.harmless_trials(dish, written)
+  own = result_for(dish, written, cooks.dozen[Int(who) % 12], trials)
   expect own.failures.all(
     finding => not finding.problem.is_empty() and finding.explanation.ends_with(".")
   )
@@ -152,6 +159,27 @@ test "a wait that no trial repairs is blamed where the night ended" {
     expect finding.explanation.starts_with("The cook spent ")
     expect finding.explanation.ends_with(". The test kitchen couldn't finish in a night either.")
   }
+}
+
+test "an explanation gives the change, after what the step did if the failure showed there" {
+  night = try_out(:butter_cake, with_step(cake, 8, stir(:bowl, :minutes(0.4))))
+  change = "Changing this step from 0.4 minutes to 1.2 minutes repaired it in the test kitchen."
+  expect night.recipe_failures("lumpy")[0].explanation
+    == "The test kitchen couldn't have saved this as it's written. {change}"
+  expect night.recipe_failures("not mixed")[0].explanation.ends_with("wasn't enough. {change}")
+}
+
+test "a repair may be at a step that the cook never reached" {
+  slow = with_step(cake, 12, bake(140, :sign(:golden)))
+  written = with_step(slow, 13, rest(:tin, :minutes(240)))
+  expect cooking.follow(written, writing.cook_named("dolores")).stages.size - 1 == 12
+  expect try_out(:butter_cake, written).steps_blamed("still cooking") == List.filled(12, 13)
+}
+
+test "a repair may only make up for a mistake that no trial varies" {
+  night = try_out(:rice, cookbook.rice([heat(:saucepan, :high, :sign(:golden))]))
+  expect night.steps_blamed("too little") == List.filled(12, 1)
+  expect night.steps_blamed("scorched") == List.filled(12, 5)
 }
 
 type Slips = Int where 1 <= it <= 3

@@ -23,21 +23,45 @@ pub fn problem(fault: Fault, food: Mixture) -> Text {
 
 // Why the failure's step is the one to look at.
 pub fn explanation(failure: Failure, written: Method, stages: [Stage]) -> Text {
+  why = what_happened(failure, written, stages)
+  repair = failure.repair else return why
+  (was, now) = (quantity(written.steps[failure.step - 1]), quantity(repair))
+  "{why} Changing this step from {was} to {now} repaired it in the test kitchen."
+}
+
+fn what_happened(failure: Failure, written: Method, stages: [Stage]) -> Text {
   if failure.fault is :lacked(piece) {
     return "The step needs a {piece.name}, and this kitchen has none."
   }
 
   quality: Quality? = if failure.fault is :missed(miss) { miss.target.quality } else { none }
-  (step, before) = (written.steps[failure.step - 1], stages[failure.step - 1])
-  did = deed(step, before, stages[failure.step], quality)
+  step = written.steps[failure.step - 1]
   match failure.reason {
     :quirk => {
+      before = stages[failure.step - 1]
+      did = deed(step, before, stages[failure.step], quality)
       would_have = deed(step, before, cooking.perform(step, test_kitchen, before), quality)
       "The cook {did}. From the same start, the test kitchen {would_have}, and avoided this."
     }
-    :too_long => "The cook {did}. The test kitchen couldn't finish in a night either."
+    :too_long => {
+      did = deed(step, stages[failure.step - 1], stages[failure.step])
+      "The cook {did}. The test kitchen couldn't finish in a night either."
+    }
     :traced(found) => "The test kitchen couldn't have saved this. {mistake(found)}"
+    // The night may have ended before the cook reached this step, so it may have no stage.
+    :indirect => "The test kitchen couldn't have saved this as it's written."
   }
+}
+
+// A step's amount or set time, as in "2 tsp" or "1.6 minutes".
+fn quantity(step: Step) -> Text {
+  if step is :add(add) {
+    portion = add.portion.value
+    return "{portion.amount.text().without_trailing_zeros()} {portion.unit.name}"
+  }
+
+  some(:minutes(minutes)) = step.until() else panic("a trial changes an amount or set minutes")
+  if minutes == 1 { "1 minute" } else { "{minutes.text().without_trailing_zeros()} minutes" }
 }
 
 fn mistake(found: Trace) -> Text {
