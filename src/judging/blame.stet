@@ -7,7 +7,7 @@
 // repair.
 import /src/dishes { Dish, Miss }
 import /src/kitchen/cooking { Attempt, Stage }
-import /src/kitchen/cooks { Equipment, test_kitchen }
+import /src/kitchen/cooks { Cook, Equipment, test_kitchen }
 import /src/kitchen/method { Method, Step }
 import /src/kitchen/mixture { Mixture }
 import ./repairing { Trial }
@@ -44,12 +44,41 @@ pub spec fn is_fair(failure: Failure, outcomes: [Mixture?]) -> Bool {
   }
 }
 
+spec fn is_best_repair(trial: Trial, fault: Fault, trials: [Trial]) -> Bool {
+  repairs(trial, fault) and every other in trials {
+    if repairs(other, fault) { trial.misses.size <= other.misses.size }
+  }
+}
+
+// If any trial repairs the fault, then the failure has the step and the change of one of the best.
+spec fn names_best_repair(failure: Failure, trials: [Trial]) -> Bool {
+  if failure.repair is some(changed) {
+    any best in trials {
+      best.step == failure.step
+        and best.changed == changed
+        and is_best_repair(best, failure.fault, trials)
+    }
+  } else {
+    every trial in trials { not repairs(trial, failure.fault) }
+  }
+}
+
+// `trials` are the method's harmless ones.
 pub fn failures(dish: Dish, written: Method, attempt: Attempt, trials: [Trial]) -> List<Failure> {
   require attempt.fits(written.steps)
+  require trials.all(trial => 1 <= trial.step <= written.steps.size)
   claim result.is_empty() == is_success(dish, written, attempt)
   claim every failure in result { 1 <= failure.step <= written.steps.size }
   claim every failure in result {
     failure.fault is :lacked(_) or is_fair(failure, takeovers(written, attempt.stages))
+  }
+
+  claim every failure in result {
+    failure.reason is :quirk or names_best_repair(failure, trials)
+  }
+
+  claim every failure in result {
+    if failure.fault is :missed(miss) { dishes.targets(dish).has(miss.target) }
   }
 
   begun = attempt.stages.size - 1
@@ -70,6 +99,23 @@ pub fn failures(dish: Dish, written: Method, attempt: Attempt, trials: [Trial]) 
   }
 }
 
+// A method that works in the test kitchen gets no trials, and this is why it needs none.
+pub proof fn working_method_is_not_blamed(dish: Dish, written: Method, cook: Cook) {
+  claim if cooking.follow(written, cook) returns attempt
+      and cooking.follow(written, test_kitchen) returns _
+      and repairing.misses_as_written(dish, written) is some([]) {
+    every failure in failures(dish, written, attempt, []) { failure.reason is :quirk }
+  }
+
+  if cooking.follow(written, cook) returns attempt
+      and cooking.follow(written, test_kitchen) returns own {
+    prove identical(attempt.stages[0], own.stages[0])
+    prove if attempt.stages.size > 1 and takeovers(written, attempt.stages) returns outcomes {
+      identical(outcomes[0], own.served(written.serve))
+    }
+  }
+}
+
 fn blame_miss(
   miss: Miss,
   written: Method,
@@ -77,6 +123,11 @@ fn blame_miss(
   outcomes: [Mixture?],
   trials: [Trial],
 ) -> Failure {
+  claim 1 <= result.step <= max(written.steps.size, outcomes.size)
+    or any trial in trials { trial.step == result.step }
+  claim result.fault == :missed(miss)
+  claim result.reason is :quirk or names_best_repair(result, trials)
+
   fault = Fault.missed(miss)
   if last_chance(outcomes, fault) is some(step) { return Failure { fault, step, reason: :quirk } }
   found = tracing.trace_miss(miss, written, stages)
@@ -85,6 +136,18 @@ fn blame_miss(
 
 // `seen` names the step where the failure showed.
 fn blame_method(seen: Failure, trials: [Trial]) -> Failure {
+  claim result.fault == seen.fault
+  claim if seen.repair is none { names_best_repair(result, trials) }
+  claim identical(result, seen)
+    or any trial in trials { repairs(trial, seen.fault) and trial.step == result.step }
+
+  // Of equally good repairs, one at that step comes first, and then the earliest.
+  claim every trial in trials {
+    if is_best_repair(trial, seen.fault, trials) {
+      result.step == seen.step or (trial.step != seen.step and result.step <= trial.step)
+    }
+  }
+
   candidates = trials.filter(trial => repairs(trial, seen.fault))
   best = candidates.min_by(trial => (trial.misses.size, trial.step != seen.step, trial.step))
     else return seen
@@ -100,6 +163,13 @@ fn repairs(trial: Trial, fault: Fault) -> Bool {
 // For each step that the cook began, what the test kitchen serves if it takes over just before it.
 fn takeovers(written: Method, stages: [Stage]) -> List<Mixture?> {
   claim result.size == stages.size - 1
+  claim if stages.size > 1 {
+    identical(
+      result[0],
+      cooking.resume(written.steps, test_kitchen, stages[0].pantry, stages[0].bench)
+        .served(written.serve),
+    )
+  }
 
   List.filled_by(stages.size - 1, done => {
     rest =

@@ -24,31 +24,65 @@ pub table Factor | times: Int | over: Int {
 // these misses.
 pub data Trial { step: Int, changed: Step, misses: List<Miss> }
 
+// `had` is none if the method outlasts the night, and then any miss is a new one.
+spec fn is_harmless(trial: Trial, had: List<Miss>?) -> Bool {
+  every miss in trial.misses { had is some(misses) and misses.has(miss) }
+}
+
 // Every trial that's served with no miss that the method didn't already have. These are the same
 // for all the cooks, and may take 240 nights' cooking, so they're run once for a report.
 pub fn harmless_trials(dish: Dish, written: Method) -> List<Trial> {
-  had = misses_of(dish, cooking.follow(written, test_kitchen).served(written.serve))
+  claim every trial in result {
+    1 <= trial.step <= written.steps.size
+      and is_harmless(trial, misses_as_written(dish, written))
+      and any factor in Factor.all { run_trial(dish, written, trial.step, factor) == trial }
+  }
+
+  claim misses_as_written(dish, written) is some([]) or every index in 0..written.steps.size {
+    every factor in Factor.all {
+      if run_trial(dish, written, index + 1, factor) is some(trial)
+          and is_harmless(trial, misses_as_written(dish, written)) {
+        result.has(trial)
+      }
+    }
+  }
+
+  had = misses_as_written(dish, written)
   if had is some([]) { return [] }  // There's nothing to repair.
 
   var trials = List<Trial>()
   for index in 0..written.steps.size {
-    for factor in Factor.all {
-      trial = run_trial(dish, written, index + 1, factor) else continue
-      if trial.misses.all(miss => had is some(misses) and misses.has(miss)) { trials.push(trial) }
+    invariant every trial in trials {
+      1 <= trial.step <= index
+        and any factor in Factor.all { run_trial(dish, written, trial.step, factor) == trial }
     }
+
+    invariant every earlier in 0..index {
+      every factor in Factor.all {
+        if run_trial(dish, written, earlier + 1, factor) is some(trial) { trials.has(trial) }
+      }
+    }
+
+    trials += Factor.all.filter_map(factor => run_trial(dish, written, index + 1, factor))
   }
 
-  trials
+  trials.filter(trial => trial.misses.all(miss => had is some(misses) and misses.has(miss)))
 }
 
 // Returns none if the step can't be changed by this factor, or the trial outlasts the night.
 fn run_trial(dish: Dish, written: Method, step: Int, factor: Factor) -> Trial? {
+  claim if result is some(trial) { trial.step == step }
+
   changed = try scaled(written.steps[step - 1], factor)
   var steps: List<Step> = written.steps
   steps[step - 1] = changed
   pantry = restocked(written.ingredients, written.steps[step - 1], changed)
   served = cooking.resume(steps, test_kitchen, pantry, Bench {}).served(written.serve)
   Trial { step, changed, misses: try misses_of(dish, served) }
+}
+
+pub fn misses_as_written(dish: Dish, written: Method) -> List<Miss>? {
+  misses_of(dish, cooking.follow(written, test_kitchen).served(written.serve))
 }
 
 fn misses_of(dish: Dish, served: Mixture?) -> List<Miss>? {

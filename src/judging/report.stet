@@ -29,6 +29,15 @@ pub fn readings(food: Mixture, qualities: [Quality]) -> Readings {
 pub fn try_out(dish: Dish, written: Method) -> Report uses nothing {
   claim result.results.size == 12
   claim every index, own in result.results { is_result_of(own, dish, written, cooks.dozen[index]) }
+  claim every index, own in result.results {
+    passes_on_blame(
+      own,
+      dish,
+      written,
+      cooks.dozen[index],
+      repairing.harmless_trials(dish, written),
+    )
+  }
 
   trials = repairing.harmless_trials(dish, written)
   Report { results: cooks.dozen.map(cook => result_for(dish, written, cook, trials)) }
@@ -42,8 +51,28 @@ pub spec fn is_result_of(own: Result, dish: Dish, written: Method, cook: Cook) -
     and every finding in own.failures { 1 <= finding.step <= written.steps.size }
 }
 
+// Each finding has the step and the cause that blame.stet gave its problem.
+spec fn passes_on_blame(
+  own: Result,
+  dish: Dish,
+  written: Method,
+  cook: Cook,
+  trials: [Trial],
+) -> Bool {
+  attempt = cooking.follow(written, cook)
+  every finding in own.failures {
+    any failure in blame.failures(dish, written, attempt, trials) {
+      finding.problem
+          == wording.problem(failure.fault, attempt.last_bench().contents(written.serve))
+        and finding.step == failure.step
+        and (finding.cause is :kitchen) == (failure.reason is :quirk)
+    }
+  }
+}
+
 fn result_for(dish: Dish, written: Method, cook: Cook, trials: [Trial]) -> Result {
   claim is_result_of(result, dish, written, cook)
+  claim passes_on_blame(result, dish, written, cook, trials)
 
   attempt = cooking.follow(written, cook)
   food = attempt.last_bench().contents(written.serve)

@@ -219,3 +219,21 @@ test "whichever numbers are wrong, a recipe's failure names a step with one of t
     }
   }
 }
+
+test "an editor who makes the suggested change is rid of the failure, and gets no new one" (
+  dish: Dish,
+  slips: Slips,
+  who: u8,
+) {
+  set_time_limit(120s)
+  written = spoiled(cookbook.reliable(dish), slips)
+  had = repair_model.faults(dish, written, cooking.follow(written, cooks.test_kitchen))
+  attempt = cooking.follow(written, cooks.dozen[Int(who) % 12])
+  for failure in blame.failures(dish, written, attempt, repairing.harmless_trials(dish, written)) {
+    revised = with_step(written, failure.step, failure.repair else continue)
+    retest = cooking.follow(revised, cooks.test_kitchen)
+    expect retest.ending is :served
+    expect repair_model.faults(dish, revised, retest)
+      .all(fault => fault != failure.fault and had.has(fault))
+  }
+}

@@ -72,6 +72,7 @@ pub fn follow(written: Method, cook: Cook) -> Attempt uses nothing {
 pub fn resume(steps: [Step], cook: Cook, pantry: Pantry, bench: Bench) -> Attempt {
   // Each stage comes from the one before by the next step, in a kitchen that's equipped for it.
   claim 1 <= result.stages.size <= steps.size + 1
+  claim identical(result.stages[0], Stage { pantry, bench })
   claim every n in 1..result.stages.size {
     identical(result.stages[n], perform(steps[n - 1], cook, result.stages[n - 1]))
       and is_equipped(cook.kitchen, steps[n - 1])
