@@ -20,12 +20,13 @@ data Diaries is Json { diaries: Map<Text, List<Entry>> }
 
 // The most work that a method can be: thirty steps, which fill every vessel and then take all
 // night. Every cook fails, so the test kitchen does that night again from each of their steps.
-fn largest_method() -> Text {
+// With 500 cups, every amount can also be multiplied by every factor, which makes 236 trials.
+fn largest_method(cups: Int) -> Text {
   ingredients = ["flour", "sugar", "egg", "milk", "butter", "baking_powder"]
   vessels = ["bowl", "small_bowl", "saucepan", "skillet", "tin"]
   portions = List.filled_by(
     30,
-    i => `"amount":2000,"unit":"cup","ingredient":` + json.quote(ingredients[i % 6]),
+    i => `"amount":` + "{cups}" + `,"unit":"cup","ingredient":` + json.quote(ingredients[i % 6]),
   )
   additions =
     List.filled_by(29, i => `{"action":"add","to":` + "{json.quote(vessels[i % 5])},{portions[i]}}")
@@ -36,9 +37,9 @@ fn largest_method() -> Text {
     + `,{"action":"bake","celsius":260,"until":{"minutes":240}}],"serve":"tin"}`
 }
 
-fn wait_for_results(api: web.Client, id: Str) -> List<Result> {
+fn wait_for_results(api: web.Client, id: Str, number: Int) -> List<Result> {
   for _ in 0..600 {
-    if api.get_json<Revision>("/recipes/{id}/revisions/1").results is some(results) {
+    if api.get_json<Revision>("/recipes/{id}/revisions/{number}").results is some(results) {
       return results
     }
 
@@ -70,13 +71,16 @@ fn main() {
   token = api.post_json<Joined>("/join", json.encode(login)).token
   api.auth = web.bearer_from_secret(copy token, url)
   id = api.post_json<Recipe>("/recipes", `{"title":"Too much cake","dish":"butter_cake"}`).id
-  _ = api.post_json<Receipt>("/recipes/{id}/revisions", largest_method())
+  for cups in [2_000, 500] {
+    _ = api.post_json<Receipt>("/recipes/{id}/revisions", largest_method(cups))
+  }
 
-  // The revision is really on the disk, and then so are its results.
+  // The revisions are really on the disk, and then so are their results.
   _ = exec.stop(server, :kill, 0s)
   server = start()
-  results = wait_for_results(api, id)
+  results = wait_for_results(api, id, 1)
   if results.count(own => not own.failures.is_empty()) != 12 { panic("twelve cooks should fail") }
+  if wait_for_results(api, id, 2).size != 12 { panic("a result is missing") }
 
   _ = exec.stop(server, :kill, 0s)
   server = start()
