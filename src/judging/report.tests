@@ -1,7 +1,10 @@
+import codec
+import sha256
 import sim
 import /src/cookbook
 import /src/kitchen/method { Step }
 import /src/kitchen/writing { add, bake, heat, method_of, preheat, rest, stir, with_step }
+import ./diary
 import ./repair_model
 
 fn first_slips(dish: Dish) -> Text {
@@ -18,6 +21,27 @@ test "the cooks treat the first drafts as they always have" {
   expect first_slips(:caramel) == "bruno 2, chidi 2, dolores 2, emeka 2, hana 2, kavya 2, lowell 2"
   expect first_slips(:butter_cake)
     == "chidi 8, dolores 11, emeka 11, fern 8, gustav 11, hana 11, ines 11, jasper 11, lowell 8"
+}
+
+fn fingerprint(text: Str) -> Text { codec.hex(sha256.sha256(text)).first_bytes(16) }
+
+// No release may retune these, so if this fails, undo the change and keep the fingerprints.
+test "the cooks, the physics and the targets are as they were first released" {
+  var targets = "", diaries = ""
+  for dish in [Dish.white_sauce, :custard, :rice, :caramel, :butter_cake] {
+    for target in dishes.targets(dish) { targets += "{target.quality} {target.low} {target.high};" }
+    for written in [cookbook.first_draft(dish), cookbook.reliable(dish)] {
+      for cook in cooks.dozen {
+        for entry in diary.entries(written, cook) {
+          diaries += "{entry.seconds_so_far} {json.encode(entry.mixtures)}"
+        }
+      }
+    }
+  }
+
+  expect fingerprint(json.encode(cooks.dozen)) == "feb08cdf586d9442"
+  expect fingerprint(diaries) == "6fc731ca623abd15"
+  expect fingerprint(targets) == "b27feab035c89aff"
 }
 
 test "a cook's failure is set beside what the test kitchen would have done" {
