@@ -4,6 +4,7 @@ import ./cooks { Cook, Eye, Kitchen }
 import ./method { Dial, Sign, Step, Until, Vessel }
 import ./mixture { Mixture, room_celsius }
 import ./physics { Conditions, Cookware, tick_seconds }
+import ./watching
 
 pub const night_seconds = 60 * method.night_minutes
 
@@ -34,6 +35,7 @@ pub fn Bench.pour(edit self, from: Vessel, to: Vessel) {
 // Keeps doing the step until its time is up or the cook sees its sign. Returns false if the night
 // ends first.
 pub fn Bench.work(edit self, cook: Cook, step: Step, until: Until) -> Bool {
+  require step.until() == until
   claim result or @seconds == night_seconds
 
   // A unit of Minutes is six seconds.
@@ -41,6 +43,15 @@ pub fn Bench.work(edit self, cook: Cook, step: Step, until: Until) -> Bool {
     result == (old @seconds + 6 * minutes.units <= night_seconds)
       and if result { @seconds == old @seconds + 6 * minutes.units }
   }
+
+  // Any other step ends at the first look at which its sign or temperature shows.
+  claim until is :minutes(_)
+    or watching.ends_at_first_sight(cook, step, until, old self, self, result)
+
+  // Nothing happens meanwhile but this step's ticks, in this cook's kitchen.
+  claim (old self).after_ticks(cook.kitchen, step, (@seconds - old @seconds) / tick_seconds)
+      is some(ticked)
+    and identical(ticked, self)
 
   if step is :preheat(oven) | :bake(oven) {
     @dial = oven.celsius
@@ -51,6 +62,16 @@ pub fn Bench.work(edit self, cook: Cook, step: Step, until: Until) -> Bool {
   between_looks = if is_hands_on { tick_seconds } else { cook.habits.seconds_between_looks }
   started = @seconds
   loop {
+    spec ticks = (@seconds - started) / tick_seconds
+
+    invariant @seconds >= started
+    invariant (old self).after_ticks(cook.kitchen, step, ticks) is some(ticked)
+      and identical(ticked, self)
+    invariant every earlier in 0..ticks {
+      (old self).after_ticks(cook.kitchen, step, earlier) is some(then)
+        and not watching.notices(cook, step, until, then, earlier)
+    }
+
     spent = @seconds - started
     is_looking = spent % between_looks == 0
     is_done = match until {
@@ -63,6 +84,26 @@ pub fn Bench.work(edit self, cook: Cook, step: Step, until: Until) -> Bool {
     if @seconds == night_seconds { return false }
     @pass_tick(cook.kitchen, step)
   }
+}
+
+// How the bench would be this many ticks into the step, if the cook kept at it.
+pub spec fn Bench.after_ticks(self, kitchen: Kitchen, step: Step, ticks: Int) -> Bench? {
+  if ticks > 0 {
+    return (try @after_ticks(kitchen, step, ticks - 1)).after_tick(kitchen, step)
+  }
+
+  if step is :preheat(oven) | :bake(oven) {
+    Bench { ..self, dial: oven.celsius, is_oven_ready: false }
+  } else {
+    self
+  }
+}
+
+// A claim can't call what edits the bench. To a proof, this is none if the tick would panic.
+fn Bench.after_tick(self, kitchen: Kitchen, step: Step) -> Bench? {
+  var next = self
+  next.pass_tick(kitchen, step)
+  next
 }
 
 fn Bench.shows(self, sign: Sign, step: Step, eye: Eye) -> Bool {

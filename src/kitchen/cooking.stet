@@ -5,6 +5,7 @@ import ./ingredients { Ingredient, Milligrams }
 import ./method { Method, Step, Vessel }
 import ./mixture { Mixture }
 import ./pantry { Pantry }
+import ./watching
 
 // How things stand after a step. `added` is what the step took from the pantry.
 pub data Stage { pantry: Pantry, bench: Bench, added: Added? = none, is_cut_short: Bool = false }
@@ -86,6 +87,11 @@ pub fn resume(steps: [Step], cook: Cook, pantry: Pantry, bench: Bench) -> Attemp
     :out_of_time => result.stages.size >= 2 and result.last_bench().seconds == 4 * 60 * 60
   }
 
+  // A step that the night cut short is the last, and nothing is served after it.
+  claim every n, stage in result.stages {
+    stage.is_cut_short == (result.ending is :out_of_time and n == result.stages.size - 1)
+  }
+
   claim every ingredient: Ingredient { used(result.stages, ingredient) <= pantry.left(ingredient) }
 
   var stages: List<Stage> = [Stage { pantry, bench }]
@@ -127,6 +133,18 @@ pub fn perform(step: Step, cook: Cook, before: Stage) -> Stage {
   claim if result.is_cut_short { result.bench.seconds == 4 * 60 * 60 }
   claim if step.until() is some(:minutes(minutes)) {
     result.bench.seconds == min(before.bench.seconds + 6 * minutes.units, 4 * 60 * 60)
+  }
+
+  // Any other step that takes time ends at the first look at which its sign or temperature shows.
+  claim if step.until() is some(until) and until is not :minutes(_) {
+    watching.ends_at_first_sight(
+      cook,
+      step,
+      until,
+      before.bench,
+      result.bench,
+      not result.is_cut_short,
+    )
   }
 
   var stage = Stage { pantry: before.pantry, bench: before.bench }

@@ -40,13 +40,14 @@ pub data Kitchen {
 }
 
 pub type Percent = Int where -40 <= it <= 40
+pub type Interval = Int where it > 0
 
 pub data Habits {
   dry_error_percent: Percent = 0,
   wet_error_percent: Percent = 0,
   eye: Eye = :fair,
   // How often they look for a sign when they aren't standing over the mixture with a spoon.
-  seconds_between_looks: Int = 15,
+  seconds_between_looks: Interval = 15,
 }
 
 pub data Cook is Json { name: Text, about: Text, kitchen: Kitchen, habits: Habits }
