@@ -2,8 +2,9 @@
 import math { pi }
 import ./cooks { Cook, Eye, Kitchen }
 import ./method { Dial, Sign, Step, Until, Vessel }
-import ./mixture { Mixture, room_celsius }
+import ./mixture { Mixture, Solid, room_celsius }
 import ./physics { Conditions, Cookware, tick_seconds }
+import ./stocktaking { grams_in, is_real }
 import ./watching
 
 pub const night_seconds = 60 * method.night_minutes
@@ -24,10 +25,23 @@ pub data Bench {
 pub fn Bench.contents(self, vessel: Vessel) -> Mixture { @vessels[Int(vessel)] }
 
 pub fn Bench.tip_in(edit self, vessel: Vessel, food: Mixture) {
+  claim if is_real(old self) and food.makeup.is_real() {
+    is_real(self) and every other: Vessel {
+      every solid: Solid {
+        had = grams_in(old self, other, solid)
+        grams_in(self, other, solid)
+          == if other == vessel { had + food.makeup.grams_of(solid) } else { had }
+      }
+    }
+  }
+
   @vessels[Int(vessel)] = @contents(vessel).plus(food)
 }
 
 pub fn Bench.pour(edit self, from: Vessel, to: Vessel) {
+  claim if is_real(old self) { is_real(self) }
+  claim if is_real(old self) { stocktaking.is_poured(from, to, old self, self) }
+
   food = replace(edit @vessels[Int(from)], Mixture {})
   @tip_in(to, food)
 }
@@ -53,6 +67,10 @@ pub fn Bench.work(edit self, cook: Cook, step: Step, until: Until) -> Bool {
       is some(ticked)
     and identical(ticked, self)
 
+  claim if is_real(old self) {
+    is_real(self) and stocktaking.has_same_solids(old self, self)
+  }
+
   if step is :preheat(oven) | :bake(oven) {
     @dial = oven.celsius
     @is_oven_ready = false
@@ -65,6 +83,10 @@ pub fn Bench.work(edit self, cook: Cook, step: Step, until: Until) -> Bool {
     spec ticks = (@seconds - started) / tick_seconds
 
     invariant @seconds >= started
+    invariant if is_real(old self) {
+      is_real(self) and stocktaking.has_same_solids(old self, self)
+    }
+
     invariant (old self).after_ticks(cook.kitchen, step, ticks) is some(ticked)
       and identical(ticked, self)
     invariant every earlier in 0..ticks {
@@ -129,8 +151,16 @@ fn Bench.has_reached(self, celsius: F64, step: Step) -> Bool {
 
 // Only the step's vessel is heated or stirred. The others stand on the counter meanwhile.
 fn Bench.pass_tick(edit self, kitchen: Kitchen, step: Step) {
+  claim if is_real(old self) {
+    is_real(self) and stocktaking.has_same_solids(old self, self)
+  }
+
   @run_oven(kitchen)
   for vessel in Vessel.all {
+    invariant if is_real(old self) {
+      is_real(self) and stocktaking.has_same_solids(old self, self)
+    }
+
     conditions = if step.vessel() == vessel { @conditions(step, kitchen) } else { Conditions {} }
     physics.advance(edit @vessels[Int(vessel)], cookware(kitchen, vessel), conditions)
   }

@@ -3,8 +3,9 @@ import ./bench { Bench }
 import ./cooks { Cook, Equipment, Kitchen }
 import ./ingredients { Ingredient, Milligrams }
 import ./method { Method, Step, Vessel }
-import ./mixture { Mixture }
+import ./mixture { Mixture, Solid }
 import ./pantry { Pantry }
+import ./stocktaking { held, is_real, taken_by }
 import ./watching
 
 // How things stand after a step. `added` is what the step took from the pantry.
@@ -66,7 +67,23 @@ pub fn follow(written: Method, cook: Cook) -> Attempt uses nothing {
     used(result.stages, ingredient) <= ingredients.total(written.ingredients, ingredient)
   }
 
-  resume(written.steps, cook, Pantry(written.ingredients), Bench {})
+  // After each step, the vessels hold the solids that have left the pantry, to a milligram.
+  claim every solid: Solid {
+    every n, stage in result.stages {
+      (held(stage.bench, solid) - taken_by(n, result.stages, solid)).abs() <= 0.001
+    }
+  }
+
+  attempt = resume(written.steps, cook, Pantry(written.ingredients), Bench {})
+  prove every solid: Solid {
+    every n, stage in attempt.stages {
+      (held(stage.bench, solid) - taken_by(n, attempt.stages, solid)).abs() <= 0.001
+    }
+  } by {
+    stocktaking.stock_adds_up(written.steps, attempt.stages, n, solid)
+  }
+
+  attempt
 }
 
 // Follows the steps with this pantry and bench, which may be another cook's work so far.
@@ -93,10 +110,14 @@ pub fn resume(steps: [Step], cook: Cook, pantry: Pantry, bench: Bench) -> Attemp
   }
 
   claim every ingredient: Ingredient { used(result.stages, ingredient) <= pantry.left(ingredient) }
+  claim if is_real(bench) { stocktaking.is_accounted_for(steps, result.stages) }
 
   var stages: List<Stage> = [Stage { pantry, bench }]
   for done, step in steps {
     invariant stages.size == done + 1
+    invariant if is_real(bench) {
+      is_real(stages[done].bench) and stocktaking.is_accounted_for(steps, stages)
+    }
 
     invariant every ingredient: Ingredient {
       used(stages, ingredient) + stages[done].pantry.left(ingredient) == pantry.left(ingredient)
@@ -129,6 +150,11 @@ pub fn perform(step: Step, cook: Cook, before: Stage) -> Stage {
     result.pantry.left(ingredient) == before.pantry.left(ingredient) - used([result], ingredient)
   }
 
+  // What leaves it goes into the step's vessel, and only a pour moves it again.
+  claim if is_real(before.bench) {
+    is_real(result.bench) and stocktaking.moves_solids(step, before.bench, result)
+  }
+
   // Only the end of the night cuts a step short. Otherwise a timed one lasts just its time.
   claim if result.is_cut_short { result.bench.seconds == 4 * 60 * 60 }
   claim if step.until() is some(:minutes(minutes)) {
@@ -153,6 +179,24 @@ pub fn perform(step: Step, cook: Cook, before: Stage) -> Stage {
     weight = stage.pantry.draw(ingredient, cook.measure(add.portion.value))
     stage.bench.tip_in(add.to, Mixture.of(ingredient, ingredients.grams(weight)))
     stage.added = Added { ingredient, weight }
+
+    spec food = Mixture.of(ingredient, ingredients.grams(weight))
+    prove 0.0 <= ingredients.grams(weight) <= 2e6
+    prove food.makeup.is_real()
+    prove every solid: Solid {
+      food.makeup.grams_of(solid) == stocktaking.taken(stage, solid)
+    }
+
+    prove every had: F64 {
+      every solid: Solid {
+        if had >= 0.0 {
+          had + food.makeup.grams_of(solid) == had + stocktaking.taken(stage, solid)
+        }
+      }
+    }
+
+    prove if is_real(before.bench) { is_real(stage.bench) }
+    prove if is_real(before.bench) { stocktaking.is_tipped_in(add.to, before.bench, stage) }
   }
 
   if step is :pour(pour) { stage.bench.pour(pour.from, pour.to) }

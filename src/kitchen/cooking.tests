@@ -52,7 +52,7 @@ test "a cook who is still waiting when the night ends does no more steps" {
 
 fn solids(food: Mixture) -> F64 { food.makeup.weight() - food.makeup.water }
 
-// The claims count what leaves the pantry, and this ties that to what's in the vessels.
+// The claims add up the solids, and this adds up the water too.
 test "the vessels hold just what left the pantry, less the water that has gone" (
   steps: List<Step>,
   who: u8,

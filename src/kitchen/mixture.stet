@@ -18,7 +18,39 @@ pub data Makeup {
   leaven: F64 = 0.0,
 }
 
-table one_gram_of(ingredient: Ingredient) -> Makeup {
+// The parts that no cooking takes away.
+pub type Solid = flour | grain | egg | dairy | sugar | fat | salt | leaven
+
+pub spec fn Makeup.grams_of(self, solid: Solid) -> F64 {
+  claim if @is_real() { result >= 0.0 }
+
+  match solid {
+    :flour => @flour
+    :grain => @grain
+    :egg => @egg
+    :dairy => @dairy
+    :sugar => @sugar
+    :fat => @fat
+    :salt => @salt
+    :leaven => @leaven
+  }
+}
+
+// No part is negative, so what weighs nothing has nothing in it. The proofs don't follow water
+// through the physics, and so can't rule out that it's NaN.
+pub spec fn Makeup.is_real(self) -> Bool {
+  not (@water < 0.0)
+    and @flour >= 0.0
+    and @grain >= 0.0
+    and @egg >= 0.0
+    and @dairy >= 0.0
+    and @sugar >= 0.0
+    and @fat >= 0.0
+    and @salt >= 0.0
+    and @leaven >= 0.0
+}
+
+pub table one_gram_of(ingredient: Ingredient) -> Makeup {
   :flour         => Makeup { water: 0.12, flour: 0.88 }
   :sugar         => Makeup { sugar: 1.0 }
   :rice          => Makeup { water: 0.12, grain: 0.88 }
@@ -94,18 +126,42 @@ pub data Mixture {
 }
 
 pub fn Mixture.of(ingredient: Ingredient, grams: F64) -> Mixture {
+  claim if 0.0 <= grams <= 2e6 {
+    result.makeup.is_real() and every solid: Solid {
+      result.makeup.grams_of(solid) == one_gram_of(ingredient).grams_of(solid) * grams
+    }
+  }
+
   makeup = Makeup {}.plus(one_gram_of(ingredient), grams)
   Mixture { makeup, texture: Texture { loose_flour: makeup.flour } }
 }
 
-pub fn Mixture.is_empty(self) -> Bool { @makeup.weight() == 0.0 }
+pub fn Mixture.is_empty(self) -> Bool {
+  claim if result and @makeup.is_real() {
+    every solid: Solid { @makeup.grams_of(solid) == 0.0 }
+  }
+
+  @makeup.weight() == 0.0
+}
 
 // Both mixtures in one vessel, not yet stirred.
 pub fn Mixture.plus(self, other: Mixture) -> Mixture {
+  claim if @makeup.is_real() and other.makeup.is_real() {
+    result.makeup.is_real() and every solid: Solid {
+      result.makeup.grams_of(solid) == @makeup.grams_of(solid) + other.makeup.grams_of(solid)
+    }
+  }
+
   if other.is_empty() { return self }
   if @is_empty() { return other }
 
   makeup = @makeup.plus(other.makeup)
+  prove every solid: Solid {
+    identical(makeup.grams_of(solid), @makeup.grams_of(solid) + other.makeup.grams_of(solid) * 1.0)
+  } by {
+    cases solid
+  }
+
   heat = @celsius * @makeup.heat_capacity() + other.celsius * other.makeup.heat_capacity()
   celsius = heat / makeup.heat_capacity()
   Mixture { makeup, texture: @texture.plus(other.texture), celsius, unmixed: 1.0 }

@@ -1,6 +1,6 @@
 // How a mixture's heat, water and texture change in a few seconds. The numbers are chosen so that
 // cooking takes about as long as it really does, and goes wrong in the familiar ways.
-import ./mixture { Mixture, room_celsius, share }
+import ./mixture { Makeup, Mixture, room_celsius, share }
 
 pub const tick_seconds = 3
 
@@ -25,6 +25,9 @@ pub data Conditions {
 
 // Lets one tick pass.
 pub fn advance(edit food: Mixture, cookware: Cookware, conditions: Conditions) {
+  claim identical(food.makeup, Makeup { ..old food.makeup, water: food.makeup.water })
+  claim if (old food).makeup.is_real() { food.makeup.is_real() }
+
   if food.is_empty() { return }
 
   beat(edit food, conditions.beating)
@@ -60,6 +63,8 @@ fn exchange_heat(edit food: Mixture, cookware: Cookware, conditions: Conditions)
 // Water holds a mixture at its boiling point, which climbs as the water runs out. That's why
 // nothing browns in a pan until it's nearly dry.
 fn evaporate(edit food: Mixture, cookware: Cookware, is_covered: Bool) {
+  claim old food.makeup.water < 0.0 or not (food.makeup.water < 0.0)
+
   water = food.makeup.water
   if water == 0.0 or food.celsius <= room_celsius { return }
 

@@ -1,0 +1,95 @@
+// Compares what's in the vessels with what left the pantry. Only claims use this.
+part rounding
+
+import ./bench { Bench }
+import ./cooking { Stage }
+import ./method { Step, Vessel }
+import ./mixture { Makeup, Solid }
+
+pub spec fn is_real(now: Bench) -> Bool {
+  every vessel: Vessel { now.contents(vessel).makeup.is_real() }
+}
+
+pub spec fn grams_in(now: Bench, vessel: Vessel, solid: Solid) -> F64 {
+  now.contents(vessel).makeup.grams_of(solid)
+}
+
+pub spec fn has_same_solids(before: Bench, after: Bench) -> Bool {
+  every vessel: Vessel {
+    identical(
+      Makeup { ..after.contents(vessel).makeup, water: 0.0 },
+      Makeup { ..before.contents(vessel).makeup, water: 0.0 },
+    )
+  }
+}
+
+// The grams of a solid in all the vessels together.
+pub spec fn held(now: Bench, solid: Solid) -> F64 { total(by_vessel(now, solid)) }
+
+spec fn by_vessel(now: Bench, solid: Solid) -> [F64] {
+  claim result.size == 5
+  claim every vessel: Vessel { identical(result[Int(vessel)], grams_in(now, vessel, solid)) }
+
+  [
+    grams_in(now, :bowl, solid),
+    grams_in(now, :small_bowl, solid),
+    grams_in(now, :saucepan, solid),
+    grams_in(now, :skillet, solid),
+    grams_in(now, :tin, solid),
+  ]
+}
+
+spec fn total(grams: [F64]) -> F64 {
+  require grams.size == 5
+
+  grams[0] + grams[1] + grams[2] + grams[3] + grams[4]
+}
+
+// The grams of a solid in what one step took from the pantry.
+pub spec fn taken(stage: Stage, solid: Solid) -> F64 {
+  claim 0.0 <= result <= 2e6
+
+  added = stage.added else return 0.0
+  mixture.one_gram_of(added.ingredient).grams_of(solid) * (F64(added.weight) / 1000.0)
+}
+
+// The same, for the first `n` steps together.
+pub spec fn taken_by(n: Int, stages: [Stage], solid: Solid) -> F64 {
+  if 0 < n < stages.size { taken_by(n - 1, stages, solid) + taken(stages[n], solid) } else { 0.0 }
+}
+
+pub spec fn is_accounted_for(steps: [Step], stages: [Stage]) -> Bool {
+  stages.size <= steps.size + 1 and every n in 1..stages.size {
+    is_real(stages[n - 1].bench) and moves_solids(steps[n - 1], stages[n - 1].bench, stages[n])
+  }
+}
+
+// What was taken went into the step's vessel, a pour moved everything, and nothing else changed.
+pub spec fn moves_solids(step: Step, before: Bench, after: Stage) -> Bool {
+  opaque
+  match step {
+    :add(add) => is_tipped_in(add.to, before, after)
+    :pour(pour) => after.added is none and is_poured(pour.from, pour.to, before, after.bench)
+    else => after.added is none and has_same_solids(before, after.bench)
+  }
+}
+
+pub spec fn is_tipped_in(to: Vessel, before: Bench, after: Stage) -> Bool {
+  every vessel: Vessel {
+    every solid: Solid {
+      had = grams_in(before, vessel, solid)
+      grams_in(after.bench, vessel, solid)
+        == if vessel == to { had + taken(after, solid) } else { had }
+    }
+  }
+}
+
+pub spec fn is_poured(from: Vessel, to: Vessel, before: Bench, after: Bench) -> Bool {
+  every vessel: Vessel {
+    every solid: Solid {
+      left = if vessel == from { 0.0 } else { grams_in(before, vessel, solid) }
+      grams_in(after, vessel, solid)
+        == if vessel == to { left + grams_in(before, from, solid) } else { left }
+    }
+  }
+}
