@@ -4,7 +4,7 @@ import ./cooks { Cook, Eye, Kitchen }
 import ./method { Dial, Sign, Step, Until, Vessel }
 import ./mixture { Mixture, Solid, room_celsius }
 import ./physics { Conditions, Cookware, tick_seconds }
-import ./stocktaking { grams_in, is_real }
+import ./stocktaking { gains_no_water, grams_in, has_same_solids, is_real }
 import ./watching
 
 pub const night_seconds = 60 * method.night_minutes
@@ -25,14 +25,8 @@ pub data Bench {
 pub fn Bench.contents(self, vessel: Vessel) -> Mixture { @vessels[Int(vessel)] }
 
 pub fn Bench.tip_in(edit self, vessel: Vessel, food: Mixture) {
-  claim if is_real(old self) and food.makeup.is_real() {
-    is_real(self) and every other: Vessel {
-      every solid: Solid {
-        had = grams_in(old self, other, solid)
-        grams_in(self, other, solid)
-          == if other == vessel { had + food.makeup.grams_of(solid) } else { had }
-      }
-    }
+  claim if is_real(old self) and food.is_real() {
+    is_real(self) and stocktaking.gains(vessel, food, old self, self)
   }
 
   @vessels[Int(vessel)] = @contents(vessel).plus(food)
@@ -41,6 +35,7 @@ pub fn Bench.tip_in(edit self, vessel: Vessel, food: Mixture) {
 pub fn Bench.pour(edit self, from: Vessel, to: Vessel) {
   claim if is_real(old self) { is_real(self) }
   claim if is_real(old self) { stocktaking.is_poured(from, to, old self, self) }
+  claim if is_real(old self) { stocktaking.moves_water(from, to, old self, self) }
 
   food = replace(edit @vessels[Int(from)], Mixture {})
   @tip_in(to, food)
@@ -68,7 +63,7 @@ pub fn Bench.work(edit self, cook: Cook, step: Step, until: Until) -> Bool {
     and identical(ticked, self)
 
   claim if is_real(old self) {
-    is_real(self) and stocktaking.has_same_solids(old self, self)
+    is_real(self) and has_same_solids(old self, self) and gains_no_water(old self, self)
   }
 
   if step is :preheat(oven) | :bake(oven) {
@@ -84,7 +79,7 @@ pub fn Bench.work(edit self, cook: Cook, step: Step, until: Until) -> Bool {
 
     invariant @seconds >= started
     invariant if is_real(old self) {
-      is_real(self) and stocktaking.has_same_solids(old self, self)
+      is_real(self) and has_same_solids(old self, self) and gains_no_water(old self, self)
     }
 
     invariant (old self).after_ticks(cook.kitchen, step, ticks) is some(ticked)
@@ -102,6 +97,7 @@ pub fn Bench.work(edit self, cook: Cook, step: Step, until: Until) -> Bool {
       :celsius(celsius) => is_looking and @has_reached(F64(celsius), step)
     }
 
+    prove watching.notices(cook, step, until, self, ticks) == (is_done and until is not :minutes(_))
     if is_done { return true }
     if @seconds == night_seconds { return false }
     @pass_tick(cook.kitchen, step)
@@ -152,13 +148,13 @@ fn Bench.has_reached(self, celsius: F64, step: Step) -> Bool {
 // Only the step's vessel is heated or stirred. The others stand on the counter meanwhile.
 fn Bench.pass_tick(edit self, kitchen: Kitchen, step: Step) {
   claim if is_real(old self) {
-    is_real(self) and stocktaking.has_same_solids(old self, self)
+    is_real(self) and has_same_solids(old self, self) and gains_no_water(old self, self)
   }
 
   @run_oven(kitchen)
   for vessel in Vessel.all {
     invariant if is_real(old self) {
-      is_real(self) and stocktaking.has_same_solids(old self, self)
+      is_real(self) and has_same_solids(old self, self) and gains_no_water(old self, self)
     }
 
     conditions = if step.vessel() == vessel { @conditions(step, kitchen) } else { Conditions {} }
@@ -196,6 +192,8 @@ fn Bench.conditions(self, step: Step, kitchen: Kitchen) -> Conditions {
 }
 
 fn cookware(kitchen: Kitchen, vessel: Vessel) -> Cookware {
+  claim result.is_real()
+
   (heat_capacity, hot_spots) = (kitchen.pans.heat_capacity, kitchen.pans.hot_spots)
   match vessel {
     :bowl => Cookware { area: area_across(20), heat_capacity: 100.0 }

@@ -74,6 +74,9 @@ pub fn follow(written: Method, cook: Cook) -> Attempt uses nothing {
     }
   }
 
+  // So what `perform` claims of a real bench holds of each step.
+  claim every stage in result.stages { is_real(stage.bench) }
+
   attempt = resume(written.steps, cook, Pantry(written.ingredients), Bench {})
   prove every solid: Solid {
     every n, stage in attempt.stages {
@@ -110,6 +113,10 @@ pub fn resume(steps: [Step], cook: Cook, pantry: Pantry, bench: Bench) -> Attemp
   }
 
   claim every ingredient: Ingredient { used(result.stages, ingredient) <= pantry.left(ingredient) }
+  claim if is_real(bench) {
+    every stage in result.stages { is_real(stage.bench) }
+  }
+
   claim if is_real(bench) { stocktaking.is_accounted_for(steps, result.stages) }
 
   var stages: List<Stage> = [Stage { pantry, bench }]
@@ -155,6 +162,8 @@ pub fn perform(step: Step, cook: Cook, before: Stage) -> Stage {
     is_real(result.bench) and stocktaking.moves_solids(step, before.bench, result)
   }
 
+  claim if is_real(before.bench) { stocktaking.makes_no_water(step, before.bench, result) }
+
   // Only the end of the night cuts a step short. Otherwise a timed one lasts just its time.
   claim if result.is_cut_short { result.bench.seconds == 4 * 60 * 60 }
   claim if step.until() is some(:minutes(minutes)) {
@@ -182,21 +191,12 @@ pub fn perform(step: Step, cook: Cook, before: Stage) -> Stage {
 
     spec food = Mixture.of(ingredient, ingredients.grams(weight))
     prove 0.0 <= ingredients.grams(weight) <= 2e6
-    prove food.makeup.is_real()
-    prove every solid: Solid {
-      food.makeup.grams_of(solid) == stocktaking.taken(stage, solid)
+    prove food.is_real()
+    prove if is_real(before.bench) {
+      is_real(stage.bench) and stocktaking.gains(add.to, food, before.bench, stage.bench)
     }
 
-    prove every had: F64 {
-      every solid: Solid {
-        if had >= 0.0 {
-          had + food.makeup.grams_of(solid) == had + stocktaking.taken(stage, solid)
-        }
-      }
-    }
-
-    prove if is_real(before.bench) { is_real(stage.bench) }
-    prove if is_real(before.bench) { stocktaking.is_tipped_in(add.to, before.bench, stage) }
+    proof stocktaking.addition_is_accounted_for(step, food, before.bench, stage)
   }
 
   if step is :pour(pour) { stage.bench.pour(pour.from, pour.to) }

@@ -52,7 +52,7 @@ test "a cook who is still waiting when the night ends does no more steps" {
 
 fn solids(food: Mixture) -> F64 { food.makeup.weight() - food.makeup.water }
 
-// The claims add up the solids, and this adds up the water too.
+// The claims follow the water a step at a time, and this adds it up over a whole method.
 test "the vessels hold just what left the pantry, less the water that has gone" (
   steps: List<Step>,
   who: u8,

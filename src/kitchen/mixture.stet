@@ -36,8 +36,8 @@ pub spec fn Makeup.grams_of(self, solid: Solid) -> F64 {
   }
 }
 
-// No part is negative, so what weighs nothing has nothing in it. The proofs don't follow water
-// through the physics, and so can't rule out that it's NaN.
+// No part is negative, so what weighs nothing has nothing in it. The proofs put no bounds on the
+// heat, and so can't rule out that it makes the water NaN.
 pub spec fn Makeup.is_real(self) -> Bool {
   not (@water < 0.0)
     and @flour >= 0.0
@@ -49,6 +49,9 @@ pub spec fn Makeup.is_real(self) -> Bool {
     and @salt >= 0.0
     and @leaven >= 0.0
 }
+
+// Water that was NaN would stay so, and panic when it's read.
+pub spec fn is_no_more(water: F64, than: F64) -> Bool { water.is_nan() or water <= than }
 
 pub table one_gram_of(ingredient: Ingredient) -> Makeup {
   :flour         => Makeup { water: 0.12, flour: 0.88 }
@@ -82,7 +85,11 @@ pub fn Makeup.weight(self) -> F64 {
 }
 
 // In joules for each degree.
-pub fn Makeup.heat_capacity(self) -> F64 { 4.2 * @water + 1.8 * (@weight() - @water) }
+pub fn Makeup.heat_capacity(self) -> F64 {
+  claim if @is_real() { not (result < 0.0) }
+
+  4.2 * @water + 1.8 * (@weight() - @water)
+}
 
 // What has been done to the food. Each is an amount and not a share, so mixing adds them up.
 pub data Texture {
@@ -125,9 +132,15 @@ pub data Mixture {
   crust: F64 = 0.0,    // From 0 up to 1, as an oven dries the top.
 }
 
+// A much thicker crust would turn evaporation backward. The limit leaves room for rounding.
+pub spec fn Mixture.is_real(self) -> Bool {
+  @makeup.is_real() and not (@crust < 0.0 or @crust > 1.5)
+}
+
 pub fn Mixture.of(ingredient: Ingredient, grams: F64) -> Mixture {
+  claim if 0.0 <= grams <= 2e6 { result.makeup.water == one_gram_of(ingredient).water * grams }
   claim if 0.0 <= grams <= 2e6 {
-    result.makeup.is_real() and every solid: Solid {
+    result.is_real() and every solid: Solid {
       result.makeup.grams_of(solid) == one_gram_of(ingredient).grams_of(solid) * grams
     }
   }
@@ -138,7 +151,7 @@ pub fn Mixture.of(ingredient: Ingredient, grams: F64) -> Mixture {
 
 pub fn Mixture.is_empty(self) -> Bool {
   claim if result and @makeup.is_real() {
-    every solid: Solid { @makeup.grams_of(solid) == 0.0 }
+    @makeup.water == 0.0 and every solid: Solid { @makeup.grams_of(solid) == 0.0 }
   }
 
   @makeup.weight() == 0.0
@@ -146,8 +159,12 @@ pub fn Mixture.is_empty(self) -> Bool {
 
 // Both mixtures in one vessel, not yet stirred.
 pub fn Mixture.plus(self, other: Mixture) -> Mixture {
-  claim if @makeup.is_real() and other.makeup.is_real() {
-    result.makeup.is_real() and every solid: Solid {
+  claim if @is_real() and other.is_real() {
+    is_no_more(result.makeup.water, @makeup.water + other.makeup.water)
+  }
+
+  claim if @is_real() and other.is_real() {
+    result.is_real() and every solid: Solid {
       result.makeup.grams_of(solid) == @makeup.grams_of(solid) + other.makeup.grams_of(solid)
     }
   }
@@ -160,6 +177,12 @@ pub fn Mixture.plus(self, other: Mixture) -> Mixture {
     identical(makeup.grams_of(solid), @makeup.grams_of(solid) + other.makeup.grams_of(solid) * 1.0)
   } by {
     cases solid
+  }
+
+  prove every a: F64 {
+    every b: F64 {
+      if a >= 0.0 and b >= 0.0 { a + b * 1.0 == a + b }
+    }
   }
 
   heat = @celsius * @makeup.heat_capacity() + other.celsius * other.makeup.heat_capacity()

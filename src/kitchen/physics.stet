@@ -1,6 +1,6 @@
 // How a mixture's heat, water and texture change in a few seconds. The numbers are chosen so that
 // cooking takes about as long as it really does, and goes wrong in the familiar ways.
-import ./mixture { Makeup, Mixture, room_celsius, share }
+import ./mixture { Makeup, Mixture, is_no_more, room_celsius, share }
 
 pub const tick_seconds = 3
 
@@ -17,6 +17,8 @@ pub data Cookware {
   absorbs: F64 = 1.0,
 }
 
+pub spec fn Cookware.is_real(self) -> Bool { not (@area < 0.0 or @heat_capacity < 0.0) }
+
 pub data Conditions {
   place: Place = :counter,
   beating: F64 = 0.0,  // A spoon is 1, and only more than that beats in air.
@@ -25,8 +27,12 @@ pub data Conditions {
 
 // Lets one tick pass.
 pub fn advance(edit food: Mixture, cookware: Cookware, conditions: Conditions) {
+  // Cooking can take away water, and changes nothing else that the food is made of.
   claim identical(food.makeup, Makeup { ..old food.makeup, water: food.makeup.water })
-  claim if (old food).makeup.is_real() { food.makeup.is_real() }
+  claim if (old food).is_real() { food.is_real() }
+  claim if (old food).is_real() and cookware.is_real() {
+    is_no_more(food.makeup.water, old food.makeup.water)
+  }
 
   if food.is_empty() { return }
 
@@ -43,6 +49,8 @@ pub fn advance(edit food: Mixture, cookware: Cookware, conditions: Conditions) {
 // The part of what's left that changes in one tick, at this rate a second. Rates are written as
 // the distance past a threshold, so a negative one means that nothing happens.
 fn progress(rate: F64) -> F64 {
+  claim not (result < 0.0 or result > 1.0)
+
   if rate > 0.0 { rate * tick / (1.0 + rate * tick) } else { 0.0 }
 }
 
@@ -64,6 +72,9 @@ fn exchange_heat(edit food: Mixture, cookware: Cookware, conditions: Conditions)
 // nothing browns in a pan until it's nearly dry.
 fn evaporate(edit food: Mixture, cookware: Cookware, is_covered: Bool) {
   claim old food.makeup.water < 0.0 or not (food.makeup.water < 0.0)
+  claim if (old food).is_real() and cookware.is_real() {
+    is_no_more(food.makeup.water, old food.makeup.water)
+  }
 
   water = food.makeup.water
   if water == 0.0 or food.celsius <= room_celsius { return }
@@ -76,6 +87,13 @@ fn evaporate(edit food: Mixture, cookware: Cookware, is_covered: Bool) {
   openness = if is_covered { 0.1 } else { 1.0 - 0.6 * food.crust }
   steamed = 1.6 * cookware.area * warmth * openness * share(water, water + 0.3 * solids) * tick
   vapor = min(boiled + steamed, water)
+  prove if food.is_real() and cookware.is_real() { not (vapor < 0.0) } by {
+    prove not (heat_capacity < 0.0)
+    prove not (boiled < 0.0)
+    prove not (warmth < 0.0)
+    prove not (openness < 0.0)
+    prove not (steamed < 0.0)
+  }
 
   // Most of the steam under a lid drips back, though its heat is gone.
   food.makeup.water -= if is_covered { 0.4 * vapor } else { vapor }
@@ -150,6 +168,10 @@ fn rise(edit food: Mixture) {
 }
 
 fn brown(edit food: Mixture, cookware: Cookware, place: Place) {
+  claim if not (old food.crust < 0.0 or old food.crust > 1.5) {
+    not (food.crust < 0.0 or food.crust > 1.5)
+  }
+
   var surface = food.celsius
   if place is :oven(celsius) {
     food.crust += (1.0 - food.crust) * progress(cookware.absorbs * (celsius - 100.0) / 56_000.0)

@@ -2,12 +2,12 @@
 part rounding
 
 import ./bench { Bench }
-import ./cooking { Stage }
+import ./cooking { Added, Stage }
 import ./method { Step, Vessel }
-import ./mixture { Makeup, Solid }
+import ./mixture { Makeup, Mixture, Solid, is_no_more }
 
 pub spec fn is_real(now: Bench) -> Bool {
-  every vessel: Vessel { now.contents(vessel).makeup.is_real() }
+  every vessel: Vessel { now.contents(vessel).is_real() }
 }
 
 pub spec fn grams_in(now: Bench, vessel: Vessel, solid: Solid) -> F64 {
@@ -20,6 +20,14 @@ pub spec fn has_same_solids(before: Bench, after: Bench) -> Bool {
       Makeup { ..after.contents(vessel).makeup, water: 0.0 },
       Makeup { ..before.contents(vessel).makeup, water: 0.0 },
     )
+  }
+}
+
+pub spec fn water_in(now: Bench, vessel: Vessel) -> F64 { now.contents(vessel).makeup.water }
+
+pub spec fn gains_no_water(before: Bench, after: Bench) -> Bool {
+  every vessel: Vessel {
+    is_no_more(water_in(after, vessel), water_in(before, vessel))
   }
 }
 
@@ -74,7 +82,7 @@ pub spec fn moves_solids(step: Step, before: Bench, after: Stage) -> Bool {
   }
 }
 
-pub spec fn is_tipped_in(to: Vessel, before: Bench, after: Stage) -> Bool {
+spec fn is_tipped_in(to: Vessel, before: Bench, after: Stage) -> Bool {
   every vessel: Vessel {
     every solid: Solid {
       had = grams_in(before, vessel, solid)
@@ -90,6 +98,69 @@ pub spec fn is_poured(from: Vessel, to: Vessel, before: Bench, after: Bench) -> 
       left = if vessel == from { 0.0 } else { grams_in(before, vessel, solid) }
       grams_in(after, vessel, solid)
         == if vessel == to { left + grams_in(before, from, solid) } else { left }
+    }
+  }
+}
+
+// No vessel has more water than it had before the step, and any that the step tipped in.
+pub spec fn makes_no_water(step: Step, before: Bench, after: Stage) -> Bool {
+  match (step, after.added) {
+    (:add(add), some(added)) => gains_water(add.to, water_of(added), before, after.bench)
+    (:pour(pour), _) => moves_water(pour.from, pour.to, before, after.bench)
+    else => gains_no_water(before, after.bench)
+  }
+}
+
+spec fn water_of(added: Added) -> F64 {
+  mixture.one_gram_of(added.ingredient).water * (F64(added.weight) / 1000.0)
+}
+
+pub spec fn gains(to: Vessel, food: Mixture, before: Bench, after: Bench) -> Bool {
+  gains_water(to, food.makeup.water, before, after) and every vessel: Vessel {
+    every solid: Solid {
+      had = grams_in(before, vessel, solid)
+      grams_in(after, vessel, solid)
+        == if vessel == to { had + food.makeup.grams_of(solid) } else { had }
+    }
+  }
+}
+
+spec fn gains_water(to: Vessel, grams: F64, before: Bench, after: Bench) -> Bool {
+  every vessel: Vessel {
+    had = water_in(before, vessel)
+    is_no_more(water_in(after, vessel), if vessel == to { had + grams } else { had })
+  }
+}
+
+pub spec fn moves_water(from: Vessel, to: Vessel, before: Bench, after: Bench) -> Bool {
+  every vessel: Vessel {
+    left = if vessel == from { 0.0 } else { water_in(before, vessel) }
+    is_no_more(
+      water_in(after, vessel),
+      if vessel == to { left + water_in(before, from) } else { left },
+    )
+  }
+}
+
+pub proof fn addition_is_accounted_for(step: Step, food: Mixture, before: Bench, after: Stage) {
+  require after.added is some(added) and food.makeup.water == water_of(added)
+  require every solid: Solid { food.makeup.grams_of(solid) == taken(after, solid) }
+  claim if is_real(before) and step is :add(add) and gains(add.to, food, before, after.bench) {
+    moves_solids(step, before, after) and makes_no_water(step, before, after)
+  }
+
+  // Equal floats may be 0 and -0, so the prover has to be shown that they add alike.
+  prove every had: F64 {
+    every solid: Solid {
+      if had >= 0.0 {
+        had + food.makeup.grams_of(solid) == had + taken(after, solid)
+      }
+    }
+  }
+
+  if after.added is some(added) {
+    prove every had: F64 {
+      (had + food.makeup.water).is_nan() or had + food.makeup.water == had + water_of(added)
     }
   }
 }
