@@ -176,6 +176,11 @@ fn Bench.run_oven(edit self, kitchen: Kitchen) {
 }
 
 fn Bench.conditions(self, step: Step, kitchen: Kitchen) -> Conditions {
+  // Only a kitchen with a mixer beats faster than a hand whisk, and a lid goes on only if the step
+  // calls for one.
+  claim (result.beating > 2.0) == (step is :whisk(_) and kitchen.equipment.has(:mixer))
+  claim result.is_covered == (step is :heat(heat) and heat.covered)
+
   match step {
     :add(_) | :pour(_) | :rest(_) | :preheat(_) => Conditions {}
     :stir(_) => Conditions { beating: 1.0 }

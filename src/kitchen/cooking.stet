@@ -102,7 +102,8 @@ pub fn resume(steps: [Step], cook: Cook, pantry: Pantry, bench: Bench) -> Attemp
   // A cook stops early only for want of equipment or of time.
   claim match result.ending {
     :served => result.stages.size == steps.size + 1
-    :lacked(_) => result.stages.size <= steps.size
+    :lacked(piece) => result.stages.size <= steps.size
+      and not cook.kitchen.equipment.has(piece)
       and not is_equipped(cook.kitchen, steps[result.stages.size - 1])
     :out_of_time => result.stages.size >= 2 and result.last_bench().seconds == 4 * 60 * 60
   }
@@ -143,6 +144,7 @@ pub fn resume(steps: [Step], cook: Cook, pantry: Pantry, bench: Bench) -> Attemp
 
 fn lacking(kitchen: Kitchen, step: Step) -> Equipment? {
   claim (result is none) == is_equipped(kitchen, step)
+  claim if result is some(piece) { not kitchen.equipment.has(piece) }
 
   Equipment.all.first_where(piece => step.needs(piece) and not kitchen.equipment.has(piece))
 }

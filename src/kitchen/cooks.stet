@@ -54,6 +54,22 @@ pub data Cook is Json { name: Text, about: Text, kitchen: Kitchen, habits: Habit
 
 // What the cook measures out when a step asks for `portion`.
 pub fn Cook.measure(self, portion: Portion) -> Milligrams {
+  // Scales weigh exactly. Without them, grams are twice as far out as the cook's cups are.
+  claim if portion.unit is :g {
+    guess: Int = match portion.ingredient.form {
+      :dry => 100 + 2 * @habits.dry_error_percent
+      :wet => 100 + 2 * @habits.wet_error_percent
+      :firm => 100
+    }
+
+    result
+      == if @kitchen.equipment.has(:scales) {
+        Int(portion.weight())
+      } else {
+        portion.weight() * guess / 100
+      }
+  }
+
   habit: Int = match portion.ingredient.form {
     :dry => @habits.dry_error_percent
     :wet => @habits.wet_error_percent
