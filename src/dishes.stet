@@ -88,9 +88,23 @@ pub fn Miss.applies_to(self, food: Mixture) -> Bool {
   if @is_high { reading > @target.high } else { reading < @target.low }
 }
 
+// The claims' own version of `applies_to`, so that a slip in that is caught.
+pub spec fn Miss.is_true_of(self, food: Mixture) -> Bool {
+  reading = food.reading(@target.quality)
+  not (@target.low <= reading <= @target.high) and @is_high == (@target.high < reading)
+}
+
 pub fn misses(aims: [Target], served: Mixture) -> List<Miss> {
   claim result.is_empty()
     == every target in aims { target.low <= served.reading(target.quality) <= target.high }
+
+  // Each target that's missed has a miss, on the side that the reading is, and there are no others.
+  claim every miss: Miss {
+    result.has(miss) == (aims.has(miss.target) and miss.is_true_of(served))
+  }
+
+  claim result.size
+    == aims.count(target => not (target.low <= served.reading(target.quality) <= target.high))
 
   aims.filter_map(target => {
     reading = served.reading(target.quality)

@@ -32,6 +32,17 @@ pub spec fn is_success(dish: Dish, written: Method, attempt: Attempt) -> Bool {
   }
 }
 
+// Whether this really went wrong in the attempt.
+pub spec fn has_fault(dish: Dish, written: Method, attempt: Attempt, fault: Fault) -> Bool {
+  match fault {
+    :missed(miss) => attempt.ending is :served
+      and dishes.targets(dish).has(miss.target)
+      and miss.is_true_of(attempt.last_bench().contents(written.serve))
+    :lacked(piece) => attempt.ending == :lacked(piece)
+    :out_of_time => attempt.ending is :out_of_time
+  }
+}
+
 // A cook is blamed only at a step before which the dish could still be saved, and after which it
 // never could. The method is blamed only if it couldn't be saved at any step.
 pub spec fn is_fair(failure: Failure, outcomes: [Mixture?]) -> Bool {
@@ -79,6 +90,21 @@ pub fn failures(dish: Dish, written: Method, attempt: Attempt, trials: [Trial]) 
 
   claim every failure in result {
     if failure.fault is :missed(miss) { dishes.targets(dish).has(miss.target) }
+  }
+
+  // Whatever went wrong has a failure, and nothing else does.
+  claim every failure in result { has_fault(dish, written, attempt, failure.fault) }
+  claim every fault: Fault {
+    if has_fault(dish, written, attempt, fault) {
+      any failure in result { failure.fault == fault }
+    }
+  }
+
+  // Missing equipment is blamed on the kitchen, at the step where the cook stopped.
+  claim every failure in result {
+    if failure.fault is :lacked(_) {
+      failure.step == attempt.stages.size and failure.reason is :quirk
+    }
   }
 
   begun = attempt.stages.size - 1

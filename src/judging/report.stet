@@ -5,7 +5,7 @@ import /src/kitchen/cooking
 import /src/kitchen/cooks { Cook }
 import /src/kitchen/method { Method }
 import /src/kitchen/mixture { Mixture, Quality, Reading }
-import ./blame
+import ./blame { Failure }
 import ./repairing { Trial }
 import ./wording
 
@@ -51,7 +51,7 @@ pub spec fn is_result_of(own: Result, dish: Dish, written: Method, cook: Cook) -
     and every finding in own.failures { 1 <= finding.step <= written.steps.size }
 }
 
-// Each finding has the step and the cause that blame.stet gave its problem.
+// The findings are all the failures that blame.stet found, and no others.
 spec fn passes_on_blame(
   own: Result,
   dish: Dish,
@@ -60,14 +60,21 @@ spec fn passes_on_blame(
   trials: [Trial],
 ) -> Bool {
   attempt = cooking.follow(written, cook)
-  every finding in own.failures {
-    any failure in blame.failures(dish, written, attempt, trials) {
-      finding.problem
-          == wording.problem(failure.fault, attempt.last_bench().contents(written.serve))
-        and finding.step == failure.step
-        and (finding.cause is :kitchen) == (failure.reason is :quirk)
+  food = attempt.last_bench().contents(written.serve)
+  failures = blame.failures(dish, written, attempt, trials)
+  own.failures.size == failures.size
+    and every finding in own.failures {
+      any failure in failures { tells_of(finding, failure, food) }
     }
-  }
+    and every failure in failures {
+      any finding in own.failures { tells_of(finding, failure, food) }
+    }
+}
+
+spec fn tells_of(finding: Finding, failure: Failure, food: Mixture) -> Bool {
+  finding.problem == wording.problem(failure.fault, food)
+    and finding.step == failure.step
+    and (finding.cause is :kitchen) == (failure.reason is :quirk)
 }
 
 fn result_for(dish: Dish, written: Method, cook: Cook, trials: [Trial]) -> Result {
