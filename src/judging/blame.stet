@@ -43,15 +43,28 @@ pub spec fn has_fault(dish: Dish, written: Method, attempt: Attempt, fault: Faul
   }
 }
 
+// Whether the test kitchen, taking over after `done` steps, serves the dish without the fault. This
+// doesn't call `takeovers` or `avoids`, so that a slip in either is caught.
+spec fn can_be_saved(fault: Fault, written: Method, stages: [Stage], done: Int) -> Bool {
+  if done < 0 or done >= min(stages.size, written.steps.size) { return false }
+  rest =
+    cooking.resume(written.steps[done..], test_kitchen, stages[done].pantry, stages[done].bench)
+  rest.ending is :served
+    and not (fault is :missed(miss) and miss.is_true_of(rest.last_bench().contents(written.serve)))
+}
+
 // A cook is blamed only at a step before which the dish could still be saved, and after which it
-// never could. The method is blamed only if it couldn't be saved at any step.
-pub spec fn is_fair(failure: Failure, outcomes: [Mixture?]) -> Bool {
+// never could. The method is blamed only if it couldn't be saved at any step that the cook began.
+pub spec fn is_fair(failure: Failure, written: Method, stages: [Stage]) -> Bool {
+  begun = stages.size - 1
   if failure.reason is :quirk {
-    1 <= failure.step <= outcomes.size
-      and avoids(outcomes[failure.step - 1], failure.fault)
-      and every later in failure.step..outcomes.size { not avoids(outcomes[later], failure.fault) }
+    1 <= failure.step <= begun
+      and can_be_saved(failure.fault, written, stages, failure.step - 1)
+      and every done in failure.step..begun {
+        not can_be_saved(failure.fault, written, stages, done)
+      }
   } else {
-    every outcome in outcomes { not avoids(outcome, failure.fault) }
+    every done in 0..begun { not can_be_saved(failure.fault, written, stages, done) }
   }
 }
 
@@ -81,7 +94,7 @@ pub fn failures(dish: Dish, written: Method, attempt: Attempt, trials: [Trial]) 
   claim result.is_empty() == is_success(dish, written, attempt)
   claim every failure in result { 1 <= failure.step <= written.steps.size }
   claim every failure in result {
-    failure.fault is :lacked(_) or is_fair(failure, takeovers(written, attempt.stages))
+    failure.fault is :lacked(_) or is_fair(failure, written, attempt.stages)
   }
 
   claim every failure in result {
@@ -136,8 +149,14 @@ pub proof fn working_method_is_not_blamed(dish: Dish, written: Method, cook: Coo
   if cooking.follow(written, cook) returns attempt
       and cooking.follow(written, test_kitchen) returns own {
     prove identical(attempt.stages[0], own.stages[0])
-    prove if attempt.stages.size > 1 and takeovers(written, attempt.stages) returns outcomes {
-      identical(outcomes[0], own.served(written.serve))
+    prove if repairing.misses_as_written(dish, written) is some([]) {
+      is_success(dish, written, own)
+    }
+
+    prove every fault: Fault {
+      if is_success(dish, written, own) and has_fault(dish, written, attempt, fault) {
+        can_be_saved(fault, written, attempt.stages, 0)
+      }
     }
   }
 }
@@ -189,10 +208,10 @@ fn repairs(trial: Trial, fault: Fault) -> Bool {
 // For each step that the cook began, what the test kitchen serves if it takes over just before it.
 fn takeovers(written: Method, stages: [Stage]) -> List<Mixture?> {
   claim result.size == stages.size - 1
-  claim if stages.size > 1 {
+  claim result.size <= written.steps.size + 1 and every done, outcome in result {
     identical(
-      result[0],
-      cooking.resume(written.steps, test_kitchen, stages[0].pantry, stages[0].bench)
+      outcome,
+      cooking.resume(written.steps[done..], test_kitchen, stages[done].pantry, stages[done].bench)
         .served(written.serve),
     )
   }
@@ -215,6 +234,8 @@ fn last_chance(outcomes: [Mixture?], fault: Fault) -> Int? {
 }
 
 fn avoids(outcome: Mixture?, fault: Fault) -> Bool {
+  claim result == (outcome is some(food) and not (fault is :missed(miss) and miss.is_true_of(food)))
+
   served = outcome else return false
   not (fault is :missed(miss) and miss.applies_to(served))
 }
