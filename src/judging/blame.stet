@@ -68,9 +68,14 @@ pub spec fn is_fair(failure: Failure, written: Method, stages: [Stage]) -> Bool 
   }
 }
 
+// The claims' own version of `repairs`.
+spec fn is_rid_of(trial: Trial, fault: Fault) -> Bool {
+  every miss in trial.misses { fault != :missed(miss) }
+}
+
 spec fn is_best_repair(trial: Trial, fault: Fault, trials: [Trial]) -> Bool {
-  repairs(trial, fault) and every other in trials {
-    if repairs(other, fault) { trial.misses.size <= other.misses.size }
+  is_rid_of(trial, fault) and every other in trials {
+    if is_rid_of(other, fault) { trial.misses.size <= other.misses.size }
   }
 }
 
@@ -83,7 +88,7 @@ spec fn names_best_repair(failure: Failure, trials: [Trial]) -> Bool {
         and is_best_repair(best, failure.fault, trials)
     }
   } else {
-    every trial in trials { not repairs(trial, failure.fault) }
+    every trial in trials { not is_rid_of(trial, failure.fault) }
   }
 }
 
@@ -184,7 +189,7 @@ fn blame_method(seen: Failure, trials: [Trial]) -> Failure {
   claim result.fault == seen.fault
   claim if seen.repair is none { names_best_repair(result, trials) }
   claim identical(result, seen)
-    or any trial in trials { repairs(trial, seen.fault) and trial.step == result.step }
+    or any trial in trials { is_rid_of(trial, seen.fault) and trial.step == result.step }
 
   // Of equally good repairs, one at that step comes first, and then the earliest.
   claim every trial in trials {
@@ -202,6 +207,8 @@ fn blame_method(seen: Failure, trials: [Trial]) -> Failure {
 
 // Every trial was served, so any of them repairs running out of night.
 fn repairs(trial: Trial, fault: Fault) -> Bool {
+  claim result == is_rid_of(trial, fault)
+
   not (fault is :missed(miss) and trial.misses.has(miss))
 }
 

@@ -2,10 +2,10 @@
 import format
 import /src/dishes { Dish, Miss }
 import /src/kitchen/bench { Bench }
-import /src/kitchen/cooking
+import /src/kitchen/cooking { Attempt }
 import /src/kitchen/cooks { test_kitchen }
-import /src/kitchen/ingredients { Amount, Hundredths, Portion }
-import /src/kitchen/method { Add, Heat, Method, Minutes, Oven, Step, Tend, Tenths, Until }
+import /src/kitchen/ingredients { Amount, Hundredths, Ingredient, Portion }
+import /src/kitchen/method { Add, Heat, Method, Minutes, Oven, Step, Tend, Tenths, Until, Vessel }
 import /src/kitchen/mixture { Mixture }
 import /src/kitchen/pantry { Pantry }
 
@@ -23,6 +23,43 @@ pub table Factor | times: Int | over: Int {
 // The test kitchen did `changed` in place of `step`, which counts from 1, and served a dish with
 // these misses.
 pub data Trial { step: Int, changed: Step, misses: List<Miss> }
+
+// The step's amount in hundredths, or its set minutes in tenths.
+spec fn number_in(step: Step) -> Int? {
+  if step is :add(add) { return add.portion.value.amount.units }
+  if step.until() is some(:minutes(minutes)) { minutes.units } else { none }
+}
+
+// That number times the factor, rounded half up, if a step can have it.
+spec fn number_to_try(step: Step, factor: Factor) -> Int? {
+  twelfths = match factor {
+    :quarter => 3
+    :third => 4
+    :half => 6
+    :two_thirds => 8
+    :three_halves => 18
+    :double => 24
+    :triple => 36
+    :quadruple => 48
+  }
+
+  number = ((try number_in(step)) * twelfths + 6) / 12
+  most = if step is :add(_) { 200_000 } else { 2_400 }
+  if 1 <= number <= most { number } else { none }
+}
+
+spec fn differs_only_in_number(step: Step, changed: Step) -> Bool {
+  match (step, changed) {
+    (:add(was), :add(now)) => now.to == was.to
+      and now.portion.value.ingredient == was.portion.value.ingredient
+      and now.portion.value.unit == was.portion.value.unit
+    (:stir(was), :stir(now)) | (:whisk(was), :whisk(now)) | (:rest(was), :rest(now)) =>
+      now.vessel == was.vessel
+    (:heat(was), :heat(now)) => now == Heat { ..was, until: now.until }
+    (:preheat(was), :preheat(now)) | (:bake(was), :bake(now)) => now.celsius == was.celsius
+    else => false
+  }
+}
 
 // `had` is none if the method outlasts the night, and then any miss is a new one.
 spec fn is_harmless(trial: Trial, had: List<Miss>?) -> Bool {
@@ -73,6 +110,17 @@ pub fn harmless_trials(dish: Dish, written: Method) -> List<Trial> {
 fn run_trial(dish: Dish, written: Method, step: Int, factor: Factor) -> Trial? {
   claim if result is some(trial) { trial.step == step }
 
+  // Whenever the step can be changed and the test kitchen then serves a dish, that's a trial.
+  claim if scaled(written.steps[step - 1], factor) is some(other) {
+    stock = restocked(written.ingredients, written.steps[step - 1], other)
+    attempt =
+      cooking.resume(written.steps.with_item_at(step - 1, other), test_kitchen, stock, Bench {})
+    is_verdict_on(attempt, dish, written.serve, result?.misses)
+      and if result is some(trial) { trial.changed == other }
+  } else {
+    result is none
+  }
+
   changed = try scaled(written.steps[step - 1], factor)
   var steps: List<Step> = written.steps
   steps[step - 1] = changed
@@ -81,7 +129,19 @@ fn run_trial(dish: Dish, written: Method, step: Int, factor: Factor) -> Trial? {
   Trial { step, changed, misses: try misses_of(dish, served) }
 }
 
+// `misses` are those of what the attempt served, and none only if it served nothing.
+spec fn is_verdict_on(attempt: Attempt, dish: Dish, vessel: Vessel, misses: List<Miss>?) -> Bool {
+  if attempt.ending is :served {
+    misses is some(own)
+      and own == dishes.misses(dishes.targets(dish), attempt.last_bench().contents(vessel))
+  } else {
+    misses is none
+  }
+}
+
 pub fn misses_as_written(dish: Dish, written: Method) -> List<Miss>? {
+  claim is_verdict_on(cooking.follow(written, test_kitchen), dish, written.serve, result)
+
   misses_of(dish, cooking.follow(written, test_kitchen).served(written.serve))
 }
 
@@ -92,14 +152,32 @@ fn misses_of(dish: Dish, served: Mixture?) -> List<Miss>? {
 // The listed amount moves by as much as the step's. That's done by weight, since the list may use
 // other units, or spread the ingredient over several lines.
 fn restocked(listed: [Portion], step: Step, changed: Step) -> Pantry {
+  claim if differs_only_in_number(step, changed) {
+    every ingredient: Ingredient {
+      more = changed.calls_for(ingredient) - step.calls_for(ingredient)
+      result.stock(ingredient)
+        == max(listed.sum(portion => portion.weight_of(ingredient)) + more, 0)
+    }
+  }
+
   (:add(was), :add(now)) = (step, changed) else return Pantry(listed)
   var pantry = Pantry(listed + [now.portion.value])
+  prove every ingredient: Ingredient {
+    (listed + [now.portion.value]).sum(portion => portion.weight_of(ingredient))
+      == listed.sum(portion => portion.weight_of(ingredient)) + changed.calls_for(ingredient)
+  }
+
   _ = pantry.draw(was.portion.value.ingredient, was.portion.value.weight())
   pantry
 }
 
 // Returns none if the step has neither an amount nor set minutes, or can't have the new value.
 fn scaled(step: Step, factor: Factor) -> Step? {
+  claim (result is none) == (number_to_try(step, factor) is none)
+  claim if result is some(changed) {
+    number_in(changed) == number_to_try(step, factor) and differs_only_in_number(step, changed)
+  }
+
   match step {
     :add(add) => {
       portion = add.portion.value

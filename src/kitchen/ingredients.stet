@@ -46,9 +46,14 @@ pub fn Portion.weight(self) -> Milligrams {
   @amount.units * tenths_of_a_gram
 }
 
+pub spec fn Portion.weight_of(self, ingredient: Ingredient) -> Int {
+  if @ingredient == ingredient { @weight() } else { 0 }
+}
+
 // How many milligrams of `ingredient` the portions come to. A list may name an ingredient twice.
 pub fn total(portions: [Portion], ingredient: Ingredient) -> Int {
   claim result >= 0
+  claim result == portions.sum(portion => portion.weight_of(ingredient))
 
   portions.sum(portion => if portion.ingredient == ingredient { portion.weight() } else { 0 })
 }

@@ -2,7 +2,7 @@
 import format
 import json { Json }
 import ./cooks { Equipment }
-import ./ingredients { Portion }
+import ./ingredients { Ingredient, Portion }
 import ./mixture { Quality }
 
 pub const max_steps = 30
@@ -100,6 +100,11 @@ pub fn Step.until(self) -> Until? {
     :heat(heat) => heat.until
     :preheat(oven) | :bake(oven) => oven.until
   }
+}
+
+// How many milligrams of the ingredient the step calls for.
+pub spec fn Step.calls_for(self, ingredient: Ingredient) -> Int {
+  if self is :add(add) { add.portion.value.weight_of(ingredient) } else { 0 }
 }
 
 // Whether a cook can't do the step without `piece`.

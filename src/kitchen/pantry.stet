@@ -9,13 +9,23 @@ pub fn Pantry.new(listed: [Portion]) -> Pantry {
     result.left(ingredient) == ingredients.total(listed, ingredient)
   }
 
+  claim every ingredient: Ingredient {
+    result.stock(ingredient) == listed.sum(portion => portion.weight_of(ingredient))
+  }
+
   Pantry { listed, taken: Map() }
 }
 
 pub fn Pantry.left(self, ingredient: Ingredient) -> Int {
   claim result >= 0
+  claim result == @stock(ingredient)
 
   ingredients.total(@listed, ingredient) - (@taken.get(ingredient) else 0)
+}
+
+// What's left, by a sum that can't overflow, for a claim about a list of any size.
+pub spec fn Pantry.stock(self, ingredient: Ingredient) -> Int {
+  @listed.sum(portion => portion.weight_of(ingredient)) - (@taken.get(ingredient) else 0)
 }
 
 // Returns what the cook gets, which is less than they wanted if the box runs out.
