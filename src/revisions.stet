@@ -39,6 +39,10 @@ fn hand_in(caller: SignedIn<Text>, request: Request, id: Str, written: Method) -
 }
 
 fn check_method(dish: Dish, written: Method) {
+  claim succeeds
+    == (proofreading.can_be_followed(written)
+      and every line in written.ingredients { dishes.allowed(dish).has(line.ingredient) })
+
   allowed = dishes.allowed(dish)
   if written.ingredients.find_where(portion => not allowed.has(portion.ingredient)) is some(index) {
     refusal = error.new(422, "isn't one of this dish's ingredients", code: "not_for_dish")

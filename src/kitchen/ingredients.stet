@@ -54,6 +54,7 @@ pub spec fn Portion.weight_of(self, ingredient: Ingredient) -> Int {
 pub fn total(portions: [Portion], ingredient: Ingredient) -> Int {
   claim result >= 0
   claim result == portions.sum(portion => portion.weight_of(ingredient))
+  claim (result == 0) == every portion in portions { portion.ingredient != ingredient }
 
   portions.sum(portion => if portion.ingredient == ingredient { portion.weight() } else { 0 })
 }

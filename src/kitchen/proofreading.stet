@@ -1,6 +1,6 @@
 // Finds the slips that make a method impossible in any kitchen, so that no night is lost on one.
 import error
-import ./ingredients { Portion }
+import ./ingredients { Ingredient, Portion }
 import ./method { Method, Step, Vessel }
 
 pub table Slip      | message: error.Sentence {
@@ -16,10 +16,96 @@ pub table Slip      | message: error.Sentence {
 // `field` is a path in the method's JSON, such as "steps[2]".
 pub data Correction { field: Text, slip: Slip }
 
+// Whether the first `done` steps put something in the vessel, and didn't pour it out again.
+spec fn is_filled(vessel: Vessel, steps: [Step], done: Int) -> Bool {
+  if done < 1 or done > steps.size { return false }
+  match steps[done - 1] {
+    :add(add) if add.to == vessel => true
+    :pour(pour) if pour.to == vessel =>
+      is_filled(pour.from, steps, done - 1) or is_filled(vessel, steps, done - 1)
+    :pour(pour) if pour.from == vessel => false
+    else => is_filled(vessel, steps, done - 1)
+  }
+}
+
+// What each slip is. A step may have several.
+spec fn has_slip(written: Method, index: Int, slip: Slip) -> Bool {
+  step = written.steps.get(index) else return false
+  match (slip, step) {
+    (:not_listed, :add(add)) => every line in written.ingredients {
+      line.ingredient != add.portion.value.ingredient
+    }
+    (:more_than_listed, :add(add)) =>
+      not is_within_list(written, index + 1, add.portion.value.ingredient)
+    (:empty_vessel, :pour(pour)) => not is_filled(pour.from, written.steps, index)
+    (:empty_vessel, :stir(tend) | :whisk(tend) | :rest(tend)) =>
+      not is_filled(tend.vessel, written.steps, index)
+    (:empty_vessel, :heat(heat)) => not is_filled(heat.vessel, written.steps, index)
+    (:empty_vessel, :bake(_)) => not is_filled(:tin, written.steps, index)
+    (:same_vessel, :pour(pour)) => pour.from == pour.to
+    (:not_a_pan, :heat(heat)) => heat.vessel is :bowl | :small_bowl | :tin
+    (:stirred_under_lid, :heat(heat)) => heat.stirring and heat.covered
+    (:wrong_sign, :preheat(oven)) =>
+      oven.until is :celsius(_) or (oven.until is :sign(sign) and sign is not :oven_ready)
+    else => false
+  }
+}
+
+// Whether the first `done` steps call for no more of the ingredient than is listed.
+spec fn is_within_list(written: Method, done: Int, ingredient: Ingredient) -> Bool {
+  require 0 <= done <= written.steps.size
+
+  written.steps[..done].sum(step => step.calls_for(ingredient))
+    <= written.ingredients.sum(line => line.weight_of(ingredient))
+}
+
+spec fn is_sound_until(written: Method, done: Int) -> Bool {
+  every index in 0..done {
+    every slip: Slip { not has_slip(written, index, slip) }
+  }
+}
+
+pub spec fn can_be_followed(written: Method) -> Bool {
+  is_sound_until(written, written.steps.size)
+    and is_filled(written.serve, written.steps, written.steps.size)
+}
+
 // Returns the first slip, if there is one.
 pub fn proofread(written: Method) -> Correction? {
+  claim (result is none) == can_be_followed(written)
+
+  // A refusal names the first place that has a slip, and one that it really has.
+  claim if result is some(found) {
+    if is_sound_until(written, written.steps.size) {
+      found.field == "serve" and found.slip is :empty_vessel
+    } else {
+      any index in 0..written.steps.size {
+        found.field == "steps[{index}]"
+          and has_slip(written, index, found.slip)
+          and is_sound_until(written, index)
+      }
+    }
+  }
+
+  // A method that's accepted lists enough of everything for all of its steps.
+  claim if result is none {
+    every ingredient: Ingredient { is_within_list(written, written.steps.size, ingredient) }
+  }
+
   var added = List<Portion>(), filled = Set<Vessel>()
   for index, step in written.steps {
+    invariant is_sound_until(written, index)
+    invariant every vessel: Vessel {
+      filled.has(vessel) == is_filled(vessel, written.steps, index)
+    }
+
+    invariant every ingredient: Ingredient {
+      added.sum(line => line.weight_of(ingredient))
+        == written.steps[..index].sum(earlier => earlier.calls_for(ingredient))
+    }
+
+    invariant every ingredient: Ingredient { is_within_list(written, index, ingredient) }
+
     if step is :add(add) { added.push(add.portion.value) }
     if slip_in(step, filled, added, written.ingredients) is some(slip) {
       return Correction { field: "steps[{index}]", slip }
