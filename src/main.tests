@@ -5,7 +5,9 @@ import tasks
 import time
 import server/access_test { Customer }
 import server/request_search
-import server/scenarios { Reply, TestClient, anonymous, as_user, day, kill, start, wait }
+import server/scenarios {
+  Reply, TestClient, anonymous, as_user, day, kill, start, stored_rows, wait,
+}
 import server/two_worlds
 import ./cookbook
 import ./kitchen/method { Method }
@@ -237,6 +239,30 @@ test "whatever fails in the night, each revision gets its results" with scenario
         () => ann.get("{recipe}/revisions/{number}").json_at("results") != "null",
       )
     }
+  })
+}
+
+test "a revision whose job is queued goes on waiting, through a week's outage, until it's cooked"
+    with scenarios {
+  with_short_days(() => {
+    ann = sign_up("ann")
+    recipe = start_rice(ann)
+    night = time.parse(hand_in(ann, recipe, dry_rice).text_at("night")) else panic("that's a time")
+    booked = stored_rows("waiting")
+
+    // The disk is too slow to save more than the job before the crash.
+    scenarios.set_disk_fault(:slow(2s))
+    wait(night - Clock.now() + 1s)
+    kill()
+    scenarios.set_disk_fault(:ok)
+    expect stored_rows("waiting").size == 1 and stored_rows("waiting") != booked
+    expect stored_rows("reports").is_empty()
+
+    wait(day * 7)
+    start([])
+    wait(1m)
+    expect log_in("ann").get("{recipe}/revisions/1").int_at("results.size") == 12
+    expect stored_rows("waiting").is_empty()
   })
 }
 

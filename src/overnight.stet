@@ -11,6 +11,10 @@ import ./access
 import ./judging/report { Report }
 import ./state { database, RevisionKey, State }
 
+// A revision stays in `waiting` until its report is filed. So if the queue gives up on its job, as
+// it does after three days of failures, the revision is sent again.
+const resend_after = 96h
+
 data Trial { editor: Text, recipe: Text, number: Int }
 Trial is Json { is_saved = true }
 
@@ -31,7 +35,7 @@ pub fn add_work(edit router: http.Router<Text>) {
       state => state.waiting.times(it => it.night),
       (state, tx, key) => {
         tx.act_for(operator, key.0)
-        state.waiting.remove(key)
+        _ = state.waiting.update(key, due => { due = tx.now + resend_after })
         Trials {}.add(edit tx, key.0, Trial { editor: key.0, recipe: key.1, number: key.2 })
       },
     ),
@@ -60,9 +64,11 @@ fn cook(operator: Operator, trial: Trial) -> Report? {
   results
 }
 
-// The recipe may have been deleted while it was being cooked.
+// The recipe may have been deleted while it was being cooked, or a second job for the revision may
+// have finished first. A job that an earlier release queued has no row in `waiting`.
 fn file(edit state: State, trial: Trial, results: Report) {
-  if state.revisions.has(trial.key()) {
+  if state.revisions.has(trial.key()) and not state.reports.has(trial.key()) {
     state.reports.insert(trial.key(), Private(trial.editor, results))
+    state.waiting.remove(trial.key())
   }
 }

@@ -33,7 +33,7 @@ pub Nights is store.Indexes<RevisionKey, Moment> {
 pub type State {
   pub recipes: store.Table<RecipeKey, Private<Recipe>> = store.Table(),
   pub revisions: store.Table<RevisionKey, Private<Revision>> = store.Table(),
-  // The revisions whose night hasn't come yet.
+  // The revisions that have no report yet, and when each is next sent to the cooks.
   pub waiting: store.Table<RevisionKey, Moment, store.InMemory, Nights> = store.Table(),
   pub reports: store.Table<RevisionKey, Private<Report>> = store.Table(),
 }
@@ -101,6 +101,16 @@ pub State is saved_state.Stored {
     kept_is_booked =
       tx.keeps_rule("a new revision waits for a night, and a removed one leaves nothing", is_booked)
     proved require kept_is_booked
+
+    is_seen_through = waiting.all_changes(before.waiting, (key, was, now) => match (was, now) {
+      (none, _) => revisions.has(key) and not before.revisions.has(key)
+      (_, none) => reports.has(key) or not revisions.has(key)
+      else => true
+    }) and reports.all_changes(before.reports, (key, _, _) => not waiting.has(key))
+
+    kept_is_seen_through =
+      tx.keeps_rule("a revision waits until it has a report, and no longer", is_seen_through)
+    proved require kept_is_seen_through
 
     tx.guard_rule(
       "an editor's revisions are within the quota",

@@ -27,6 +27,7 @@ fn add_revision(edit state: State, owner: Str, number: Int, dish: Dish = :rice) 
 
 fn add_report(edit state: State, owner: Str, number: Int, results: List<report.Result> = []) {
   state.reports.put((owner, "0", number), Private(owner, Report { results }))
+  state.waiting.remove((owner, "0", number))
 }
 
 test "an editor can change only their own recipes" {
@@ -68,6 +69,17 @@ test "a new revision has to be waiting for a night" {
   })
 }
 
+test "a revision stops waiting only with its report, and never waits again" {
+  expect not is_allowed("ann", state => state.waiting.remove(("ann", "0", 2)))
+  expect not is_allowed("ann", state => state.waiting.put(("ann", "0", each(1, 3)), Moment.epoch()))
+  expect not is_allowed("ann", state => {
+    add_report(edit state, "ann", 2)
+    state.waiting.put(("ann", "0", 2), Moment.epoch())
+  })
+
+  expect is_allowed("ann", state => state.waiting.put(("ann", "0", 2), Moment.epoch() + 24h))
+}
+
 test "a removed revision leaves neither a report nor a night behind" {
   expect not is_allowed("ann", state => {
     state.remove_recipe(("ann", "0"))
@@ -88,13 +100,13 @@ test "a removed editor's rows are deleted, and nobody else's are" {
   var state = State {}, tx = saved_state.fake_tx("ann", Moment.epoch())
   for owner in ["ann", "bo"] {
     add_recipe(edit state, owner, 0)
-    add_revision(edit state, owner, 1)
+    for number in 1..=2 { add_revision(edit state, owner, number) }
     add_report(edit state, owner, 1)
   }
 
   state.remove_member(edit tx, "ann")
   expect state.recipes.all().keys() == [("bo", "0")]
-  expect state.revisions.all().keys() == [("bo", "0", 1)]
-  expect state.waiting.all().keys() == [("bo", "0", 1)]
+  expect state.revisions.all().keys() == [("bo", "0", 1), ("bo", "0", 2)]
+  expect state.waiting.all().keys() == [("bo", "0", 2)]
   expect state.reports.all().keys() == [("bo", "0", 1)]
 }

@@ -1,0 +1,28 @@
+import ./cookbook
+import ./state { Recipe, Revision }
+
+const first = Trial { editor: "ann", recipe: "0", number: 1 }
+const rice = cookbook.reliable(:rice)
+
+// As an earlier release left a revision whose job was queued, with no row in `waiting`.
+fn with_rice() -> State {
+  var state = State {}
+  state.recipes.put(("ann", "0"), Private("ann", Recipe { title: "Rice", dish: :rice }))
+  state.revisions.put(first.key(), Private("ann", Revision { method: rice, night: Moment.epoch() }))
+  state
+}
+
+test "the first job to finish files its report, and a second changes nothing" {
+  var state = with_rice()
+  results = report.try_out(:rice, rice)
+  file(edit state, first, results)
+  file(edit state, first, Report { results: [] })
+  expect state.reports.get(first.key()) == Private("ann", results)
+}
+
+test "nothing is filed for a recipe that was deleted meanwhile" {
+  var state = with_rice()
+  state.remove_recipe(("ann", "0"))
+  file(edit state, first, Report { results: [] })
+  expect not state.reports.has(first.key())
+}
