@@ -8,7 +8,7 @@ import server/jobs
 import server/private_rows { Private }
 import server/saved_state { Operator, Tx }
 import ./access
-import ./judging/report { Report }
+import ./judging/report { Tested }
 import ./state { database, RevisionKey, State }
 
 // A revision stays in `waiting` until its report is filed. So if the queue gives up on its job, as
@@ -48,27 +48,29 @@ pub fn add_work(edit router: http.Router<Text>) {
       :one_peer,
       job => cook(operator, job.value),
       (state, tx, trial, outcome) => {
-        results = outcome else return
+        tested = outcome else return
         tx.act_for(operator, trial.editor)
-        file(edit state, trial, results)
+        file(edit state, tx, trial, tested)
       },
     ),
   )
 }
 
 // Returns none if the recipe has been deleted.
-fn cook(operator: Operator, trial: Trial) -> Report? {
+fn cook(operator: Operator, trial: Trial) -> Tested? {
   (dish, written) = try access.for_the_cooks(operator, database.state(), trial.key())
-  results = cores.compute(() => report.try_out(dish, written))
-    else fail error.unavailable("the kitchens are busy")
-  results
+  tested =
+    cores.compute(() => Tested(dish, written)) else fail error.unavailable("the kitchens are busy")
+  tested
 }
 
 // The recipe may have been deleted while it was being cooked, or a second job for the revision may
 // have finished first. A job that an earlier release queued has no row in `waiting`.
-fn file(edit state: State, trial: Trial, results: Report) {
-  if state.revisions.has(trial.key()) and not state.reports.has(trial.key()) {
-    state.reports.insert(trial.key(), Private(trial.editor, results))
-    state.waiting.remove(trial.key())
-  }
+fn file(edit state: State, tx: Tx, trial: Trial, tested: Tested) {
+  (dish, written) = access.dish_and_method(state, access.writer_for(tx), trial.key()) else return
+  if state.reports.has(trial.key()) { return }
+  if dish != tested.dish or written != tested.method { panic("a revision never changes") }
+
+  state.reports.insert(trial.key(), Private(trial.editor, tested.report))
+  state.waiting.remove(trial.key())
 }

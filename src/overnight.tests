@@ -12,17 +12,19 @@ fn with_rice() -> State {
   state
 }
 
+fn file_for_ann(edit state: State, tested: Tested) {
+  file(edit state, saved_state.fake_tx("ann", Moment.epoch()), first, tested)
+}
+
 test "the first job to finish files its report, and a second changes nothing" {
   var state = with_rice()
-  results = report.try_out(:rice, rice)
-  file(edit state, first, results)
-  file(edit state, first, Report { results: [] })
-  expect state.reports.get(first.key()) == Private("ann", results)
+  for _ in 0..2 { file_for_ann(edit state, Tested(:rice, rice)) }
+  expect state.reports.get(first.key()) == Private("ann", report.try_out(:rice, rice))
 }
 
 test "nothing is filed for a recipe that was deleted meanwhile" {
   var state = with_rice()
   state.remove_recipe(("ann", "0"))
-  file(edit state, first, Report { results: [] })
+  file_for_ann(edit state, Tested(:rice, rice))
   expect not state.reports.has(first.key())
 }

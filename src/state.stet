@@ -59,6 +59,23 @@ pub fn State.remove_member(edit self, edit tx: Tx, _member_id: Str) {
   _ = @reports.remove_range(:under(tx.user_id))
 }
 
+// Only a proof can open a row like this.
+spec fn inside<T: Copy + Owned>(stored: Private<T>?) -> T? {
+  row = try stored
+  row.read(private_rows.read_as(row.owner))
+}
+
+spec fn is_true_report(
+  saved: Private<Report>?,
+  recipe: Private<Recipe>?,
+  revision: Private<Revision>?,
+) -> Bool {
+  inside(saved) is some(results)
+    and inside(recipe) is some(aim)
+    and inside(revision) is some(written)
+    and results.is_of(aim.dish, written.method)
+}
+
 pub State is saved_state.Stored {
   keeps_members = true
   keeps_jobs = true
@@ -111,6 +128,23 @@ pub State is saved_state.Stored {
     kept_is_seen_through =
       tx.keeps_rule("a revision waits until it has a report, and no longer", is_seen_through)
     proved require kept_is_seen_through
+
+    // These two are proved and never run, since they'd have to open rows and cook a whole night.
+    if not tx.skips_proof {
+      // A new report is what the cooks make of that revision's method, for its recipe's dish.
+      proved require every key: RevisionKey {
+        if reports.row(key) is not none and before.reports.row(key) is none {
+          is_true_report(reports.row(key), recipes.row((key.0, key.1)), revisions.row(key))
+        }
+      }
+
+      // A recipe's dish never changes, so all of its revisions face the same targets.
+      proved require every key: RecipeKey {
+        if inside(before.recipes.row(key)) is some(was) and inside(recipes.row(key)) is some(now) {
+          now.dish == was.dish
+        }
+      }
+    }
 
     tx.guard_rule(
       "an editor's revisions are within the quota",

@@ -43,6 +43,25 @@ pub fn try_out(dish: Dish, written: Method) -> Report uses nothing {
   Report { results: cooks.dozen.map(cook => result_for(dish, written, cook, trials)) }
 }
 
+pub spec fn Report.is_of(self, dish: Dish, written: Method) -> Bool {
+  finished_report(dish, written) is some(own) and identical(own, self)
+}
+
+// To a proof, this is none if the cooking panics. A store's rule can't call what might.
+fn finished_report(dish: Dish, written: Method) -> Report? { try_out(dish, written) }
+
+// A report, with what it's a report of.
+pub type Tested {
+  pub readonly dish: Dish,
+  pub readonly method: Method,
+  pub readonly report: Report,
+}
+  claim @report.is_of(@dish, @method)
+
+pub fn Tested.new(dish: Dish, written: Method) -> Tested {
+  Tested { dish, method: written, report: try_out(dish, written) }
+}
+
 // A result says truly whether the dish was on target, and if not, it names steps of the method.
 pub spec fn is_result_of(own: Result, dish: Dish, written: Method, cook: Cook) -> Bool {
   own.cook == cook.name
