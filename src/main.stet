@@ -14,6 +14,7 @@ import ./access
 import ./accounts
 import ./handbook
 import ./overnight
+import ./privacy
 import ./recipes
 import ./revisions
 import ./schedule

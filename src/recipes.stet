@@ -3,10 +3,10 @@ import json { Json }
 import server/http { Created, Reply, Request, Response, SignedIn }
 import server/private_rows { Private }
 import server/verbs { Verbs }
-import ./access
+import ./access { Viewer }
 import ./dishes { Dish }
-import ./judging/report { Report, Score }
-import ./state { database, Recipe, Title }
+import ./judging/report { Score, Tally }
+import ./state { database, Recipe, State, Title }
 
 pub fn add_routes(edit router: http.Router<Text>) {
   router.read("GET /recipes", list)
@@ -47,27 +47,41 @@ fn create(caller: SignedIn<Text>, request: Request, new: NewRecipe) -> Response 
   })
 }
 
-data History { id: Text, title: Text, dish: Dish, revisions: List<Summary> }
+pub data History { id: Text, title: Text, dish: Dish, revisions: List<Summary> }
 History is Json
 
 // `score` is null until the revision has been cooked.
-data Summary { number: Int, night: Moment, score: Score? }
+pub data Summary { number: Int, night: Moment, score: Score? }
 Summary is Json { writes_null = true }
 
 fn show(caller: SignedIn<Text>, request: Request, id: Str) -> History {
-  database.read(request, state => {
-    viewer = access.viewer_for(caller)
-    recipe = access.recipe(state, viewer, id)
-    var revisions = List<Summary>(), previous: Report? = none
-    for number in 1..=state.revisions.count_under((viewer.editor(), id)) {
-      night = access.revision(state, viewer, id, number).night
-      current = access.results(state, viewer, id, number)
-      revisions.push(Summary { number, night, score: current?.score(previous) })
-      previous = current
-    }
+  database.read(request, state => history(state, access.viewer_for(caller), id))
+}
 
-    History { id, title: recipe.title, dish: recipe.dish, revisions }
-  })
+// privacy.stet's proof covers this and not its handler, so read any rows here.
+pub fn history(state: State, viewer: Viewer, id: Str) -> History {
+  recipe = access.recipe(state, viewer, id)
+  count = state.revisions.count_under((viewer.editor(), id))
+  rows = numbers_up_to(count).map(
+    number => (
+      access.revision(state, viewer, id, number).night,
+      access.results(state, viewer, id, number)?.tally(),
+    )
+  )
+
+  History { id, title: recipe.title, dish: recipe.dish, revisions: summaries(rows) }
+}
+
+fn numbers_up_to(last: Int) -> List<Int> { List.filled_by(last, index => index + 1) }
+
+fn summaries(rows: [(Moment, Tally?)]) -> List<Summary> {
+  var revisions = List<Summary>(), previous: Tally? = none
+  for index, (night, tally) in rows {
+    revisions.push(Summary { number: index + 1, night, score: tally?.score(previous) })
+    previous = tally
+  }
+
+  revisions
 }
 
 fn delete(caller: SignedIn<Text>, request: Request, id: Str) -> Response {

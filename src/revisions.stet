@@ -5,7 +5,7 @@ import settings
 import server/http { Created, Reply, Request, Response, SignedIn }
 import server/private_rows { Private }
 import server/verbs { Verbs }
-import ./access
+import ./access { Viewer }
 import ./dishes { Dish }
 import ./judging/diary
 import ./judging/report { Result }
@@ -13,7 +13,7 @@ import ./kitchen/cooks
 import ./kitchen/method { Method }
 import ./kitchen/proofreading
 import ./schedule { Schedule }
-import ./state { database, Revision }
+import ./state { database, Revision, State }
 
 pub fn add_routes(edit router: http.Router<Text>) {
   router.write("POST /recipes/:id/revisions", hand_in)
@@ -56,32 +56,37 @@ fn check_method(dish: Dish, written: Method) {
 }
 
 // `results` is null until the revision has been cooked.
-data RevisionView { number: Int, night: Moment, results: List<Result>?, method: Method }
+pub data RevisionView { number: Int, night: Moment, results: List<Result>?, method: Method }
 RevisionView is Json { writes_null = true }
 
 fn show(caller: SignedIn<Text>, request: Request, id: Str, number: Int) -> RevisionView {
-  database.read(request, state => {
-    viewer = access.viewer_for(caller)
-    revision = access.revision(state, viewer, id, number)
-    results = access.results(state, viewer, id, number)?.results
-    RevisionView { number, night: revision.night, results, method: revision.method }
-  })
+  database.read(request, state => with_results(state, access.viewer_for(caller), id, number))
+}
+
+// privacy.stet's proofs cover this and `cooked_method`, and not their handlers, so read any rows in
+// these two.
+pub fn with_results(state: State, viewer: Viewer, id: Str, number: Int) -> RevisionView {
+  revision = access.revision(state, viewer, id, number)
+  results = access.results(state, viewer, id, number)?.results
+  RevisionView { number, night: revision.night, results, method: revision.method }
 }
 
 data Diaries is Json { diaries: Map<Text, List<diary.Entry>> }
 
 fn show_diaries(caller: SignedIn<Text>, request: Request, id: Str, number: Int) -> Diaries {
-  written = database.read(request, state => {
-    viewer = access.viewer_for(caller)
-    revision = access.revision(state, viewer, id, number)
-    if access.results(state, viewer, id, number) is none {
-      fail error.conflict("this revision hasn't been cooked yet", code: "not_cooked_yet")
-    }
-
-    revision.method
-  })
+  written =
+    database.read(request, state => cooked_method(state, access.viewer_for(caller), id, number))
 
   request.compute(() => Diaries {
     diaries: Map.of(cooks.dozen, cook => (copy cook.name, diary.entries(written, cook))),
   })
+}
+
+pub fn cooked_method(state: State, viewer: Viewer, id: Str, number: Int) -> Method {
+  revision = access.revision(state, viewer, id, number)
+  if access.results(state, viewer, id, number) is none {
+    fail error.conflict("this revision hasn't been cooked yet", code: "not_cooked_yet")
+  }
+
+  revision.method
 }

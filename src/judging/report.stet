@@ -122,17 +122,21 @@ fn result_for(dish: Dish, written: Method, cook: Cook, trials: [Trial]) -> Resul
 // reverse.
 pub data Score is Json { succeeded: Int, out_of: Int, gained: List<Text>, lost: List<Text> }
 
-pub fn Report.score(self, previous: Report?) -> Score {
-  now = @successful_cooks()
-  before = previous?.successful_cooks() else copy now
+// All that a score needs of a report.
+pub data Tally { successful_cooks: List<Text>, out_of: Int }
+
+pub fn Report.tally(self) -> Tally {
+  names = @results.filter_map(own => if own.succeeded { some(copy own.cook) } else { none })
+  Tally { successful_cooks: names, out_of: @results.size }
+}
+
+pub fn Tally.score(self, previous: Tally?) -> Score {
+  now = @successful_cooks
+  before = (previous else self).successful_cooks
   Score {
     succeeded: now.size,
-    out_of: @results.size,
+    out_of: @out_of,
     gained: now.filter(name => not before.has(name)),
     lost: before.filter(name => not now.has(name)),
   }
-}
-
-fn Report.successful_cooks(self) -> List<Text> {
-  @results.filter_map(own => if own.succeeded { some(copy own.cook) } else { none })
 }
