@@ -18,6 +18,7 @@ const timed_rice = cookbook.first_draft(:rice)
 
 // Dry rice takes no time to cook, which keeps the many runs of a simulation cheap.
 const dry_rice = writing.method_of([writing.add(1, :cup, :rice, :bowl)], :bowl)
+const salt = writing.method_of([writing.add(1, :tsp, :salt, :tin)], :tin)
 
 fn with_server(scenario: fn()) { scenarios.run(main, scenario) }
 
@@ -125,6 +126,35 @@ test "nobody else can tell that Ann has a recipe" with scenarios {
       outsiders: [bo, anonymous()],
       () => ann.post("/recipes", new_rice),
     )
+  })
+}
+
+// Bo's rows lie between Ann's and Cy's, and every table differs on both sides of them. Unlike the
+// proofs in privacy.stet, this covers the handlers, the list of recipes and the writes.
+test "Bo can't tell what his neighbors have handed in or had cooked" with scenarios {
+  set_time_limit(5m)
+  two_worlds.run(with_server, worlds => {
+    (ann, bo, cy) = (sign_up("ann"), sign_up("bo"), sign_up("cy"))
+    own = start_rice(bo)
+
+    // The first round's revisions are cooked, and the second's are still waiting.
+    for round in 1..=2 {
+      _ = worlds.secretly(owner: ann, outsiders: [bo], () => {
+        expect hand_in(cy, start_rice(cy), salt).status() == 201
+        hand_in(ann, start_rice(ann), salt)
+      })
+
+      expect hand_in(bo, own, dry_rice).int_at("number") == round
+      if round == 1 { wait(day) }
+    }
+
+    expect bo.get("{own}/revisions/1/diaries").status() == 200
+    expect bo.get("{own}/revisions/2/diaries").status() == 409
+    worlds.also_get(["/recipes?limit=1", own, "{own}/revisions/1", "{own}/revisions/2"])
+
+    // The writes that are made up after the scene may be refused early, so send each one here.
+    expect hand_in(bo, own, salt).status() == 201
+    expect bo.delete(start_rice(bo)).status() == 204
   })
 }
 
