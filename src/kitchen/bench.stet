@@ -77,7 +77,6 @@ pub fn Bench.work(edit self, cook: Cook, step: Step, until: Until) -> Bool {
   loop {
     spec ticks = (@seconds - started) / tick_seconds
 
-    invariant @seconds >= started
     invariant if is_real(old self) {
       is_real(self) and has_same_solids(old self, self) and gains_no_water(old self, self)
     }

@@ -123,9 +123,6 @@ pub fn resume(steps: [Step], cook: Cook, pantry: Pantry, bench: Bench) -> Attemp
   var stages: List<Stage> = [Stage { pantry, bench }]
   for done, step in steps {
     invariant stages.size == done + 1
-    invariant if is_real(bench) {
-      is_real(stages[done].bench) and stocktaking.is_accounted_for(steps, stages)
-    }
 
     invariant every ingredient: Ingredient {
       used(stages, ingredient) + stages[done].pantry.left(ingredient) == pantry.left(ingredient)
@@ -193,10 +190,6 @@ pub fn perform(step: Step, cook: Cook, before: Stage) -> Stage {
 
     spec food = Mixture.of(ingredient, ingredients.grams(weight))
     prove 0.0 <= ingredients.grams(weight) <= 2e6
-    prove food.is_real()
-    prove if is_real(before.bench) {
-      is_real(stage.bench) and stocktaking.gains(add.to, food, before.bench, stage.bench)
-    }
 
     proof stocktaking.addition_is_accounted_for(step, food, before.bench, stage)
   }

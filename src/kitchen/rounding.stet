@@ -78,7 +78,7 @@ proof fn step_adds_what_it_took(step: Step, before: Bench, after: Stage, solid: 
 
 proof fn none_is_over_the_total(grams: [F64]) {
   require grams.size == 5, total(grams) <= 1e8, every i in 0..5 { 0.0 <= grams[i] }
-  claim every i in 0..5 { grams[i] <= 1e8 } by { cases i }
+  claim every i in 0..5 { grams[i] <= 1e8 }
 }
 
 proof fn adding_to_one(was: [F64], now: [F64], to: Int, grams: F64) {
