@@ -5,6 +5,7 @@ import ./ingredients { Ingredient, Milligrams }
 import ./method { Method, Step, Vessel }
 import ./mixture { Mixture, Solid }
 import ./pantry { Pantry }
+import ./physics { tick_seconds }
 import ./stocktaking { held, is_real, taken_by }
 import ./watching
 
@@ -74,7 +75,7 @@ pub fn follow(written: Method, cook: Cook) -> Attempt uses nothing {
     }
   }
 
-  // So what `perform` claims of a real bench holds of each step.
+  // Every bench meets the condition of `perform`'s claims about the vessels.
   claim every stage in result.stages { is_real(stage.bench) }
 
   attempt = resume(written.steps, cook, Pantry(written.ingredients), Bench {})
@@ -156,7 +157,14 @@ pub fn perform(step: Step, cook: Cook, before: Stage) -> Stage {
     result.pantry.left(ingredient) == before.pantry.left(ingredient) - used([result], ingredient)
   }
 
-  // What leaves it goes into the step's vessel, and only a pour moves it again.
+  // The cook takes what they measure out, or all that's left if that's less.
+  claim if step is :add(add) {
+    portion = add.portion.value
+    result.added is some(added)
+      and added.weight == min(cook.measure(portion), before.pantry.left(portion.ingredient))
+  }
+
+  // What leaves the pantry goes into the step's vessel, and only a pour moves it again.
   claim if is_real(before.bench) {
     is_real(result.bench) and stocktaking.moves_solids(step, before.bench, result)
   }
@@ -179,6 +187,15 @@ pub fn perform(step: Step, cook: Cook, before: Stage) -> Stage {
       result.bench,
       not result.is_cut_short,
     )
+  }
+
+  // A step that takes time is done in this cook's own kitchen, and any other takes none.
+  claim if step.until() is none {
+    result.bench.seconds == before.bench.seconds and not result.is_cut_short
+  } else {
+    ticks = (result.bench.seconds - before.bench.seconds) / tick_seconds
+    before.bench.after_ticks(cook.kitchen, step, ticks) is some(ticked)
+      and identical(ticked, result.bench)
   }
 
   var stage = Stage { pantry: before.pantry, bench: before.bench }

@@ -6,6 +6,7 @@ import ./cooking { Added, Stage }
 import ./method { Step, Vessel }
 import ./mixture { Makeup, Mixture, Solid, is_no_more }
 
+// Whether every mixture is one that cooking could have made.
 pub spec fn is_real(now: Bench) -> Bool {
   every vessel: Vessel { now.contents(vessel).is_real() }
 }
@@ -115,6 +116,7 @@ spec fn water_of(added: Added) -> F64 {
   mixture.one_gram_of(added.ingredient).water * (F64(added.weight) / 1000.0)
 }
 
+// The food was added to one vessel, and the others gained nothing.
 pub spec fn gains(to: Vessel, food: Mixture, before: Bench, after: Bench) -> Bool {
   gains_water(to, food.makeup.water, before, after) and every vessel: Vessel {
     every solid: Solid {
