@@ -33,6 +33,8 @@
   results themselves appear moments after the night begins.
 - A revision is cooked at the first night after it's handed in, or as soon as the server is back if it
   was down then. Several revisions may share a night.
+- A revision that has no results four days after it went to the cooks is sent to them again, for as long
+  as that takes. It only ever gets one report.
 - Grams are exact with scales, and without them twice as far out as the cook's cups are. Butter and
   whole eggs are always exact.
 - A cook who is stirring or whisking sees a sign at once. Otherwise they see it when they next look.
