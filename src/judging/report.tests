@@ -3,7 +3,7 @@ import sha256
 import sim
 import /src/cookbook
 import /src/kitchen/method { Step }
-import /src/kitchen/writing { add, bake, heat, method_of, preheat, rest, stir, with_step }
+import /src/kitchen/writing { add, bake, heat, method_of, pour, preheat, rest, stir, with_step }
 import ./diary
 import ./repair_model
 
@@ -260,4 +260,19 @@ test "an editor who makes the suggested change is rid of the failure, and gets n
     expect repair_model.faults(dish, revised, retest)
       .all(fault => fault != failure.fault and had.has(fault))
   }
+}
+
+test "a dish that isn't stirred after a pour is blamed on the pour, and not on measuring ahead" {
+  written = method_of(
+    [
+      add(0.8, :cup, :cream, :small_bowl),
+      add(1, :cup, :sugar, :saucepan),
+      heat(:saucepan, :medium, :sign(:brown), stirring: true),
+      pour(:small_bowl, :saucepan),
+      rest(:saucepan, :sign(:cool)),
+    ],
+    :saucepan,
+  )
+
+  expect try_out(:caramel, written).steps_blamed("not mixed") == List.filled(12, 4)
 }
