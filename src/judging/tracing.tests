@@ -1,6 +1,10 @@
+import sim
 import /src/cookbook
 import /src/dishes { Dish }
 import /src/kitchen/cooks { test_kitchen }
+import /src/kitchen/ingredients { Amount }
+import /src/kitchen/method { Minutes, Step, Vessel }
+import /src/kitchen/proofreading
 import /src/kitchen/writing { add, heat, method_of, pour, rest, stir }
 
 // The step and the mistake behind the test kitchen's miss of `quality`.
@@ -69,4 +73,47 @@ test "a miss is followed through pours, and not into a pan that's never served" 
 
 test "what no step works on is put down to the last" {
   expect traced(:rice, :doneness, cookbook.rice([])) == (4, :left_out)
+}
+
+const vessels: List<Vessel> = [:bowl, :saucepan, :tin]
+
+fn drawn_step(dish: Dish) -> Step {
+  vessel = sim.one_of(vessels)
+  minutes = sim.one_of<Minutes>([0.1, 0.5, 3])
+  match Sim.below(8) {
+    0 | 1 => pour(vessel, sim.one_of(vessels))
+    2 => stir(vessel, :minutes(minutes))
+    3 => heat(:saucepan, :high, :minutes(minutes), stirring: Sim.below(2) == 0)
+    else => add(sim.one_of<Amount>([0.05, 4, 300]), :g, sim.one_of(dishes.allowed(dish)), vessel)
+  }
+}
+
+// A method that proofreading accepts, which may make its parts in several vessels.
+fn drawn_method(dish: Dish) -> Method {
+  var written = method_of([add(100, :g, sim.one_of(dishes.allowed(dish)), :bowl)], :bowl)
+  for _ in 0..2 + Sim.below(12) {
+    step = drawn_step(dish)
+    longer = method_of(written.steps + [step], step.vessel() else panic("it has a vessel"))
+    if proofreading.proofread(longer) is none { written = longer }
+  }
+
+  written
+}
+
+test "streaks are traced to a step that made or stirred them, as the diary shows" (dish: Dish) {
+  for _ in 0..10 {
+    written = drawn_method(dish)
+    attempt = cooking.follow(written, test_kitchen)
+    stages = attempt.stages
+    for miss in dishes.misses(dishes.targets(dish), attempt.last_bench().contents(written.serve)) {
+      if miss.target.quality is not :streaks { continue }
+      found = trace_miss(miss, written, stages)
+      (before, after) = (stages[found.step - 1].bench, stages[found.step].bench)
+      expect found.mistake is not :left_out
+      expect vessels.any(
+        vessel => before.contents(vessel).level(:streaks) == found.before
+          and after.contents(vessel).level(:streaks) == found.after
+      )
+    }
+  }
 }
