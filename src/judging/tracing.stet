@@ -17,9 +17,10 @@ pub fn trace_miss(miss: Miss, written: Method, stages: [Stage]) -> Trace {
   require stages.size == written.steps.size + 1
   claim 1 <= result.step <= written.steps.size
 
-  dish = dish_so_far(written, stages)
-  (step, mistake) = culprit(miss, written, dish) else (written.steps.size, Mistake.left_out)
+  // Parts that are still in separate vessels haven't been mixed, well or badly.
   quality = miss.target.quality
+  dish = if quality is :streaks { main_part(written, stages) } else { dish_so_far(written, stages) }
+  (step, mistake) = culprit(miss, written, dish) else (written.steps.size, Mistake.left_out)
   Trace {
     step,
     mistake,
@@ -43,6 +44,20 @@ fn dish_so_far(written: Method, stages: [Stage]) -> List<Mixture> {
   }
 
   dish.reversed()
+}
+
+// For each stage, the part of the dish that the others will be added to or poured into.
+fn main_part(written: Method, stages: [Stage]) -> List<Mixture> {
+  var vessel = written.serve, parts = List<Mixture>()
+  for n, stage in reverse stages {
+    parts.push(stage.bench.contents(vessel))
+
+    if n > 0 and written.steps[n - 1] is :pour(pour) and pour.to == vessel {
+      if stages[n - 1].bench.contents(vessel).is_empty() { vessel = pour.from }
+    }
+  }
+
+  parts.reversed()
 }
 
 type Course =
