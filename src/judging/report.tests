@@ -276,3 +276,15 @@ test "a dish that isn't stirred after a pour is blamed on the pour, and not on m
 
   expect try_out(:caramel, written).steps_blamed("not mixed") == List.filled(12, 4)
 }
+
+test "a step that's named for what it added is explained by how much that was" {
+  night = try_out(:white_sauce, with_step(sauce, 1, add(4, :g, :butter, :saucepan)))
+  expect night.recipe_failures("too lean")[0].explanation
+    == "The test kitchen couldn't have saved this. "
+      + "This step took the dish's fat from 3.28 g to 20.42 g, and in the end that wasn't enough."
+}
+
+test "bland rice is blamed on its salt, however small the pinch" {
+  night = try_out(:rice, with_step(rice, 3, add(0.01, each(:tsp, :g), :salt, :saucepan)))
+  expect night.steps_blamed("bland") == List.filled(12, 3)
+}
