@@ -6,6 +6,8 @@ import /src/kitchen/ingredients { Amount }
 import /src/kitchen/method { Minutes, Step, Vessel }
 import /src/kitchen/proofreading
 import /src/kitchen/writing { add, heat, method_of, pour, rest, stir }
+import ./blame { Failure }
+import ./wording
 
 // The step and the mistake behind the test kitchen's miss of `quality`.
 fn traced(dish: Dish, quality: Quality, written: Method) -> (Int, Mistake) {
@@ -114,6 +116,43 @@ test "streaks are traced to a step that made or stirred them, as the diary shows
         vessel => before.contents(vessel).level(:streaks) == found.before
           and after.contents(vessel).level(:streaks) == found.after
       )
+    }
+  }
+}
+
+// The two numbers in "took the dish's fat from 3 g to 20 g".
+fn quoted_change(explanation: Str) -> (F64, F64) {
+  bare = explanation.replace("°C", "").replace("%", "").replace(",", "")
+  [before, after] =
+    bare.words().filter_map(word => word.to_float()) else panic("it quotes two numbers")
+  (before, after)
+}
+
+test "an explanation's numbers bear it out, and it overlooks nothing that was added" (dish: Dish) {
+  for _ in 0..10 {
+    written = drawn_method(dish)
+    attempt = cooking.follow(written, test_kitchen)
+    served = attempt.last_bench().contents(written.serve)
+    for miss in dishes.misses(dishes.targets(dish), served) {
+      found = trace_miss(miss, written, attempt.stages)
+      if found.mistake is :left_out {
+        makeup = served.makeup
+        expect 0.01 > match miss.target.quality {
+          :weight => makeup.weight()
+          :water => makeup.water
+          :sugar => makeup.sugar
+          :fat => makeup.fat
+          :salt => makeup.salt
+          else => 0.0
+        }
+
+        continue
+      }
+
+      failure = Failure { fault: :missed(miss), step: found.step, reason: :traced(found) }
+      (before, after) = quoted_change(wording.explanation(failure, written, attempt.stages))
+      should_rise = miss.is_high == (found.mistake is :went_too_far)
+      expect if should_rise { before < after } else { before > after }
     }
   }
 }
