@@ -9,8 +9,12 @@ pub type Mistake =
   | fell_short    // The step did the most to bring it on target, and that wasn't enough.
   | left_out      // No step worked on it, so the last one is named.
 
-// `step` counts from 1. `before` and `after` are the quality's levels on either side of it.
-pub data Trace { step: Int, mistake: Mistake, quality: Quality, before: F64, after: F64 }
+// `step` counts from 1.
+pub data Trace { step: Int, mistake: Mistake, quality: Quality, change: Change }
+
+// How the quality stood on either side of a step. What a step measures out is given in grams, since
+// its share of an unfinished dish may stay the same or even fall.
+pub type Change = level(before: F64, after: F64) | grams(before: F64, after: F64)
 
 // `stages` are those of an attempt that was served.
 pub fn trace_miss(miss: Miss, written: Method, stages: [Stage]) -> Trace {
@@ -21,13 +25,14 @@ pub fn trace_miss(miss: Miss, written: Method, stages: [Stage]) -> Trace {
   quality = miss.target.quality
   dish = if quality is :streaks { main_part(written, stages) } else { dish_so_far(written, stages) }
   (step, mistake) = culprit(miss, written, dish) else (written.steps.size, Mistake.left_out)
-  Trace {
-    step,
-    mistake,
-    quality,
-    before: dish[step - 1].level(quality),
-    after: dish[step].level(quality),
+  (before, after) = (dish[step - 1], dish[step])
+  change = if course(quality) is :measured_out and written.steps[step - 1] is :add(_) {
+    Change.grams(grams_of(quality, before), grams_of(quality, after))
+  } else {
+    Change.level(before.level(quality), after.level(quality))
   }
+
+  Trace { step, mistake, quality, change }
 }
 
 // For each stage, all that will end up being served, as if it were already in one vessel.
@@ -88,7 +93,8 @@ fn culprit(miss: Miss, written: Method, dish: [Mixture]) -> (Int, Mistake)? {
     (:measured_out, _) => {
       if late_turn is some(n) { return (n, :went_too_far) }
       grams = dish.map(food => grams_of(quality, food))
-      largest = try most(additions, n => grams[n] - grams[n - 1])
+      sources = additions.filter(n => grams[n] > grams[n - 1])
+      largest = try sources.max_by(n => grams[n] - grams[n - 1])
       (largest, if miss.is_high { :went_too_far } else { :fell_short })
     }
     (:passing, true) => {
@@ -104,8 +110,10 @@ fn culprit(miss: Miss, written: Method, dish: [Mixture]) -> (Int, Mistake)? {
   }
 }
 
+// To a hundredth of a gram, which is the least that a step can call for.
 fn grams_of(quality: Quality, food: Mixture) -> F64 {
-  food.makeup.weight() * if quality is :weight { 1.0 } else { food.level(quality) / 100.0 }
+  percent = if quality is :weight { 100.0 } else { food.level(quality) }
+  (food.makeup.weight() * percent).round() / 100.0
 }
 
 // A smaller change than this may not show in a reading.

@@ -66,8 +66,12 @@ fn quantity(step: Step) -> Text {
 
 fn mistake(found: Trace) -> Text {
   quality = found.quality
-  (before, after) = (amount(rounded(found.before), quality), amount(rounded(found.after), quality))
-  moved = "This step took the dish's {quality.name} from {before} to {after}"
+  (from, to) = match found.change {
+    :level(before, after) => (amount(rounded(before), quality), amount(rounded(after), quality))
+    :grams(before, after) => (weight(before), weight(after))
+  }
+
+  moved = "This step took the dish's {quality.name} from {from} to {to}"
   match found.mistake {
     :went_too_far => "{moved}, and no later one made up for it."
     :fell_short => "{moved}, and in the end that wasn't enough."
@@ -83,8 +87,8 @@ pub fn deed(step: Step, before: Stage, after: Stage, quality: Quality? = none) -
   }
 
   if step is :add(add) and after.added is some(added) {
-    weight = ingredients.grams(added.weight).to_fixed(2).without_trailing_zeros()
-    return "added {weight} g of {added.ingredient.name} to the {add.to.name}"
+    grams = ingredients.grams(added.weight)
+    return "added {weight(grams)} of {added.ingredient.name} to the {add.to.name}"
   }
 
   var text = "spent {span(after.bench.seconds - before.bench.seconds)}"
@@ -118,5 +122,6 @@ fn span(seconds: Int) -> Text {
   if seconds % 60 == 0 { "{seconds / 60} min" } else { "{seconds / 60} min {seconds % 60} s" }
 }
 
+fn weight(grams: F64) -> Text { "{grams.to_fixed(2).without_trailing_zeros()} g" }
 fn amount(reading: Reading, quality: Quality) -> Text { "{number(reading)}{quality.unit}" }
 fn number(reading: Reading) -> Text { reading.text().without_trailing_zeros() }
