@@ -28,3 +28,15 @@ test "nothing is filed for a recipe that was deleted meanwhile" {
   file_for_ann(edit state, Tested(:rice, rice))
   expect not state.reports.has(first.key())
 }
+
+// A rollback leaves this, since the earlier release files a report and doesn't touch `waiting`.
+test "a revision that's waiting though it has a report isn't sent to the cooks again" {
+  var state = with_rice()
+  earlier = Private("ann", report.Report { results: [] })
+  state.reports.put(first.key(), earlier)
+  state.waiting.put(first.key(), Moment.epoch())
+
+  file_for_ann(edit state, Tested(:rice, rice))
+  expect not state.waiting.has(first.key())
+  expect state.reports.get(first.key()) == earlier
+}
