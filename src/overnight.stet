@@ -67,6 +67,11 @@ fn cook(operator: Operator, trial: Trial) -> Tested? {
 // The recipe may have been deleted while it was being cooked, or a second job for the revision may
 // have finished first. A job that an earlier release queued has no row in `waiting`.
 fn file(edit state: State, tx: Tx, trial: Trial, tested: Tested) {
+  // Whatever was saved before, a revision that's still there is never sent again after this.
+  claim if access.dish_and_method(old state, access.writer_for(tx), trial.key()) is not none {
+    state.reports.has(trial.key()) and not state.waiting.has(trial.key())
+  }
+
   (dish, written) = access.dish_and_method(state, access.writer_for(tx), trial.key()) else return
   if state.reports.has(trial.key()) { return }
   if dish != tested.dish or written != tested.method { panic("a revision never changes") }
