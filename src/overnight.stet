@@ -65,7 +65,8 @@ fn cook(operator: Operator, trial: Trial) -> Tested? {
 }
 
 // The recipe may have been deleted while it was being cooked, or a second job for the revision may
-// have finished first. A job that an earlier release queued has no row in `waiting`.
+// have finished first. A job that an earlier release queued has no row in `waiting`, and one that
+// it finished may have left its row there.
 fn file(edit state: State, tx: Tx, trial: Trial, tested: Tested) {
   // Whatever was saved before, a revision that's still there is never sent again after this.
   claim if access.dish_and_method(old state, access.writer_for(tx), trial.key()) is not none {
@@ -73,9 +74,9 @@ fn file(edit state: State, tx: Tx, trial: Trial, tested: Tested) {
   }
 
   (dish, written) = access.dish_and_method(state, access.writer_for(tx), trial.key()) else return
+  state.waiting.remove(trial.key())
   if state.reports.has(trial.key()) { return }
   if dish != tested.dish or written != tested.method { panic("a revision never changes") }
 
   state.reports.insert(trial.key(), Private(trial.editor, tested.report))
-  state.waiting.remove(trial.key())
 }
