@@ -27,7 +27,7 @@ pub fn trace_miss(miss: Miss, written: Method, stages: [Stage]) -> Trace {
   (step, mistake) = culprit(miss, written, dish) else (written.steps.size, Mistake.left_out)
   (before, after) = (dish[step - 1], dish[step])
   change = if course(quality) is :measured_out and written.steps[step - 1] is :add(_) {
-    Change.grams(grams_of(quality, before), grams_of(quality, after))
+    Change.grams(as_shown(grams_of(quality, before)), as_shown(grams_of(quality, after)))
   } else {
     Change.level(before.level(quality), after.level(quality))
   }
@@ -93,7 +93,7 @@ fn culprit(miss: Miss, written: Method, dish: [Mixture]) -> (Int, Mistake)? {
     (:measured_out, _) => {
       if late_turn is some(n) { return (n, :went_too_far) }
       grams = dish.map(food => grams_of(quality, food))
-      sources = additions.filter(n => grams[n] > grams[n - 1])
+      sources = additions.filter(n => as_shown(grams[n]) > as_shown(grams[n - 1]))
       largest = try sources.max_by(n => grams[n] - grams[n - 1])
       (largest, if miss.is_high { :went_too_far } else { :fell_short })
     }
@@ -110,11 +110,12 @@ fn culprit(miss: Miss, written: Method, dish: [Mixture]) -> (Int, Mistake)? {
   }
 }
 
-// To a hundredth of a gram, which is the least that a step can call for.
 fn grams_of(quality: Quality, food: Mixture) -> F64 {
-  percent = if quality is :weight { 100.0 } else { food.level(quality) }
-  (food.makeup.weight() * percent).round() / 100.0
+  food.makeup.weight() * if quality is :weight { 1.0 } else { food.level(quality) / 100.0 }
 }
+
+// Grams are shown to a hundredth, which is the least that a step can call for.
+fn as_shown(grams: F64) -> F64 { (grams * 100.0).round() / 100.0 }
 
 // A smaller change than this may not show in a reading.
 const noticeable = 0.1
