@@ -74,9 +74,13 @@ fn file(edit state: State, tx: Tx, trial: Trial, tested: Tested) {
   }
 
   (dish, written) = access.dish_and_method(state, access.writer_for(tx), trial.key()) else return
-  state.waiting.remove(trial.key())
-  if state.reports.has(trial.key()) { return }
-  if dish != tested.dish or written != tested.method { panic("a revision never changes") }
+  if not state.reports.has(trial.key()) {
+    if dish != tested.dish or written != tested.method { panic("a revision never changes") }
 
-  state.reports.insert(trial.key(), Private(trial.editor, tested.report))
+    // The store's rule on reports needs this, and a fresh search doesn't find it.
+    prove tested.report.is_of(dish, written)
+    state.reports.insert(trial.key(), Private(trial.editor, tested.report))
+  }
+
+  state.waiting.remove(trial.key())
 }
