@@ -83,6 +83,8 @@ pub fn Bench.work(edit self, cook: Cook, step: Step, until: Until) -> Bool {
 
     invariant (old self).after_ticks(cook.kitchen, step, ticks) is some(ticked)
       and identical(ticked, self)
+
+    // The prover can find this one, but it's why the step ends at the first sight of its sign.
     invariant every earlier in 0..ticks {
       (old self).after_ticks(cook.kitchen, step, earlier) is some(then)
         and not watching.notices(cook, step, until, then, earlier)
