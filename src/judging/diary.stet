@@ -8,8 +8,13 @@ import /src/kitchen/mixture { Quality }
 import ./report { Readings }
 import ./wording
 
-// `mixtures` has each vessel that isn't empty after the step, by name.
-pub data Entry is Json { step: Int, did: Text, seconds_so_far: Int, mixtures: Map<Text, Readings> }
+pub data Entry is Json {
+  step: Int,
+  did: Text,
+  seconds_so_far: Int,
+  timed_out: Bool?,               // It's left out, and never false.
+  mixtures: Map<Text, Readings>,  // Each vessel that isn't empty after the step, by name.
+}
 
 // Has an entry for each step that the cook began.
 pub fn entries(written: Method, cook: Cook) -> List<Entry> {
@@ -20,6 +25,7 @@ pub fn entries(written: Method, cook: Cook) -> List<Entry> {
       step: index + 1,
       did: wording.deed(written.steps[index], stages[index], after),
       seconds_so_far: after.bench.seconds,
+      timed_out: if after.finish is :timed_out { true } else { none },
       mixtures: mixtures_on(after.bench),
     }
   })

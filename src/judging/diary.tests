@@ -4,10 +4,13 @@
 import codec
 import random
 import sha256
+import /src/cookbook
 import /src/kitchen/ingredients { Hundredths, Ingredient, Unit }
 import /src/kitchen/method { Flame, Sign, Step, Tenths, Until }
 import /src/kitchen/proofreading
-import /src/kitchen/writing { add, bake, heat, method_of, pour, preheat, rest, stir, whisk }
+import /src/kitchen/writing {
+  add, bake, heat, limited, method_of, pour, preheat, rest, stir, whisk,
+}
 
 // These are written out, so that a new word doesn't change the methods below.
 const vessels: List<Vessel> = [:bowl, :small_bowl, :saucepan, :skillet, :tin]
@@ -180,4 +183,19 @@ fn drawn_method(seed: Int) -> Method {
 test "a hundred methods that nobody would write go as they always did" {
   set_time_limit(120s)
   expect fingerprint(List.filled_by(100, seed => drawn_method(seed))) == "6a57845aa84e1a62"
+}
+
+// How long the cook stirs a custard that has this limit, and whether the diary says it timed out.
+fn stirring(name: Str, limit: method.Minutes) -> (Int, Bool?) {
+  step = limited(heat(:saucepan, :low, :sign(:coats_spoon), stirring: true), limit)
+  entry = entries(cookbook.custard([step]), writing.cook_named(name))[3]
+  (entry.seconds_so_far, entry.timed_out)
+}
+
+test "a diary says when a limit ended a step, and not when the sign was seen just in time" {
+  expect stirring("agnes", 20) == (993, none)
+  expect stirring(each("dolores", "hana"), 20) == (1_200, true)
+  expect stirring("bruno", 11.3) == (678, none)
+  expect stirring("bruno", 11.2) == (672, true)
+  expect stirring(each(cooks.dozen).name, 5) == (300, true)
 }

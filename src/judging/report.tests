@@ -3,7 +3,9 @@ import sha256
 import sim
 import /src/cookbook
 import /src/kitchen/method { Step }
-import /src/kitchen/writing { add, bake, heat, method_of, pour, preheat, rest, stir, with_step }
+import /src/kitchen/writing {
+  add, bake, heat, limited, method_of, pour, preheat, rest, stir, with_step,
+}
 import ./diary
 import ./repair_model
 
@@ -287,4 +289,25 @@ test "a step that's named for what it added is explained by how much that was" {
 test "bland rice is blamed on its salt, however small the pinch" {
   night = try_out(:rice, with_step(rice, 3, add(0.01, each(:tsp, :g), :salt, :saucepan)))
   expect night.steps_blamed("bland") == List.filled(12, 3)
+}
+
+// Each failure, as in "hana: too thin at 4 (kitchen)".
+fn Report.summary(self) -> List<Text> {
+  @results.flat_map(own => own.failures.map(finding => {
+    "{own.cook}: {finding.problem.cut_text(" (").0} at {finding.step} ({finding.cause})"
+  }))
+}
+
+const until_it_coats = heat(:saucepan, :low, :sign(:coats_spoon), stirring: true)
+
+test "reaching a limit is no failure in itself, but may be too soon for a slow hob" {
+  expect try_out(:custard, cookbook.custard([limited(until_it_coats, 20)])).summary() == [
+    "dolores: too thin at 4 (kitchen)",
+    "dolores: undercooked at 4 (kitchen)",
+    "hana: too thin at 4 (kitchen)",
+    "hana: undercooked at 4 (kitchen)",
+  ]
+
+  bruno = try_out(:custard, cookbook.custard([limited(until_it_coats, 11.2)])).results[1]
+  expect bruno.succeeded
 }

@@ -1,7 +1,7 @@
 // A kitchen in use: its vessels, its oven and the time that the cook has spent.
 import math { pi }
 import ./cooks { Cook, Eye, Kitchen }
-import ./method { Dial, Sign, Step, Until, Vessel }
+import ./method { Dial, Minutes, Sign, Step, Until, Vessel }
 import ./mixture { Mixture, Solid, room_celsius }
 import ./physics { Conditions, Cookware, tick_seconds }
 import ./stocktaking { gains_no_water, grams_in, has_same_solids, is_real }
@@ -41,21 +41,27 @@ pub fn Bench.pour(edit self, from: Vessel, to: Vessel) {
   @tip_in(to, food)
 }
 
-// Keeps doing the step until its time is up or the cook sees its sign. Returns false if the night
-// ends first.
-pub fn Bench.work(edit self, cook: Cook, step: Step, until: Until) -> Bool {
+// What ended a step.
+pub type Finish =
+  | done       // It took no time or its set time, or the cook saw what they were waiting for.
+  | timed_out  // Its limit came first, and the cook goes on.
+  | cut_short  // The night ended first.
+
+// Keeps doing the step until its time is up, the cook sees its sign or the night ends.
+pub fn Bench.work(edit self, cook: Cook, step: Step, until: Until) -> Finish {
   require step.until() == until
-  claim result or @seconds == night_seconds
+  claim if result is :cut_short { @seconds == night_seconds }
 
   // A unit of Minutes is six seconds.
   claim if until is :minutes(minutes) {
-    result == (old @seconds + 6 * minutes.units <= night_seconds)
-      and if result { @seconds == old @seconds + 6 * minutes.units }
+    (result is :done) == (old @seconds + 6 * minutes.units <= night_seconds)
+      and if result is :done { @seconds == old @seconds + 6 * minutes.units }
   }
 
-  // Any other step ends at the first look at which its sign or temperature shows.
+  // Any other step ends at the first look at which its sign or temperature shows, or at its limit.
   claim until is :minutes(_)
-    or watching.ends_at_first_sight(cook, step, until, old self, self, result)
+    or watching.ends_at_first_sight(cook, step, until, old self, self, result is :done)
+  claim watching.keeps_to_limit(step, @seconds - old @seconds, result)
 
   // Nothing happens meanwhile but this step's ticks, in this cook's kitchen.
   claim (old self).after_ticks(cook.kitchen, step, (@seconds - old @seconds) / tick_seconds)
@@ -73,6 +79,7 @@ pub fn Bench.work(edit self, cook: Cook, step: Step, until: Until) -> Bool {
 
   is_hands_on = @conditions(step, cook.kitchen).beating > 0.0
   between_looks = if is_hands_on { tick_seconds } else { cook.habits.seconds_between_looks }
+  limit = step.at_most().map(minutes => seconds_in(minutes))
   started = @seconds
   loop {
     spec ticks = (@seconds - started) / tick_seconds
@@ -93,17 +100,20 @@ pub fn Bench.work(edit self, cook: Cook, step: Step, until: Until) -> Bool {
     spent = @seconds - started
     is_looking = spent % between_looks == 0
     is_done = match until {
-      :minutes(minutes) => spent >= minutes.units * 60 / 10
+      :minutes(minutes) => spent >= seconds_in(minutes)
       :sign(sign) => is_looking and @shows(sign, step, cook.habits.eye)
       :celsius(celsius) => is_looking and @has_reached(F64(celsius), step)
     }
 
     prove watching.notices(cook, step, until, self, ticks) == (is_done and until is not :minutes(_))
-    if is_done { return true }
-    if @seconds == night_seconds { return false }
+    if is_done { return :done }
+    if limit is some(most) and spent >= most { return :timed_out }
+    if @seconds == night_seconds { return :cut_short }
     @pass_tick(cook.kitchen, step)
   }
 }
+
+fn seconds_in(minutes: Minutes) -> Int { minutes.units * 60 / 10 }
 
 // How the bench would be this many ticks into the step, if the cook kept at it.
 pub spec fn Bench.after_ticks(self, kitchen: Kitchen, step: Step, ticks: Int) -> Bench? {

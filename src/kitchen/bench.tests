@@ -1,5 +1,5 @@
 import ./cooks { Habits, test_kitchen }
-import ./writing { bake, heat, preheat, rest, whisk }
+import ./writing { bake, heat, limited, preheat, rest, whisk }
 
 // Returns the bench after the step, which finds half a liter of water in its vessel.
 fn worked(step: Step, cook: Cook = test_kitchen) -> Bench {
@@ -54,11 +54,45 @@ test "a thermometer is watched up on the heat and down off it, while other vesse
   var bench = worked(heat(:saucepan, :medium, :celsius(80), stirring: true))
   expect bench.contents(:saucepan).celsius.round() == 80.0
   bench.tip_in(:bowl, Mixture { ..Mixture.of(:milk, 100.0), celsius: 90.0 })
-  expect bench.work(test_kitchen, rest(:saucepan, :celsius(40)), :celsius(40))
+  expect bench.work(test_kitchen, rest(:saucepan, :celsius(40)), :celsius(40)) is :done
   expect bench.contents(:saucepan).celsius.round() == 40.0
   expect bench.contents(:bowl).celsius < 30.0
 }
 
 test "a cook waits all night for a sign that never comes" {
   expect worked(rest(:bowl, :sign(each(:golden, :oven_ready)))).seconds == 4 * 60 * 60
+}
+
+// What ends the step, and how long it takes, if it's begun this far into the night.
+fn finish_of(step: Step, cook: Cook = test_kitchen, begun_at: Seconds = 0) -> (Finish, Int) {
+  var bench = Bench { seconds: begun_at }
+  bench.tip_in(:saucepan, Mixture.of(:water, 500.0))
+  finish = bench.work(cook, step, step.until() else panic("the step takes time"))
+  (finish, bench.seconds - begun_at)
+}
+
+test "a limit ends the wait for any sign or temperature that doesn't come" {
+  step = each(
+    rest(:saucepan, :sign(:golden)),
+    whisk(:saucepan, :sign(:thick)),
+    heat(:saucepan, :low, :celsius(90)),
+    preheat(260, :sign(:oven_ready)),
+    bake(100, :celsius(200)),
+  )
+
+  expect finish_of(limited(step, 0.7)) == (:timed_out, 42)
+}
+
+test "a limit isn't a look, but a look at that very moment wins" {
+  reader = with_habits(Habits { seconds_between_looks: 180 })
+  step = heat(:saucepan, :high, :sign(:steaming))
+  expect finish_of(step).1 < 174
+  expect finish_of(limited(step, 2.9), reader) == (:timed_out, 174)
+  expect finish_of(limited(step, each(3, 3.1)), reader) == (:done, 180)
+}
+
+test "a limit doesn't lengthen the night, but may end with it" {
+  step = limited(rest(:saucepan, :sign(:golden)), 240)
+  expect finish_of(step) == (:timed_out, 4 * 60 * 60)
+  expect finish_of(step, begun_at: 3) == (:cut_short, 4 * 60 * 60 - 3)
 }

@@ -1,5 +1,5 @@
 // One cook following one method, to the letter.
-import ./bench { Bench }
+import ./bench { Bench, Finish }
 import ./cooks { Cook, Equipment, Kitchen }
 import ./ingredients { Ingredient, Milligrams }
 import ./method { Method, Step, Vessel }
@@ -10,7 +10,7 @@ import ./stocktaking { held, is_real, taken_by }
 import ./watching
 
 // How things stand after a step. `added` is what the step took from the pantry.
-pub data Stage { pantry: Pantry, bench: Bench, added: Added? = none, is_cut_short: Bool = false }
+pub data Stage { pantry: Pantry, bench: Bench, added: Added? = none, finish: Finish = :done }
 pub data Added { ingredient: Ingredient, weight: Milligrams }
 
 pub type Ending = served | lacked(Equipment) | out_of_time
@@ -111,7 +111,7 @@ pub fn resume(steps: [Step], cook: Cook, pantry: Pantry, bench: Bench) -> Attemp
 
   // A step that the night cut short is the last, and nothing is served after it.
   claim every n, stage in result.stages {
-    stage.is_cut_short == (result.ending is :out_of_time and n == result.stages.size - 1)
+    (stage.finish is :cut_short) == (result.ending is :out_of_time and n == result.stages.size - 1)
   }
 
   claim every ingredient: Ingredient { used(result.stages, ingredient) <= pantry.left(ingredient) }
@@ -134,7 +134,7 @@ pub fn resume(steps: [Step], cook: Cook, pantry: Pantry, bench: Bench) -> Attemp
     }
 
     stages.push(perform(step, cook, stages[done]))
-    if stages[done + 1].is_cut_short { return Attempt { stages, ending: :out_of_time } }
+    if stages[done + 1].finish is :cut_short { return Attempt { stages, ending: :out_of_time } }
   }
 
   Attempt { stages, ending: :served }
@@ -172,12 +172,13 @@ pub fn perform(step: Step, cook: Cook, before: Stage) -> Stage {
   claim if is_real(before.bench) { stocktaking.makes_no_water(step, before.bench, result) }
 
   // Only the end of the night cuts a step short. Otherwise a timed one lasts just its time.
-  claim if result.is_cut_short { result.bench.seconds == 4 * 60 * 60 }
+  claim if result.finish is :cut_short { result.bench.seconds == 4 * 60 * 60 }
   claim if step.until() is some(:minutes(minutes)) {
     result.bench.seconds == min(before.bench.seconds + 6 * minutes.units, 4 * 60 * 60)
   }
 
-  // Any other step that takes time ends at the first look at which its sign or temperature shows.
+  // Any other step that takes time ends at the first look at which its sign or temperature shows,
+  // unless its limit comes first.
   claim if step.until() is some(until) and until is not :minutes(_) {
     watching.ends_at_first_sight(
       cook,
@@ -185,13 +186,15 @@ pub fn perform(step: Step, cook: Cook, before: Stage) -> Stage {
       until,
       before.bench,
       result.bench,
-      not result.is_cut_short,
+      result.finish is :done,
     )
   }
 
+  claim watching.keeps_to_limit(step, result.bench.seconds - before.bench.seconds, result.finish)
+
   // A step that takes time is done in this cook's own kitchen, and any other takes none.
   claim if step.until() is none {
-    result.bench.seconds == before.bench.seconds and not result.is_cut_short
+    result.bench.seconds == before.bench.seconds and result.finish is :done
   } else {
     ticks = (result.bench.seconds - before.bench.seconds) / tick_seconds
     before.bench.after_ticks(cook.kitchen, step, ticks) is some(ticked)
@@ -212,6 +215,6 @@ pub fn perform(step: Step, cook: Cook, before: Stage) -> Stage {
   }
 
   if step is :pour(pour) { stage.bench.pour(pour.from, pour.to) }
-  if step.until() is some(until) { stage.is_cut_short = not stage.bench.work(cook, step, until) }
+  if step.until() is some(until) { stage.finish = stage.bench.work(cook, step, until) }
   stage
 }

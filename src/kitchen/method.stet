@@ -31,7 +31,9 @@ pub Step is Json { tag = :member("action") }
 
 pub data Add { portion: format.Flat<Portion>, to: Vessel }
 pub data Pour { from: Vessel, to: Vessel }
-pub data Tend { vessel: Vessel, until: Until }
+
+pub data Tend { vessel: Vessel, until: Until, at_most: Minutes? = none }
+  where at_most is none or until is not :minutes(_), "has set minutes, so it can't have at_most"
 
 pub data Heat {
   vessel: Vessel,
@@ -39,9 +41,16 @@ pub data Heat {
   stirring: Bool = false,
   covered: Bool = false,
   until: Until,
-}
+  at_most: Minutes? = none,
+} where at_most is none or until is not :minutes(_), "has set minutes, so it can't have at_most"
 
-pub data Oven { celsius: Dial, until: Until }
+pub data Oven { celsius: Dial, until: Until, at_most: Minutes? = none }
+  where at_most is none or until is not :minutes(_), "has set minutes, so it can't have at_most"
+
+// A null is refused, since it wouldn't read back as it was handed in.
+pub Tend is Json { null_is_none = false }
+pub Heat is Json { null_is_none = false }
+pub Oven is Json { null_is_none = false }
 
 pub type Vessel = bowl | small_bowl | saucepan | skillet | tin
 
@@ -99,6 +108,16 @@ pub fn Step.until(self) -> Until? {
     :stir(tend) | :whisk(tend) | :rest(tend) => tend.until
     :heat(heat) => heat.until
     :preheat(oven) | :bake(oven) => oven.until
+  }
+}
+
+// The longest that a cook waits for the step's sign or temperature.
+pub fn Step.at_most(self) -> Minutes? {
+  match self {
+    :add(_) | :pour(_) => none
+    :stir(tend) | :whisk(tend) | :rest(tend) => tend.at_most
+    :heat(heat) => heat.at_most
+    :preheat(oven) | :bake(oven) => oven.at_most
   }
 }
 

@@ -1,4 +1,4 @@
-import ./writing { add, heat, pour, rest, whisk }
+import ./writing { add, heat, limited, pour, rest, whisk }
 
 test "steps are read from JSON" {
   expect json.decode<Step>(
@@ -18,6 +18,25 @@ test "a step ends in just one way" {
   expect resting_until(
     each(`{}`, `{"minutes":0}`, `{"minutes":241}`, `{"minutes":1,"sign":"thick"}`)
   ) is none
+}
+
+test "a limit has the range and precision of set minutes" {
+  expect resting_until(`{"sign":"cool"},"at_most":0.1`) == limited(rest(:tin, :sign(:cool)), 0.1)
+  expect resting_until(`{"celsius":40},"at_most":240`) == limited(rest(:tin, :celsius(40)), 240)
+  expect resting_until(`{"sign":"cool"},"at_most":` + each("0", "0.25", "240.1", "null")) is none
+}
+
+test "only a step that ends at a sign or a temperature may have a limit" {
+  step = each(
+    `"action":"add","ingredient":"milk","amount":1,"unit":"cup","to":"bowl"}`,
+    `"action":"pour","from":"bowl","to":"tin"}`,
+    `"action":"stir","vessel":"bowl","until":{"minutes":2}}`,
+    `"action":"heat","vessel":"skillet","flame":"low","until":{"minutes":2}}`,
+    `"action":"bake","celsius":180,"until":{"minutes":2}}`,
+  )
+
+  _ = json.decode_strict<Step>("\{" + step)
+  expect json.decode_strict<Step>(`{"at_most":5,` + step) fails json.Error { .. }
 }
 
 fn needs_of(step: Step) -> List<Equipment> { Equipment.all.filter(piece => step.needs(piece)) }

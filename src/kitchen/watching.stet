@@ -1,26 +1,33 @@
 // When a cook notices what they're waiting for. Only claims use this, and it shares none of the
 // bench's own tests, so that a slip in one of those is caught.
-import ./bench { Bench }
+import ./bench { Bench, Finish }
 import ./cooks { Cook }
 import ./method { Step, Until }
 import ./mixture { Mixture }
 import ./physics { tick_seconds }
 
-// The cook noticed nothing at any earlier tick of the step, and finished it if and only if they
-// noticed at its last.
+// The cook noticed nothing at any earlier tick of the step, and `is_seen` says whether they noticed
+// at its last.
 pub spec fn ends_at_first_sight(
   cook: Cook,
   step: Step,
   until: Until,
   before: Bench,
   after: Bench,
-  is_finished: Bool,
+  is_seen: Bool,
 ) -> Bool {
   ticks = (after.seconds - before.seconds) / tick_seconds
-  is_finished == notices(cook, step, until, after, ticks) and every earlier in 0..ticks {
+  is_seen == notices(cook, step, until, after, ticks) and every earlier in 0..ticks {
     before.after_ticks(cook.kitchen, step, earlier) is some(then)
       and not notices(cook, step, until, then, earlier)
   }
+}
+
+// The step didn't run past its limit, and timed out if and only if it got there without being done.
+pub spec fn keeps_to_limit(step: Step, seconds: Int, finish: Finish) -> Bool {
+  limit = step.at_most() else return finish is not :timed_out
+  seconds <= 6 * limit.units
+    and (finish is :timed_out) == (seconds == 6 * limit.units and finish is not :done)
 }
 
 // Whether the cook looks this many ticks into the step, and sees its sign or temperature.

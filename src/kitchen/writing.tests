@@ -2,7 +2,7 @@
 import format
 import ./cooks { Cook }
 import ./ingredients { Amount, Ingredient, Portion, Unit }
-import ./method { Add, Dial, Flame, Heat, Method, Oven, Pour, Step, Tend, Until, Vessel }
+import ./method { Add, Dial, Flame, Heat, Method, Minutes, Oven, Pour, Step, Tend, Until, Vessel }
 
 // Lists exactly what the steps add.
 pub fn method_of(steps: List<Step>, serve: Vessel) -> Method {
@@ -37,6 +37,19 @@ pub fn heat(
   covered: Bool = false,
 ) -> Step {
   :heat(Heat { vessel, flame, stirring, covered, until })
+}
+
+// Gives a time limit to a step that ends at a sign or a temperature.
+pub fn limited(step: Step, at_most: Minutes) -> Step {
+  match step {
+    :add(_) | :pour(_) => panic("the step takes no time")
+    :stir(tend) => :stir(Tend { ..tend, at_most })
+    :whisk(tend) => :whisk(Tend { ..tend, at_most })
+    :rest(tend) => :rest(Tend { ..tend, at_most })
+    :heat(hob) => :heat(Heat { ..hob, at_most })
+    :preheat(oven) => :preheat(Oven { ..oven, at_most })
+    :bake(oven) => :bake(Oven { ..oven, at_most })
+  }
 }
 
 pub fn cook_named(name: Str) -> Cook {
