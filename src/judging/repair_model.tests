@@ -5,7 +5,7 @@ import /src/kitchen/cooking { Attempt }
 import /src/kitchen/cooks { test_kitchen }
 import /src/kitchen/ingredients { Hundredths }
 import /src/kitchen/method { Method, Step, Tenths, Until }
-import /src/kitchen/writing { add, bake, heat, preheat, rest, stir, whisk, with_step }
+import /src/kitchen/writing { add, bake, heat, limited, preheat, rest, stir, whisk, with_step }
 import ./blame { Fault }
 import ./tracing
 
@@ -16,6 +16,11 @@ pub fn in_twelfths(step: Step, twelfths: Int) -> Step {
     hundredths = (portion.amount.units * twelfths + 6) / 12
     if hundredths < 1 or hundredths > 200_000 { return step }
     return add(Hundredths.units(hundredths), portion.unit, portion.ingredient, added.to)
+  }
+
+  if step.at_most() is some(limit) {
+    longest = (limit.units * twelfths + 6) / 12
+    return if 1 <= longest <= 2_400 { limited(step, Tenths.units(longest)) } else { step }
   }
 
   some(:minutes(minutes)) = step.until() else return step

@@ -24,10 +24,10 @@ pub table Factor | times: Int | over: Int {
 // these misses.
 pub data Trial { step: Int, changed: Step, misses: List<Miss> }
 
-// The step's amount in hundredths, or its set minutes in tenths.
+// The step's amount in hundredths, or its set minutes or limit in tenths.
 spec fn number_in(step: Step) -> Int? {
   if step is :add(add) { return add.portion.value.amount.units }
-  if step.until() is some(:minutes(minutes)) { minutes.units } else { none }
+  if step.until() is some(:minutes(minutes)) { minutes.units } else { step.at_most()?.units }
 }
 
 // That number times the factor, rounded half up, if a step can have it.
@@ -49,13 +49,18 @@ spec fn number_to_try(step: Step, factor: Factor) -> Int? {
 }
 
 spec fn differs_only_in_number(step: Step, changed: Step) -> Bool {
-  match (step, changed) {
+  has_same_ending = match step.until() {
+    some(:minutes(_)) => changed.until() is some(:minutes(_))
+    awaited => changed.until() == awaited
+  }
+
+  has_same_ending and match (step, changed) {
     (:add(was), :add(now)) => now.to == was.to
       and now.portion.value.ingredient == was.portion.value.ingredient
       and now.portion.value.unit == was.portion.value.unit
     (:stir(was), :stir(now)) | (:whisk(was), :whisk(now)) | (:rest(was), :rest(now)) =>
       now.vessel == was.vessel
-    (:heat(was), :heat(now)) => now == Heat { ..was, until: now.until }
+    (:heat(was), :heat(now)) => now == Heat { ..was, until: now.until, at_most: now.at_most }
     (:preheat(was), :preheat(now)) | (:bake(was), :bake(now)) => now.celsius == was.celsius
     else => false
   }
@@ -171,32 +176,41 @@ fn restocked(listed: [Portion], step: Step, changed: Step) -> Pantry {
   pantry
 }
 
-// Returns none if the step has neither an amount nor set minutes, or can't have the new value.
+// Returns none if the step has no amount, set minutes or limit, or can't have the new value.
 fn scaled(step: Step, factor: Factor) -> Step? {
   claim (result is none) == (number_to_try(step, factor) is none)
   claim if result is some(changed) {
     number_in(changed) == number_to_try(step, factor) and differs_only_in_number(step, changed)
   }
 
+  if step is :add(add) {
+    portion = add.portion.value
+    amount = try Amount.of(try multiplied<Hundredths>(portion.amount, factor))
+    return :add(Add { ..add, portion: format.Flat(Portion { ..portion, amount }) })
+  }
+
+  (until, at_most) = try scaled_ending(step, factor)
   match step {
-    :add(add) => {
-      portion = add.portion.value
-      amount = try Amount.of(try multiplied<Hundredths>(portion.amount, factor))
-      :add(Add { ..add, portion: format.Flat(Portion { ..portion, amount }) })
-    }
-    :pour(_) => none
-    :stir(tend) => :stir(Tend { ..tend, until: try scaled_time(tend.until, factor) })
-    :whisk(tend) => :whisk(Tend { ..tend, until: try scaled_time(tend.until, factor) })
-    :rest(tend) => :rest(Tend { ..tend, until: try scaled_time(tend.until, factor) })
-    :heat(heat) => :heat(Heat { ..heat, until: try scaled_time(heat.until, factor) })
-    :preheat(oven) => :preheat(Oven { ..oven, until: try scaled_time(oven.until, factor) })
-    :bake(oven) => :bake(Oven { ..oven, until: try scaled_time(oven.until, factor) })
+    :add(_) | :pour(_) => none
+    :stir(tend) => :stir(Tend { ..tend, until, at_most })
+    :whisk(tend) => :whisk(Tend { ..tend, until, at_most })
+    :rest(tend) => :rest(Tend { ..tend, until, at_most })
+    :heat(heat) => :heat(Heat { ..heat, until, at_most })
+    :preheat(oven) => :preheat(Oven { ..oven, until, at_most })
+    :bake(oven) => :bake(Oven { ..oven, until, at_most })
   }
 }
 
-fn scaled_time(until: Until, factor: Factor) -> Until? {
-  :minutes(minutes) = until else return none
-  :minutes(try Minutes.of(try multiplied<Tenths>(minutes, factor)))
+// The step's `until` and `at_most`, with whichever of them is in minutes scaled.
+fn scaled_ending(step: Step, factor: Factor) -> (Until, Minutes?)? {
+  match try step.until() {
+    :minutes(minutes) => (:minutes(try scaled_time(minutes, factor)), none)
+    awaited => (awaited, try scaled_time(try step.at_most(), factor))
+  }
+}
+
+fn scaled_time(minutes: Minutes, factor: Factor) -> Minutes? {
+  Minutes.of(try multiplied<Tenths>(minutes, factor))
 }
 
 fn multiplied<D: Decimal>(value: D, factor: Factor) -> D? {

@@ -1,5 +1,5 @@
 import /src/cookbook
-import /src/kitchen/writing { add, bake, pour, rest, with_step }
+import /src/kitchen/writing { add, bake, limited, pour, rest, with_step }
 import ./repair_model
 
 fn variations(step: Step) -> List<Step> { Factor.all.filter_map(factor => scaled(step, factor)) }
@@ -23,6 +23,12 @@ test "a value that a step can't have is skipped" {
 test "signs, temperatures and pours aren't varied" {
   step = each(bake(170, :sign(:golden)), rest(:tin, :celsius(40)), pour(:bowl, :tin))
   expect variations(step).is_empty()
+}
+
+test "a limit is varied as set minutes are, and the sign or temperature stays" {
+  step = each(bake(170, :sign(:golden)), rest(:tin, :celsius(40)))
+  limits: List<Minutes> = [25.1, 33.4, 50.2, 66.9, 150.5, 200.6]
+  expect variations(limited(step, 100.3)) == limits.map(limit => limited(step, limit))
 }
 
 test "nothing about a step changes but its number" (step: Step, factor: Factor) {

@@ -311,3 +311,13 @@ test "reaching a limit is no failure in itself, but may be too soon for a slow h
   bruno = try_out(:custard, cookbook.custard([limited(until_it_coats, 11.2)])).results[1]
   expect bruno.succeeded
 }
+
+test "a limit that's too short for everyone is the recipe's fault, and a trial lengthens it" {
+  night = try_out(:custard, cookbook.custard([limited(until_it_coats, 5)]))
+  expect night.results.all(own => own.failures.size == 2)
+
+  problem = each("too thin", "undercooked")
+  expect night.steps_blamed(problem) == List.filled(12, 4)
+  change = "Changing this step's time limit from 5 minutes to 20 minutes repaired it"
+  expect night.recipe_failures(problem).all(finding => finding.explanation.contains(change))
+}

@@ -26,7 +26,8 @@ pub fn explanation(failure: Failure, written: Method, stages: [Stage]) -> Text {
   why = what_happened(failure, written, stages)
   repair = failure.repair else return why
   (was, now) = (quantity(written.steps[failure.step - 1]), quantity(repair))
-  "{why} Changing this step from {was} to {now} repaired it in the test kitchen."
+  what = if repair.at_most() is none { "this step" } else { "this step's time limit" }
+  "{why} Changing {what} from {was} to {now} repaired it in the test kitchen."
 }
 
 fn what_happened(failure: Failure, written: Method, stages: [Stage]) -> Text {
@@ -53,14 +54,18 @@ fn what_happened(failure: Failure, written: Method, stages: [Stage]) -> Text {
   }
 }
 
-// A step's amount or set time, as in "2 tsp" or "1.6 minutes".
+// A step's amount, set time or limit, as in "2 tsp" or "1.6 minutes".
 fn quantity(step: Step) -> Text {
   if step is :add(add) {
     portion = add.portion.value
     return "{portion.amount.text().without_trailing_zeros()} {portion.unit.name}"
   }
 
-  some(:minutes(minutes)) = step.until() else panic("a trial changes an amount or set minutes")
+  minutes = match step.until() {
+    some(:minutes(set)) => set
+    else => step.at_most() else panic("a trial changes an amount, set minutes or a limit")
+  }
+
   if minutes == 1 { "1 minute" } else { "{minutes.text().without_trailing_zeros()} minutes" }
 }
 
