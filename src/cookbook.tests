@@ -1,7 +1,12 @@
 // Two methods for each dish: a first draft that works in the test kitchen, and one that travels.
+// Three recipes with fallbacks are at the end.
 import ./dishes { Dish }
+import ./kitchen/ingredients { Amount, Portion }
+import ./kitchen/manuscript { Manuscript, plain }
 import ./kitchen/method { Method, Step }
-import ./kitchen/writing { add, bake, heat, method_of, pour, preheat, rest, stir, whisk }
+import ./kitchen/writing {
+  add, bake, heat, limited, method_of, pour, preheat, rest, stir, whisk, with_fallback,
+}
 
 pub fn first_draft(dish: Dish) -> Method {
   match dish {
@@ -98,4 +103,43 @@ pub fn butter_cake(baking: List<Step>) -> Method {
   ]
 
   method_of(batter + baking + [rest(:tin, :sign(:cool))], :tin)
+}
+
+pub fn rice_with_no_lid(cups_listed: Amount = 1.85) -> Manuscript {
+  covered = rice([
+    heat(:saucepan, :medium, :sign(:boiling)),
+    heat(:saucepan, :low, :minutes(18), covered: true),
+    rest(:saucepan, :minutes(5)),
+  ])
+
+  var listed: List<Portion> = covered.ingredients
+  listed[1] = Portion { ingredient: :water, amount: cups_listed, unit: :cup }
+  with_fallback(plain(Method { ..covered, ingredients: listed }), 6, [
+    add(0.25, :cup, :water, :saucepan),
+    heat(:saucepan, :low, :sign(:cooked_through), stirring: true),
+  ])
+}
+
+pub const until_it_coats = heat(:saucepan, :low, :sign(:coats_spoon), stirring: true)
+
+pub fn custard_with_no_thermometer(fallback: List<Step>) -> Manuscript {
+  with_fallback(plain(custard([heat(:saucepan, :low, :celsius(82), stirring: true)])), 4, fallback)
+}
+
+// `browning` is the fallback of step 2.
+pub fn caramel_with_no_skillet(
+  browning: Step? = heat(:saucepan, :medium, :sign(:brown), stirring: true),
+) -> Manuscript {
+  steps: List<Step> = [
+    add(1, :cup, :sugar, :skillet),
+    heat(:skillet, :medium, :sign(:brown), stirring: true),
+    pour(:skillet, :bowl),
+    add(0.8, :cup, :cream, :bowl),
+    stir(:bowl, :sign(:smooth)),
+    limited(rest(:bowl, :sign(:cool)), 20),
+  ]
+
+  var written = with_fallback(plain(method_of(steps, :bowl)), 1, [add(1, :cup, :sugar, :saucepan)])
+  if browning is some(step) { written = with_fallback(written, 2, [step]) }
+  with_fallback(written, 3, [pour(:saucepan, :bowl)])
 }

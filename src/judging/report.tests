@@ -1,7 +1,7 @@
 import codec
 import sha256
 import sim
-import /src/cookbook
+import /src/cookbook { until_it_coats }
 import /src/kitchen/method { Step }
 import /src/kitchen/writing {
   add, bake, heat, limited, method_of, pour, preheat, rest, stir, with_step,
@@ -297,8 +297,6 @@ fn Report.summary(self) -> List<Text> {
     "{own.cook}: {finding.problem.cut_text(" (").0} at {finding.step} ({finding.cause})"
   }))
 }
-
-const until_it_coats = heat(:saucepan, :low, :sign(:coats_spoon), stirring: true)
 
 test "reaching a limit is no failure in itself, but may be too soon for a slow hob" {
   expect try_out(:custard, cookbook.custard([limited(until_it_coats, 20)])).summary() == [

@@ -140,7 +140,7 @@ pub fn resume(steps: [Step], cook: Cook, pantry: Pantry, bench: Bench) -> Attemp
   Attempt { stages, ending: :served }
 }
 
-fn lacking(kitchen: Kitchen, step: Step) -> Equipment? {
+pub fn lacking(kitchen: Kitchen, step: Step) -> Equipment? {
   claim (result is none) == is_equipped(kitchen, step)
   claim if result is some(piece) { not kitchen.equipment.has(piece) }
 

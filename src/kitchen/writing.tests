@@ -2,6 +2,7 @@
 import format
 import ./cooks { Cook }
 import ./ingredients { Amount, Ingredient, Portion, Unit }
+import ./manuscript { Instruction, Manuscript }
 import ./method { Add, Dial, Flame, Heat, Method, Minutes, Oven, Pour, Step, Tend, Until, Vessel }
 
 // Lists exactly what the steps add.
@@ -16,6 +17,13 @@ pub fn with_step(written: Method, number: Int, step: Step) -> Method {
   var steps: List<Step> = written.steps
   steps[number - 1] = step
   method_of(steps, written.serve)
+}
+
+// Gives a step a fallback, counting from 1, and leaves the list as it is.
+pub fn with_fallback(written: Manuscript, number: Int, otherwise: List<Step>) -> Manuscript {
+  var steps: List<Instruction> = written.steps
+  steps[number - 1] = Instruction { step: steps[number - 1].step, otherwise }
+  Manuscript { ..written, steps }
 }
 
 pub fn add(amount: Amount, unit: Unit, ingredient: Ingredient, to: Vessel) -> Step {
