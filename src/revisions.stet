@@ -10,6 +10,7 @@ import ./dishes { Dish }
 import ./judging/diary
 import ./judging/report { Result }
 import ./kitchen/cooks
+import ./kitchen/manuscript
 import ./kitchen/method { Method }
 import ./kitchen/proofreading
 import ./schedule { Schedule }
@@ -49,9 +50,9 @@ fn check_method(dish: Dish, written: Method) {
     fail error.with_field(refusal, "ingredients[{index}]")
   }
 
-  if proofreading.proofread(written) is some(correction) {
-    refusal = error.new(422, correction.slip.message, code: "cannot_be_followed")
-    fail error.with_field(refusal, correction.field)
+  if proofreading.proofread_every_way(manuscript.plain(written)) is some(correction) {
+    refusal = error.new(422, correction.message(), code: "cannot_be_followed")
+    fail error.with_field(refusal, correction.field())
   }
 }
 

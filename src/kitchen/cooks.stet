@@ -50,7 +50,7 @@ pub data Habits {
   seconds_between_looks: Interval = 15,
 }
 
-pub data Cook is Json { name: Text, about: Text, kitchen: Kitchen, habits: Habits }
+pub data Cook is Json { name: Literal, about: Text, kitchen: Kitchen, habits: Habits }
 
 // What the cook measures out when a step asks for `portion`.
 pub fn Cook.measure(self, portion: Portion) -> Milligrams {

@@ -28,6 +28,9 @@ pub fn plain(written: Method) -> Manuscript {
 // Where a step is written. `fallback` is its place in that step's `otherwise`. Both count from 1.
 pub data Place { step: Int, fallback: Int? = none }
 
+// Sorts places as they're written, with a step before its fallback.
+pub fn Place.order(self) -> (Int, Int) { (@step, @fallback else 0) }
+
 // What one cook does, as a plain method, and where each of its steps is written.
 pub data Way { method: Method, places: List<Place> } where places.size == method.steps.size
 

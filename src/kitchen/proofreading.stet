@@ -1,6 +1,8 @@
 // Finds the slips that make a method impossible in any kitchen, so that no night is lost on one.
 import error
+import ./cooks
 import ./ingredients { Ingredient, Portion }
+import ./manuscript { Manuscript, Place, Way }
 import ./method { Method, Step, Vessel }
 
 pub table Slip      | message: error.Sentence {
@@ -13,8 +15,23 @@ pub table Slip      | message: error.Sentence {
   wrong_sign        | "has no mixture to watch, so it has to end after a time or at oven_ready"
 }
 
-// `field` is a path in the method's JSON, such as "steps[2]".
-pub data Correction { field: Text, slip: Slip }
+// `index` is a step's, from 0, or none for the vessel that's served.
+pub data Misprint { index: Int?, slip: Slip }
+
+// `place` is none for the vessel that's served. `cook` is the first whose way has the slip, unless
+// they all do.
+pub data Correction { place: Place?, slip: Slip, cook: Literal? = none }
+
+// A path in the revision's JSON, such as "steps[5].otherwise[0]".
+pub fn Correction.field(self) -> Text {
+  place = @place else return "serve"
+  step = "steps[{place.step - 1}]"
+  if place.fallback is some(n) { "{step}.otherwise[{n - 1}]" } else { step }
+}
+
+pub fn Correction.message(self) -> error.Sentence {
+  if @cook is some(name) { "{@slip.message}, on {name}'s way" } else { @slip.message }
+}
 
 // Whether the first `done` steps put something in the vessel, and didn't pour it out again.
 spec fn is_filled(vessel: Vessel, steps: [Step], done: Int) -> Bool {
@@ -70,20 +87,32 @@ pub spec fn can_be_followed(written: Method) -> Bool {
     and is_filled(written.serve, written.steps, written.steps.size)
 }
 
+// Returns the first slip that's written on any cook's way, if there is one.
+pub fn proofread_every_way(written: Manuscript) -> Correction? {
+  found = cooks.dozen.map(cook => correction_of(written.way_in(cook.kitchen)))
+  after_every_step = Place { step: written.steps.size + 1 }
+  first = try found.filter_map(own => own).min_by(own => (own.place else after_every_step).order())
+  if found.all(own => own == first) { return first }
+
+  who = found.find(first) else panic("it came from this list")
+  Correction { ..first, cook: cooks.dozen[who].name }
+}
+
+fn correction_of(way: Way) -> Correction? {
+  found = try proofread(way.method)
+  Correction { place: found.index.map(index => way.places[index]), slip: found.slip }
+}
+
 // Returns the first slip, if there is one.
-pub fn proofread(written: Method) -> Correction? {
+pub fn proofread(written: Method) -> Misprint? {
   claim (result is none) == can_be_followed(written)
 
   // A refusal names the first place that has a slip, and one that it really has.
   claim if result is some(found) {
-    if is_sound_until(written, written.steps.size) {
-      found.field == "serve" and found.slip is :empty_vessel
+    if found.index is some(index) {
+      has_slip(written, index, found.slip) and is_sound_until(written, index)
     } else {
-      any index in 0..written.steps.size {
-        found.field == "steps[{index}]"
-          and has_slip(written, index, found.slip)
-          and is_sound_until(written, index)
-      }
+      is_sound_until(written, written.steps.size) and found.slip is :empty_vessel
     }
   }
 
@@ -108,14 +137,14 @@ pub fn proofread(written: Method) -> Correction? {
 
     if step is :add(add) { added.push(add.portion.value) }
     if slip_in(step, filled, added, written.ingredients) is some(slip) {
-      return Correction { field: "steps[{index}]", slip }
+      return Misprint { index, slip }
     }
 
     if step is :pour(pour) { _ = filled.swap_remove(pour.from) }
     if step.vessel() is some(vessel) { filled.add(vessel) }
   }
 
-  if filled.has(written.serve) { none } else { Correction { field: "serve", slip: :empty_vessel } }
+  if filled.has(written.serve) { none } else { Misprint { index: none, slip: :empty_vessel } }
 }
 
 // `added` includes what this step adds.
