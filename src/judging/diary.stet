@@ -3,13 +3,16 @@ import json { Json }
 import /src/kitchen/bench { Bench }
 import /src/kitchen/cooking
 import /src/kitchen/cooks { Cook }
-import /src/kitchen/method { Method, Vessel }
+import /src/kitchen/manuscript { Manuscript }
+import /src/kitchen/method { Vessel }
 import /src/kitchen/mixture { Quality }
 import ./report { Readings }
 import ./wording
 
+// `step` and `fallback` say where the step is written, as a Place does.
 pub data Entry is Json {
   step: Int,
+  fallback: Int?,
   did: Text,
   seconds_so_far: Int,
   timed_out: Bool?,               // It's left out, and never false.
@@ -17,13 +20,15 @@ pub data Entry is Json {
 }
 
 // Has an entry for each step that the cook began.
-pub fn entries(written: Method, cook: Cook) -> List<Entry> {
-  stages = cooking.follow(written, cook).stages
+pub fn entries(written: Manuscript, cook: Cook) -> List<Entry> {
+  way = written.way_in(cook.kitchen)
+  stages = cooking.follow(way.method, cook).stages
   List.filled_by(stages.size - 1, index => {
     after = stages[index + 1]
     Entry {
-      step: index + 1,
-      did: wording.deed(written.steps[index], stages[index], after),
+      step: way.places[index].step,
+      fallback: way.places[index].fallback,
+      did: wording.deed(way.method.steps[index], stages[index], after),
       seconds_so_far: after.bench.seconds,
       timed_out: if after.finish is :timed_out { true } else { none },
       mixtures: mixtures_on(after.bench),

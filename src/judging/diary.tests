@@ -6,7 +6,8 @@ import random
 import sha256
 import /src/cookbook
 import /src/kitchen/ingredients { Hundredths, Ingredient, Unit }
-import /src/kitchen/method { Flame, Sign, Step, Tenths, Until }
+import /src/kitchen/manuscript { plain }
+import /src/kitchen/method { Flame, Method, Sign, Step, Tenths, Until }
 import /src/kitchen/proofreading
 import /src/kitchen/writing {
   add, bake, heat, limited, method_of, pour, preheat, rest, stir, whisk,
@@ -50,7 +51,7 @@ fn fingerprint(methods: [Method]) -> Text {
   var diaries = ""
   for written in methods {
     expect proofreading.proofread(written) is none
-    for cook in cooks.dozen { diaries += json.encode(entries(written, cook)) }
+    for cook in cooks.dozen { diaries += json.encode(entries(plain(written), cook)) }
   }
 
   codec.hex(sha256.sha256(diaries)).first_bytes(16)
@@ -188,7 +189,7 @@ test "a hundred methods that nobody would write go as they always did" {
 // How long the cook stirs a custard that has this limit, and whether the diary says it timed out.
 fn stirring(name: Str, limit: method.Minutes) -> (Int, Bool?) {
   step = limited(heat(:saucepan, :low, :sign(:coats_spoon), stirring: true), limit)
-  entry = entries(cookbook.custard([step]), writing.cook_named(name))[3]
+  entry = entries(plain(cookbook.custard([step])), writing.cook_named(name))[3]
   (entry.seconds_so_far, entry.timed_out)
 }
 
@@ -198,4 +199,27 @@ test "a diary says when a limit ended a step, and not when the sign was seen jus
   expect stirring("bruno", 11.3) == (678, none)
   expect stirring("bruno", 11.2) == (672, true)
   expect stirring(each(cooks.dozen).name, 5) == (300, true)
+}
+
+test "a diary numbers steps as they're written, and marks those of a fallback" {
+  chidi = entries(cookbook.rice_with_no_lid(), writing.cook_named("chidi"))
+  expect chidi.map(entry => entry.step) == [1, 2, 3, 4, 5, 6, 6, 7]
+  expect chidi.map(entry => entry.fallback) == [none, none, none, none, none, 1, 2, none]
+  expect chidi[1].did == "added 414.72 g of water to the saucepan"
+  expect chidi[5].did == "added 29.28 g of water to the saucepan"
+
+  agnes = entries(cookbook.rice_with_no_lid(), writing.cook_named("agnes"))
+  expect agnes.size == 7 and agnes.all(entry => entry.fallback is none)
+}
+
+test "caramel is cooled for twenty minutes exactly, unless it's seen to be cool sooner" {
+  cook = each(cooks.dozen)
+  diary = entries(cookbook.caramel_with_no_skillet(), cook)
+  expect (diary[5].seconds_so_far - diary[4].seconds_so_far, diary[5].timed_out)
+    == match cook.name {
+      "fern" => (870, none)
+      "lowell" => (1_050, none)
+      "chidi" => (1_080, none)
+      else => (1_200, some(true))
+    }
 }

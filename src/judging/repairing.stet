@@ -72,7 +72,7 @@ spec fn is_harmless(trial: Trial, had: List<Miss>?) -> Bool {
 }
 
 // Every trial that's served with no miss that the method didn't already have. These are the same
-// for all the cooks, and may take 240 nights' cooking, so they're run once for a report.
+// for all the cooks on one way, and may take 240 nights' cooking.
 pub fn harmless_trials(dish: Dish, written: Method) -> List<Trial> {
   claim every trial in result {
     1 <= trial.step <= written.steps.size

@@ -1,8 +1,9 @@
-// A night's cooking of one method by all twelve cooks.
+// A night's cooking of one revision by all twelve cooks, each of whom follows their own way.
 import json { Json }
 import /src/dishes { Dish }
 import /src/kitchen/cooking
 import /src/kitchen/cooks { Cook }
+import /src/kitchen/manuscript { Manuscript, Place, Way }
 import /src/kitchen/method { Method }
 import /src/kitchen/mixture { Mixture, Quality, Reading }
 import ./blame { Failure }
@@ -13,7 +14,17 @@ pub data Report { results: List<Result> }
 
 // `served` has the dish's reading for each target, or is none if the cook stopped early.
 pub data Result is Json { cook: Text, succeeded: Bool, served: Readings?, failures: List<Finding> }
-pub data Finding { problem: Text, step: Int, cause: Cause, explanation: Text }
+
+// `step` and `fallback` say where the step is written, as a Place does.
+pub data Finding {
+  problem: Text,
+  step: Int,
+  fallback: Int? = none,
+  cause: Cause,
+  explanation: Text,
+}
+
+pub fn Finding.place(self) -> Place { Place { step: @step, fallback: @fallback } }
 
 // Whether something about this cook or their kitchen made the difference.
 pub type Cause = kitchen | recipe
@@ -26,21 +37,31 @@ pub fn readings(food: Mixture, qualities: [Quality]) -> Readings {
 }
 
 // It uses no port, so neither the clock nor chance can make two reports on one method differ.
-pub fn try_out(dish: Dish, written: Method) -> Report uses nothing {
+pub fn try_out(dish: Dish, written: Manuscript) -> Report uses nothing {
   claim result.results.size == 12
-  claim every index, own in result.results { is_result_of(own, dish, written, cooks.dozen[index]) }
   claim every index, own in result.results {
-    passes_on_blame(
-      own,
-      dish,
-      written,
-      cooks.dozen[index],
-      repairing.harmless_trials(dish, written),
-    )
+    cook = cooks.dozen[index]
+    is_result_of(own, dish, written.way_in(cook.kitchen), cook)
   }
 
-  trials = repairing.harmless_trials(dish, written)
-  Report { results: cooks.dozen.map(cook => result_for(dish, written, cook, trials)) }
+  claim every index, own in result.results {
+    cook = cooks.dozen[index]
+    way = written.way_in(cook.kitchen)
+    passes_on_blame(own, dish, way, cook, repairing.harmless_trials(dish, way.method))
+  }
+
+  // Trials are most of a night's work, so cooks who go the same way share them.
+  var trials = Map<Method, List<Trial>>(), results = List<Result>()
+  for cook in cooks.dozen {
+    way = written.way_in(cook.kitchen)
+    if not trials.has(way.method) {
+      trials[way.method] = repairing.harmless_trials(dish, way.method)
+    }
+
+    results.push(result_for(dish, way, cook, trials[way.method]))
+  }
+
+  Report { results }
 }
 
 pub spec fn Report.is_of(self, dish: Dish, written: Method) -> Bool {
@@ -48,7 +69,9 @@ pub spec fn Report.is_of(self, dish: Dish, written: Method) -> Bool {
 }
 
 // To a proof, this is none if the cooking panics. A store's rule can't call what might.
-fn finished_report(dish: Dish, written: Method) -> Report? { try_out(dish, written) }
+fn finished_report(dish: Dish, written: Method) -> Report? {
+  try_out(dish, manuscript.plain(written))
+}
 
 // A report, with what it's a report of.
 pub type Tested {
@@ -59,52 +82,48 @@ pub type Tested {
   claim @report.is_of(@dish, @method)
 
 pub fn Tested.new(dish: Dish, written: Method) -> Tested {
-  Tested { dish, method: written, report: try_out(dish, written) }
+  Tested { dish, method: written, report: try_out(dish, manuscript.plain(written)) }
 }
 
-// A result says truly whether the dish was on target, and if not, it names steps of the method.
-pub spec fn is_result_of(own: Result, dish: Dish, written: Method, cook: Cook) -> Bool {
+// A result says truly whether the dish was on target, and if not, it names steps of the way.
+pub spec fn is_result_of(own: Result, dish: Dish, way: Way, cook: Cook) -> Bool {
   own.cook == cook.name
-    and own.succeeded == blame.is_success(dish, written, cooking.follow(written, cook))
+    and own.succeeded == blame.is_success(dish, way.method, cooking.follow(way.method, cook))
     and own.succeeded == own.failures.is_empty()
-    and every finding in own.failures { 1 <= finding.step <= written.steps.size }
+    and every finding in own.failures { way.places.has(finding.place()) }
 }
 
 // The findings are all the failures that blame.stet found, and no others.
-spec fn passes_on_blame(
-  own: Result,
-  dish: Dish,
-  written: Method,
-  cook: Cook,
-  trials: [Trial],
-) -> Bool {
-  attempt = cooking.follow(written, cook)
-  food = attempt.last_bench().contents(written.serve)
-  failures = blame.failures(dish, written, attempt, trials)
+spec fn passes_on_blame(own: Result, dish: Dish, way: Way, cook: Cook, trials: [Trial]) -> Bool {
+  attempt = cooking.follow(way.method, cook)
+  food = attempt.last_bench().contents(way.method.serve)
+  failures = blame.failures(dish, way.method, attempt, trials)
   own.failures.size == failures.size
     and every finding in own.failures {
-      any failure in failures { tells_of(finding, failure, food) }
+      any failure in failures { tells_of(finding, failure, way, food) }
     }
     and every failure in failures {
-      any finding in own.failures { tells_of(finding, failure, food) }
+      any finding in own.failures { tells_of(finding, failure, way, food) }
     }
 }
 
-spec fn tells_of(finding: Finding, failure: Failure, food: Mixture) -> Bool {
+spec fn tells_of(finding: Finding, failure: Failure, way: Way, food: Mixture) -> Bool {
   finding.problem == wording.problem(failure.fault, food)
-    and finding.step == failure.step
+    and way.places.get(failure.step - 1) == finding.place()
     and (finding.cause is :kitchen) == (failure.reason is :quirk)
 }
 
-fn result_for(dish: Dish, written: Method, cook: Cook, trials: [Trial]) -> Result {
-  claim is_result_of(result, dish, written, cook)
-  claim passes_on_blame(result, dish, written, cook, trials)
+fn result_for(dish: Dish, way: Way, cook: Cook, trials: [Trial]) -> Result {
+  claim is_result_of(result, dish, way, cook)
+  claim passes_on_blame(result, dish, way, cook, trials)
 
+  written = way.method
   attempt = cooking.follow(written, cook)
   food = attempt.last_bench().contents(written.serve)
   findings = blame.failures(dish, written, attempt, trials).map(failure => Finding {
     problem: wording.problem(failure.fault, food),
-    step: failure.step,
+    step: way.places[failure.step - 1].step,
+    fallback: way.places[failure.step - 1].fallback,
     cause: if failure.reason is :quirk { :kitchen } else { :recipe },
     explanation: wording.explanation(failure, written, attempt.stages),
   })
@@ -114,7 +133,7 @@ fn result_for(dish: Dish, written: Method, cook: Cook, trials: [Trial]) -> Resul
     cook: cook.name,
     succeeded: findings.is_empty(),
     served: attempt.served(written.serve).map(served => readings(served, qualities)),
-    failures: findings.sorted_by(finding => finding.step),
+    failures: findings.sorted_by(finding => finding.place().order()),
   }
 }
 

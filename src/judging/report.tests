@@ -2,6 +2,7 @@ import codec
 import sha256
 import sim
 import /src/cookbook { until_it_coats }
+import /src/kitchen/manuscript { plain }
 import /src/kitchen/method { Step }
 import /src/kitchen/writing {
   add, bake, heat, limited, method_of, pour, preheat, rest, stir, with_step,
@@ -9,8 +10,10 @@ import /src/kitchen/writing {
 import ./diary
 import ./repair_model
 
+fn report_on(dish: Dish, written: Method) -> Report { try_out(dish, plain(written)) }
+
 fn first_slips(dish: Dish) -> Text {
-  failed = try_out(dish, cookbook.first_draft(dish)).results.filter(own => not own.succeeded)
+  failed = report_on(dish, cookbook.first_draft(dish)).results.filter(own => not own.succeeded)
   failed.map(own => "{own.cook} {own.failures[0].step}").join(", ")
 }
 
@@ -34,7 +37,7 @@ test "the cooks, the physics and the targets are as they were first released" {
     for target in dishes.targets(dish) { targets += "{target.quality} {target.low} {target.high};" }
     for written in [cookbook.first_draft(dish), cookbook.reliable(dish)] {
       for cook in cooks.dozen {
-        for entry in diary.entries(written, cook) {
+        for entry in diary.entries(plain(written), cook) {
           diaries += "{entry.seconds_so_far} {json.encode(entry.mixtures)}"
         }
       }
@@ -47,7 +50,7 @@ test "the cooks, the physics and the targets are as they were first released" {
 }
 
 test "a cook's failure is set beside what the test kitchen would have done" {
-  fern = try_out(:rice, cookbook.first_draft(:rice)).results[5]
+  fern = report_on(:rice, cookbook.first_draft(:rice)).results[5]
   expect fern.served?.get("water") == 72.8
   expect fern.failures == [
     Finding {
@@ -59,22 +62,22 @@ test "a cook's failure is set beside what the test kitchen would have done" {
     },
   ]
 
-  lumps = try_out(:butter_cake, cookbook.first_draft(:butter_cake)).results[5].failures[0]
+  lumps = report_on(:butter_cake, cookbook.first_draft(:butter_cake)).results[5].failures[0]
   expect lumps.explanation.starts_with(
     "The cook spent 57 s, leaving the bowl at 20°C with streaks 7 "
   )
 }
 
 test "a cook who stops early serves nothing" {
-  chidi = try_out(:rice, cookbook.first_draft(:rice)).results[2]
+  chidi = report_on(:rice, cookbook.first_draft(:rice)).results[2]
   expect chidi.served is none and chidi.failures[0].problem == "stopped for want of a lid"
 
-  agnes = try_out(:rice, cookbook.rice([rest(:saucepan, :sign(:golden))])).results[0]
+  agnes = report_on(:rice, cookbook.rice([rest(:saucepan, :sign(:golden))])).results[0]
   expect agnes.served is none and agnes.failures[0].cause == :recipe
 }
 
 test "the method's own fault shows how the step moved the dish" {
-  agnes = try_out(:rice, cookbook.rice([heat(:saucepan, :high, :sign(:golden))])).results[0]
+  agnes = report_on(:rice, cookbook.rice([heat(:saucepan, :high, :sign(:golden))])).results[0]
   expect agnes.failures.has(Finding {
     problem: "too dry (water 0%, wanted 55 to 72%)",
     step: 5,
@@ -93,7 +96,8 @@ test "whatever the steps, each failure is explained" (
   set_time_limit(120s)
   written = method_of([add(1, :cup, :milk, serve)] + steps.first_items(9), serve)
   trials = repairing.harmless_trials(dish, written)
-  own = result_for(dish, written, cooks.dozen[Int(who) % 12], trials)
+  cook = cooks.dozen[Int(who) % 12]
+  own = result_for(dish, plain(written).way_in(cook.kitchen), cook, trials)
   expect own.failures.all(
     finding => not finding.problem.is_empty() and finding.explanation.ends_with(".")
   )
@@ -128,17 +132,17 @@ fn Report.steps_blamed(self, problem: Str) -> List<Int> {
 
 test "the cake, the sauce and the rice work until they're spoiled" {
   (dish, written) = each((Dish.butter_cake, cake), (Dish.white_sauce, sauce), (Dish.rice, rice))
-  expect try_out(dish, written).results.all(own => own.succeeded)
+  expect report_on(dish, written).results.all(own => own.succeeded)
 }
 
 test "a dense cake is blamed on too little baking powder, and not on the whisking" {
-  night = try_out(:butter_cake, with_step(cake, 7, add(0.5, :tsp, :baking_powder, :bowl)))
+  night = report_on(:butter_cake, with_step(cake, 7, add(0.5, :tsp, :baking_powder, :bowl)))
   expect night.steps_blamed("dense") == List.filled(12, 7)
   expect night.recipe_failures("dense").all(finding => finding.explanation.contains(" 2 tsp"))
 }
 
 test "an airy cake is blamed on too much baking powder, and not on the baking" {
-  night = try_out(:butter_cake, with_step(cake, 7, add(6, :tsp, :baking_powder, :bowl)))
+  night = report_on(:butter_cake, with_step(cake, 7, add(6, :tsp, :baking_powder, :bowl)))
   expect night.steps_blamed("too airy") == List.filled(12, 7)
   expect night.recipe_failures("too airy").all(
     finding => finding.explanation.contains(" 2 tsp") or finding.explanation.contains(" 3 tsp")
@@ -146,25 +150,25 @@ test "an airy cake is blamed on too much baking powder, and not on the baking" {
 }
 
 test "lumps are blamed on the brief stirring, though they form in the oven" {
-  night = try_out(:butter_cake, with_step(cake, 8, stir(:bowl, :minutes(0.4))))
+  night = report_on(:butter_cake, with_step(cake, 8, stir(:bowl, :minutes(0.4))))
   expect night.steps_blamed("lumpy") == List.filled(12, 8)
   expect night.steps_blamed("not mixed") == List.filled(12, 8)
 }
 
 test "a thick sauce is blamed on too much flour" {
-  night = try_out(:white_sauce, with_step(sauce, 3, add(10, :tbsp, :flour, :saucepan)))
+  night = report_on(:white_sauce, with_step(sauce, 3, add(10, :tbsp, :flour, :saucepan)))
   expect night.steps_blamed("too thick") == List.filled(12, 3)
 }
 
 test "two wrong amounts are each blamed for their own failure" {
   floury = with_step(sauce, 3, add(15, :tbsp, :flour, :saucepan))
-  night = try_out(:white_sauce, with_step(floury, 6, add(2, :tsp, :salt, :saucepan)))
+  night = report_on(:white_sauce, with_step(floury, 6, add(2, :tsp, :salt, :saucepan)))
   expect night.steps_blamed("too thick") == List.filled(12, 3)
   expect night.steps_blamed("too salty") == List.filled(12, 6)
 }
 
 test "rice that never cooks through is blamed on too little water" {
-  night = try_out(:rice, with_step(rice, 2, add(0.8, :cup, :water, :saucepan)))
+  night = report_on(:rice, with_step(rice, 2, add(0.8, :cup, :water, :saucepan)))
   expect night.steps_blamed("still cooking") == List.filled(10, 2)
   expect night.steps_blamed("too little") == [2, 2]
   expect night.steps_blamed("too dry") == [2, 2]
@@ -172,14 +176,14 @@ test "rice that never cooks through is blamed on too little water" {
 
 test "the step where a failure showed is named if no other has a better repair" {
   simmer = heat(:saucepan, :low, :minutes(60), stirring: true)
-  night = try_out(:rice, with_step(rice, 6, simmer))
+  night = report_on(:rice, with_step(rice, 6, simmer))
   expect night.steps_blamed("too little") == List.filled(11, 6)
   expect night.steps_blamed("too dry") == List.filled(9, 6)
 }
 
 test "a wait that no trial repairs is blamed where the night ended" {
   simmer = heat(:saucepan, :low, :sign(:oven_ready), stirring: true)
-  night = try_out(:rice, with_step(rice, 6, simmer))
+  night = report_on(:rice, with_step(rice, 6, simmer))
   expect night.steps_blamed("still cooking") == List.filled(12, 6)
   for finding in night.recipe_failures("still cooking") {
     expect finding.explanation.starts_with("The cook spent ")
@@ -188,7 +192,7 @@ test "a wait that no trial repairs is blamed where the night ended" {
 }
 
 test "an explanation gives the change, after what the step did if the failure showed there" {
-  night = try_out(:butter_cake, with_step(cake, 8, stir(:bowl, :minutes(0.4))))
+  night = report_on(:butter_cake, with_step(cake, 8, stir(:bowl, :minutes(0.4))))
   change = "Changing this step from 0.4 minutes to 1.2 minutes repaired it in the test kitchen."
   expect night.recipe_failures("lumpy")[0].explanation
     == "The test kitchen couldn't have saved this as it's written. {change}"
@@ -199,11 +203,11 @@ test "a repair may be at a step that the cook never reached" {
   slow = with_step(cake, 12, bake(140, :sign(:golden)))
   written = with_step(slow, 13, rest(:tin, :minutes(240)))
   expect cooking.follow(written, writing.cook_named("dolores")).stages.size - 1 == 12
-  expect try_out(:butter_cake, written).steps_blamed("still cooking") == List.filled(12, 13)
+  expect report_on(:butter_cake, written).steps_blamed("still cooking") == List.filled(12, 13)
 }
 
 test "a repair may only make up for a mistake that no trial varies" {
-  night = try_out(:rice, cookbook.rice([heat(:saucepan, :high, :sign(:golden))]))
+  night = report_on(:rice, cookbook.rice([heat(:saucepan, :high, :sign(:golden))]))
   expect night.steps_blamed("too little") == List.filled(12, 1)
   expect night.steps_blamed("scorched") == List.filled(12, 5)
 }
@@ -235,7 +239,7 @@ test "whichever numbers are wrong, a recipe's failure names a step with one of t
   set_time_limit(120s)
   written =
     spoiled(if is_timed { cookbook.first_draft(dish) } else { cookbook.reliable(dish) }, slips)
-  findings = try_out(dish, written).results[Int(who) % 12].failures
+  findings = report_on(dish, written).results[Int(who) % 12].failures
   attempt = cooking.follow(written, cooks.dozen[Int(who) % 12])
   for fault in repair_model.faults(dish, written, attempt) {
     problem = wording.problem(fault, attempt.last_bench().contents(written.serve))
@@ -276,46 +280,87 @@ test "a dish that isn't stirred after a pour is blamed on the pour, and not on m
     :saucepan,
   )
 
-  expect try_out(:caramel, written).steps_blamed("not mixed") == List.filled(12, 4)
+  expect report_on(:caramel, written).steps_blamed("not mixed") == List.filled(12, 4)
 }
 
 test "a step that's named for what it added is explained by how much that was" {
-  night = try_out(:white_sauce, with_step(sauce, 1, add(4, :g, :butter, :saucepan)))
+  night = report_on(:white_sauce, with_step(sauce, 1, add(4, :g, :butter, :saucepan)))
   expect night.recipe_failures("too lean")[0].explanation
     == "The test kitchen couldn't have saved this. "
       + "This step took the dish's fat from 3.28 g to 20.42 g, and in the end that wasn't enough."
 }
 
 test "bland rice is blamed on its salt, however small the pinch" {
-  night = try_out(:rice, with_step(rice, 3, add(0.01, each(:tsp, :g), :salt, :saucepan)))
+  night = report_on(:rice, with_step(rice, 3, add(0.01, each(:tsp, :g), :salt, :saucepan)))
   expect night.steps_blamed("bland") == List.filled(12, 3)
 }
 
-// Each failure, as in "hana: too thin at 4 (kitchen)".
+// Each failure, as in "hana: too thin at 4 (kitchen)", with "4.2" for step 4's second fallback.
 fn Report.summary(self) -> List<Text> {
   @results.flat_map(own => own.failures.map(finding => {
-    "{own.cook}: {finding.problem.cut_text(" (").0} at {finding.step} ({finding.cause})"
+    place = if finding.fallback is some(n) { "{finding.step}.{n}" } else { "{finding.step}" }
+    "{own.cook}: {finding.problem.cut_text(" (").0} at {place} ({finding.cause})"
   }))
 }
 
 test "reaching a limit is no failure in itself, but may be too soon for a slow hob" {
-  expect try_out(:custard, cookbook.custard([limited(until_it_coats, 20)])).summary() == [
+  expect report_on(:custard, cookbook.custard([limited(until_it_coats, 20)])).summary() == [
     "dolores: too thin at 4 (kitchen)",
     "dolores: undercooked at 4 (kitchen)",
     "hana: too thin at 4 (kitchen)",
     "hana: undercooked at 4 (kitchen)",
   ]
 
-  bruno = try_out(:custard, cookbook.custard([limited(until_it_coats, 11.2)])).results[1]
+  bruno = report_on(:custard, cookbook.custard([limited(until_it_coats, 11.2)])).results[1]
   expect bruno.succeeded
 }
 
 test "a limit that's too short for everyone is the recipe's fault, and a trial lengthens it" {
-  night = try_out(:custard, cookbook.custard([limited(until_it_coats, 5)]))
+  night = report_on(:custard, cookbook.custard([limited(until_it_coats, 5)]))
   expect night.results.all(own => own.failures.size == 2)
 
   problem = each("too thin", "undercooked")
   expect night.steps_blamed(problem) == List.filled(12, 4)
   change = "Changing this step's time limit from 5 minutes to 20 minutes repaired it"
   expect night.recipe_failures(problem).all(finding => finding.explanation.contains(change))
+}
+
+test "good fallbacks bring all twelve cooks round" {
+  (dish, written) = each(
+    (Dish.rice, cookbook.rice_with_no_lid()),
+    (Dish.custard, cookbook.custard_with_no_thermometer([until_it_coats])),
+    (Dish.caramel, cookbook.caramel_with_no_skillet()),
+  )
+
+  expect try_out(dish, written).results.count(own => own.succeeded) == 12
+}
+
+const poor_custard = cookbook.custard_with_no_thermometer([
+  heat(:saucepan, :low, :minutes(5), stirring: true),
+  heat(:saucepan, :low, :minutes(10), covered: true),
+])
+
+fn Report.summary_for(self, name: Str) -> List<Text> {
+  @summary().filter(line => line.starts_with(name))
+}
+
+test "a poor fallback fails only those who take it, and at its own steps" {
+  night = try_out(:custard, poor_custard)
+  for name in ["agnes", "emeka", "ines", "kavya"] { expect night.summary_for(name).is_empty() }
+  for name in ["chidi", "lowell"] {
+    expect night.summary_for(name) == ["{name}: stopped for want of a lid at 4.2 (kitchen)"]
+  }
+
+  expect night.summary_for("bruno")
+    == ["bruno: too thin at 4.2 (kitchen)", "bruno: curdled at 4.2 (kitchen)"]
+}
+
+test "the test kitchen follows the cook's way in its trials, though it has a skillet" {
+  brief = heat(:saucepan, :medium, :minutes(4), stirring: true)
+  night = try_out(:caramel, cookbook.caramel_with_no_skillet(brief))
+  expect night.summary() == ["chidi: too pale at 2.1 (recipe)", "hana: too pale at 2.1 (recipe)"]
+  expect night.results[2].served?.get("browning") == 13.2
+  expect night.results[7].served?.get("browning") == 0
+  expect night.recipe_failures("too pale")
+    .all(finding => finding.explanation.contains("from 4 minutes to 6 minutes"))
 }
