@@ -4,10 +4,13 @@
 // method. The last step at which that avoids a failure is where the cook lost it for good. If it
 // never does, the method is at fault, and the step with the best repair is named. The step where
 // the failure showed, which tracing.stet finds for a miss, wins a tie, and is named if there's no
-// repair.
+// repair. Next in a tie come a fallback's steps, since mending one of those disturbs fewer cooks.
+//
+// The method here is always the cook's own way, and steps are numbered along it.
 import /src/dishes { Dish, Miss }
 import /src/kitchen/cooking { Attempt, Stage }
 import /src/kitchen/cooks { Cook, Equipment, test_kitchen }
+import /src/kitchen/manuscript { Way }
 import /src/kitchen/method { Method, Step }
 import /src/kitchen/mixture { Mixture }
 import ./repairing { Trial }
@@ -79,6 +82,15 @@ spec fn is_best_repair(trial: Trial, fault: Fault, trials: [Trial]) -> Bool {
   }
 }
 
+// Whether `step` wins a tie with `other`, if the failure showed at neither.
+spec fn is_named_before(step: Int, other: Int, way: Way) -> Bool {
+  match (way.places.get(step - 1)?.fallback, way.places.get(other - 1)?.fallback) {
+    (some(_), none) => true
+    (none, some(_)) => false
+    else => step < other
+  }
+}
+
 // If any trial repairs the fault, then the failure has the step and the change of one of the best.
 spec fn names_best_repair(failure: Failure, trials: [Trial]) -> Bool {
   if failure.repair is some(changed) {
@@ -93,13 +105,13 @@ spec fn names_best_repair(failure: Failure, trials: [Trial]) -> Bool {
 }
 
 // `trials` are the method's harmless ones.
-pub fn failures(dish: Dish, written: Method, attempt: Attempt, trials: [Trial]) -> List<Failure> {
-  require attempt.fits(written.steps)
-  require trials.all(trial => 1 <= trial.step <= written.steps.size)
-  claim result.is_empty() == is_success(dish, written, attempt)
-  claim every failure in result { 1 <= failure.step <= written.steps.size }
+pub fn failures(dish: Dish, way: Way, attempt: Attempt, trials: [Trial]) -> List<Failure> {
+  require attempt.fits(way.method.steps)
+  require trials.all(trial => 1 <= trial.step <= way.method.steps.size)
+  claim result.is_empty() == is_success(dish, way.method, attempt)
+  claim every failure in result { 1 <= failure.step <= way.method.steps.size }
   claim every failure in result {
-    failure.fault is :lacked(_) or is_fair(failure, written, attempt.stages)
+    failure.fault is :lacked(_) or is_fair(failure, way.method, attempt.stages)
   }
 
   claim every failure in result {
@@ -111,9 +123,9 @@ pub fn failures(dish: Dish, written: Method, attempt: Attempt, trials: [Trial]) 
   }
 
   // Whatever went wrong has a failure, and nothing else does.
-  claim every failure in result { has_fault(dish, written, attempt, failure.fault) }
+  claim every failure in result { has_fault(dish, way.method, attempt, failure.fault) }
   claim every fault: Fault {
-    if has_fault(dish, written, attempt, fault) {
+    if has_fault(dish, way.method, attempt, fault) {
       any failure in result { failure.fault == fault }
     }
   }
@@ -125,32 +137,34 @@ pub fn failures(dish: Dish, written: Method, attempt: Attempt, trials: [Trial]) 
     }
   }
 
+  written = way.method
   begun = attempt.stages.size - 1
   match attempt.ending {
     :lacked(piece) => [Failure { fault: :lacked(piece), step: begun + 1, reason: :quirk }]
     :out_of_time => match last_chance(takeovers(written, attempt.stages), :out_of_time) {
       some(step) => [Failure { fault: :out_of_time, step, reason: :quirk }]
       none => [
-        blame_method(Failure { fault: :out_of_time, step: begun, reason: :too_long }, trials),
+        blame_method(Failure { fault: :out_of_time, step: begun, reason: :too_long }, way, trials),
       ]
     }
     :served => {
       misses = dishes.misses(dishes.targets(dish), attempt.last_bench().contents(written.serve))
       if misses.is_empty() { return [] }
       outcomes = takeovers(written, attempt.stages)
-      misses.map(miss => blame_miss(miss, written, attempt.stages, outcomes, trials))
+      misses.map(miss => blame_miss(miss, way, attempt.stages, outcomes, trials))
     }
   }
 }
 
 // A method that works in the test kitchen gets no trials, and this is why it needs none.
-pub proof fn working_method_is_not_blamed(dish: Dish, written: Method, cook: Cook) {
-  claim if cooking.follow(written, cook) returns attempt
-      and cooking.follow(written, test_kitchen) returns _
-      and repairing.misses_as_written(dish, written) is some([]) {
-    every failure in failures(dish, written, attempt, []) { failure.reason is :quirk }
+pub proof fn working_method_is_not_blamed(dish: Dish, way: Way, cook: Cook) {
+  claim if cooking.follow(way.method, cook) returns attempt
+      and cooking.follow(way.method, test_kitchen) returns _
+      and repairing.misses_as_written(dish, way.method) is some([]) {
+    every failure in failures(dish, way, attempt, []) { failure.reason is :quirk }
   }
 
+  written = way.method
   if cooking.follow(written, cook) returns attempt
       and cooking.follow(written, test_kitchen) returns own {
     prove identical(attempt.stages[0], own.stages[0])
@@ -168,39 +182,47 @@ pub proof fn working_method_is_not_blamed(dish: Dish, written: Method, cook: Coo
 
 fn blame_miss(
   miss: Miss,
-  written: Method,
+  way: Way,
   stages: [Stage],
   outcomes: [Mixture?],
   trials: [Trial],
 ) -> Failure {
-  claim 1 <= result.step <= max(written.steps.size, outcomes.size)
+  claim 1 <= result.step <= max(way.method.steps.size, outcomes.size)
     or any trial in trials { trial.step == result.step }
   claim result.fault == :missed(miss)
   claim result.reason is :quirk or names_best_repair(result, trials)
 
   fault = Fault.missed(miss)
   if last_chance(outcomes, fault) is some(step) { return Failure { fault, step, reason: :quirk } }
-  found = tracing.trace_miss(miss, written, stages)
-  blame_method(Failure { fault, step: found.step, reason: :traced(found) }, trials)
+  found = tracing.trace_miss(miss, way.method, stages)
+  blame_method(Failure { fault, step: found.step, reason: :traced(found) }, way, trials)
 }
 
 // `seen` names the step where the failure showed.
-fn blame_method(seen: Failure, trials: [Trial]) -> Failure {
+fn blame_method(seen: Failure, way: Way, trials: [Trial]) -> Failure {
   claim result.fault == seen.fault
   claim if seen.repair is none { names_best_repair(result, trials) }
   claim identical(result, seen)
     or any trial in trials { is_rid_of(trial, seen.fault) and trial.step == result.step }
 
-  // Of equally good repairs, one at that step comes first, and then the earliest.
+  // Of equally good repairs, one at that step comes first, then the earliest in a fallback, and
+  // then the earliest.
   claim every trial in trials {
     if is_best_repair(trial, seen.fault, trials) {
-      result.step == seen.step or (trial.step != seen.step and result.step <= trial.step)
+      result.step == seen.step
+        or (trial.step != seen.step and not is_named_before(trial.step, result.step, way))
     }
   }
 
   candidates = trials.filter(trial => repairs(trial, seen.fault))
-  best = candidates.min_by(trial => (trial.misses.size, trial.step != seen.step, trial.step))
-    else return seen
+  best = candidates.min_by(
+    trial => (
+      trial.misses.size,
+      trial.step != seen.step,
+      not way.is_fallback(trial.step),
+      trial.step,
+    )
+  ) else return seen
   reason = if best.step == seen.step { seen.reason } else { Reason.indirect }
   Failure { fault: seen.fault, step: best.step, reason, repair: best.changed }
 }

@@ -1,10 +1,12 @@
 import /src/cookbook
 import /src/kitchen/cooks { Cook, Habits, Kitchen }
+import /src/kitchen/manuscript
 import /src/kitchen/writing { add, bake, cook_named, heat, preheat, rest }
 
 fn blamed(dish: Dish, written: Method, cook: Cook) -> List<Text> {
   trials = repairing.harmless_trials(dish, written)
-  failures(dish, written, cooking.follow(written, cook), trials).map(failure => {
+  way = manuscript.plain(written).way_in(cook.kitchen)
+  failures(dish, way, cooking.follow(written, cook), trials).map(failure => {
     fault = if failure.fault is :missed(miss) { "{miss.target.quality}" } else { "{failure.fault}" }
     "{fault} at {failure.step}, by the {if failure.reason is :quirk { "cook" } else { "method" }}"
   })

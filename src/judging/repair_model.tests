@@ -44,8 +44,15 @@ pub fn faults(dish: Dish, written: Method, attempt: Attempt) -> List<Fault> {
   dishes.misses(dishes.targets(dish), served).map(miss => Fault.missed(miss))
 }
 
-// `written` has to list exactly what its steps add.
-pub fn step_to_name(dish: Dish, written: Method, attempt: Attempt, fault: Fault) -> Int {
+// `written` is the cook's way, and has to list all that its steps add. `fallbacks` are the numbers
+// of its steps that come from one.
+pub fn step_to_name(
+  dish: Dish,
+  written: Method,
+  attempt: Attempt,
+  fault: Fault,
+  fallbacks: List<Int> = [],
+) -> Int {
   had = faults(dish, written, cooking.follow(written, test_kitchen))
   var fewest = Int.max_value(), best_steps = List<Int>()
   for index, step in written.steps {
@@ -70,5 +77,6 @@ pub fn step_to_name(dish: Dish, written: Method, attempt: Attempt, fault: Fault)
     attempt.stages.size - 1
   }
 
-  if best_steps.has(showed_at) { showed_at } else { best_steps.first() else showed_at }
+  if best_steps.has(showed_at) { return showed_at }
+  best_steps.first_where(step => fallbacks.has(step)) else best_steps.first() else showed_at
 }

@@ -1,9 +1,10 @@
 import codec
+import format
 import sha256
 import sim
 import /src/cookbook { until_it_coats }
-import /src/kitchen/manuscript { plain }
-import /src/kitchen/method { Step }
+import /src/kitchen/manuscript { Instruction, plain }
+import /src/kitchen/method { Minutes, Step }
 import /src/kitchen/writing {
   add, bake, heat, limited, method_of, pour, preheat, rest, stir, with_step,
 }
@@ -259,7 +260,8 @@ test "an editor who makes the suggested change is rid of the failure, and gets n
   written = spoiled(cookbook.reliable(dish), slips)
   had = repair_model.faults(dish, written, cooking.follow(written, cooks.test_kitchen))
   attempt = cooking.follow(written, cooks.dozen[Int(who) % 12])
-  for failure in blame.failures(dish, written, attempt, repairing.harmless_trials(dish, written)) {
+  way = plain(written).way_in(cooks.test_kitchen.kitchen)
+  for failure in blame.failures(dish, way, attempt, repairing.harmless_trials(dish, written)) {
     revised = with_step(written, failure.step, failure.repair else continue)
     retest = cooking.follow(revised, cooks.test_kitchen)
     expect retest.ending is :served
@@ -363,4 +365,88 @@ test "the test kitchen follows the cook's way in its trials, though it has a ski
   expect night.results[7].served?.get("browning") == 0
   expect night.recipe_failures("too pale")
     .all(finding => finding.explanation.contains("from 4 minutes to 6 minutes"))
+}
+
+test "a fallback's step is named before an earlier one that repairs the failure as well" {
+  night = try_out(:custard, poor_custard)
+  expect night.summary_for("dolores")
+    == ["dolores: too thin at 4.1 (recipe)", "dolores: undercooked at 4.1 (recipe)"]
+  expect night.results[3].failures.all(
+    finding => finding.explanation.contains("from 5 minutes to 7.5 minutes")
+  )
+
+  // In a plain revision, the eggs come first.
+  her_way = poor_custard.way_in(writing.cook_named("dolores").kitchen).method
+  expect report_on(:custard, her_way).summary_for("dolores")
+    == ["dolores: too thin at 1 (recipe)", "dolores: undercooked at 1 (recipe)"]
+}
+
+// Gives some of the steps that wait a limit.
+fn hurried(written: Method) -> Method {
+  steps = written.steps.map(step => if step.until() is some(:sign(_)) and Sim.below(3) == 0 {
+    limited(step, sim.one_of<Minutes>([0.5, 3, 8, 30]))
+  } else {
+    step
+  })
+
+  Method { ..written, steps }
+}
+
+// Folds up to two runs of the method's steps into fallbacks, each of a step that only reads a
+// thermometer. So the method is the way of a cook who has none, and these are its places.
+fn folded(way: Method) -> (Manuscript, List<Place>) {
+  glance = format.Flat(rest(way.serve, :celsius(260)))
+  var steps = List<Instruction>(), places = List<Place>(), folds = 0
+  while places.size < way.steps.size {
+    left = way.steps[places.size..]
+    if folds < 2 and Sim.below(3) == 0 {
+      run = copy left.first_items(1 + Sim.below(4))
+      steps.push(Instruction { step: glance, otherwise: run })
+      for n in 1..=run.size { places.push(Place { step: steps.size, fallback: n }) }
+      folds += 1
+    } else {
+      steps.push(Instruction { step: format.Flat(left[0]) })
+      places.push(Place { step: steps.size })
+    }
+  }
+
+  (Manuscript { ingredients: way.ingredients, steps, serve: way.serve }, places)
+}
+
+test "a cook's way goes as it would in a plain revision, but for its numbers and the one tie" (
+  dish: Dish,
+  slips: Slips,
+) {
+  set_time_limit(120s)
+  way = hurried(spoiled(cookbook.reliable(dish), slips))
+  (written, places) = folded(way)
+  cook = sim.one_of(cooks.dozen.filter(own => not own.kitchen.equipment.has(:thermometer)))
+
+  var renumbered = diary.entries(plain(way), cook)
+  for index, edit entry in renumbered {
+    entry = diary.Entry { ..entry, step: places[index].step, fallback: places[index].fallback }
+  }
+
+  expect diary.entries(written, cook) == renumbered
+
+  trials = repairing.harmless_trials(dish, way)
+  as_plain = result_for(dish, plain(way).way_in(cook.kitchen), cook, trials)
+  own = result_for(dish, written.way_in(cook.kitchen), cook, trials)
+  expect own.served == as_plain.served and own.failures.size == as_plain.failures.size
+  expect own.failures.map(finding => (finding.step, finding.fallback else 0)).is_sorted()
+
+  attempt = cooking.follow(way, cook)
+  fallbacks =
+    List.filled_by(places.size, i => i + 1).filter(n => places[n - 1].fallback is not none)
+  for fault in repair_model.faults(dish, way, attempt) {
+    problem = wording.problem(fault, attempt.last_bench().contents(way.serve))
+    finding = own.failures.first_where(it => it.problem == problem) else panic("it isn't reported")
+    twin = as_plain.failures.first_where(it => it.problem == problem) else panic("it has no twin")
+    step = match twin.cause {
+      :kitchen => twin.step
+      :recipe => repair_model.step_to_name(dish, way, attempt, fault, fallbacks)
+    }
+
+    expect finding.cause == twin.cause and finding.place() == places[step - 1]
+  }
 }

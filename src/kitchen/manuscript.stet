@@ -34,6 +34,9 @@ pub fn Place.order(self) -> (Int, Int) { (@step, @fallback else 0) }
 // What one cook does, as a plain method, and where each of its steps is written.
 pub data Way { method: Method, places: List<Place> } where places.size == method.steps.size
 
+// `step` is one of the way's own, counting from 1.
+pub fn Way.is_fallback(self, step: Int) -> Bool { @places.get(step - 1)?.fallback is not none }
+
 pub fn Manuscript.way_in(self, kitchen: Kitchen) -> Way {
   var steps = List<Step>(), places = List<Place>()
   for index, line in @steps {
