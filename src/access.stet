@@ -6,7 +6,7 @@ import server/private_rows { Private, Reader }
 import server/saved_state { Operator, Tx }
 import ./dishes { Dish }
 import ./judging/report { Report }
-import ./kitchen/method { Method }
+import ./kitchen/manuscript { Manuscript }
 import ./state { Recipe, Revision, RevisionKey, State }
 
 // Who is asking. The field is private, so that handlers can't read a row themselves.
@@ -47,12 +47,12 @@ pub fn revision(state: State, viewer: Viewer, id: Str, number: Int) -> Revision 
 }
 
 // What the cooks are sent of anyone's revision. No route has an Operator to call this with.
-pub fn for_the_cooks(_operator: Operator, state: State, key: RevisionKey) -> (Dish, Method)? {
+pub fn for_the_cooks(_operator: Operator, state: State, key: RevisionKey) -> (Dish, Manuscript)? {
   dish_and_method(state, Viewer { reader: private_rows.read_as(key.0) }, key)
 }
 
 // Returns none if the revision isn't there, or is someone else's.
-pub fn dish_and_method(state: State, viewer: Viewer, key: RevisionKey) -> (Dish, Method)? {
+pub fn dish_and_method(state: State, viewer: Viewer, key: RevisionKey) -> (Dish, Manuscript)? {
   dish = (try open(viewer, try state.recipes.get((key.0, key.1)))).dish
   (dish, (try open(viewer, try state.revisions.get(key))).method)
 }

@@ -387,3 +387,85 @@ test "editors who share a night each get their own results, though one of them l
     }
   })
 }
+
+test "a revision with fallbacks and a limit reads back, and its results and diaries show them"
+    with scenarios {
+  with_server(() => {
+    ann = sign_up("ann")
+    id = ann.post("/recipes", `{"title":"Caramel","dish":"caramel"}`).text_at("id")
+    brief = writing.heat(:saucepan, :medium, :minutes(4), stirring: true)
+    written = json.encode(cookbook.caramel_with_no_skillet(brief))
+    expect ann.post("/recipes/{id}/revisions", written).status() == 201
+
+    wait(day)
+    kill()
+    start([])
+    morning = ann.get("/recipes/{id}/revisions/1")
+    expect morning.json_at("method") == written
+    expect morning.text_at("method.steps.0.otherwise.0.to") == "saucepan"
+    expect morning.json_at("method.steps.5.at_most") == "20.0"
+    expect morning.json_at("results.2.failures.0").contains(`"step":2,"fallback":1,"cause"`)
+    expect ann.get("/recipes/{id}").int_at("revisions.0.score.succeeded") == 10
+
+    diaries = ann.get("/recipes/{id}/revisions/1/diaries")
+    expect diaries.int_at("diaries.chidi.0.fallback") == 1
+    expect diaries.json_at("diaries.gustav.5.timed_out") == "true"
+    for field in ["fallback", "timed_out"] {
+      expect not diaries.json_at("diaries.fern").contains(field)
+    }
+  })
+}
+
+test "no reply about a revision with no fallback or limit mentions either" with scenarios {
+  with_server(() => {
+    ann = sign_up("ann")
+    recipe = start_rice(ann)
+    _ = hand_in(ann, recipe, timed_rice)
+    wait(day)
+    for path in ["{recipe}/revisions/1", "{recipe}/revisions/1/diaries"] {
+      reply = ann.get(path)
+      expect reply.contains("chidi")
+      expect not ["otherwise", "at_most", "fallback", "timed_out"].any(word => reply.contains(word))
+    }
+  })
+}
+
+test "a slip on only some ways is sent back with the first such cook's name" with scenarios {
+  with_server(() => {
+    ann = sign_up("ann")
+    reply = ann.post("{start_rice(ann)}/revisions", json.encode(cookbook.rice_with_no_lid(1.6)))
+    expect reply.status() == 422 and reply.text_at("field") == "steps[5].otherwise[0]"
+    expect reply.text_at("message").ends_with("past the amount that's listed, on chidi's way")
+  })
+}
+
+test "a fallback or a limit that's out of place gets 400, and saves nothing" with scenarios {
+  with_server(() => {
+    ann = sign_up("ann")
+    recipe = start_rice(ann)
+    rice = `{"ingredient":"rice","amount":1,"unit":"cup"`
+    adding = rice + `,"action":"add","to":"bowl"`
+    whisking = `{"action":"whisk","vessel":"bowl","until":{"minutes":2}`
+    cooling = `{"action":"rest","vessel":"bowl","until":{"celsius":30}`
+    with_two = cooling + `,"otherwise":[` + "{whisking}},{whisking}}]}"
+    opening = `{"serve":"bowl","ingredients":[` + rice + `}],"steps":[` + adding + "},"
+
+    for steps in [
+      adding + `,"at_most":5}`,
+      whisking + `,"at_most":5}`,
+      cooling + `,"at_most":0}`,
+      cooling + `,"at_most":0.25}`,
+      cooling + `,"at_most":240.1}`,
+      whisking + `,"otherwise":[` + whisking + "}]}",
+      cooling + `,"otherwise":[]}`,
+      cooling + `,"otherwise":[` + with_two + "]}",
+      "{whisking}},".repeat(27) + with_two,
+    ] {
+      expect ann.post("{recipe}/revisions", "{opening}{steps}]}").status() == 400
+    }
+
+    expect stored_rows("revisions").is_empty() and stored_rows("waiting").is_empty()
+    fullest = "{whisking}},".repeat(26) + with_two
+    expect ann.post("{recipe}/revisions", "{opening}{fullest}]}").int_at("number") == 1
+  })
+}

@@ -3,7 +3,7 @@ import ./kitchen/manuscript
 import ./state { Recipe, Revision }
 
 const first = Trial { editor: "ann", recipe: "0", number: 1 }
-const rice = cookbook.reliable(:rice)
+const rice = manuscript.plain(cookbook.reliable(:rice))
 
 // As an earlier release left a revision whose job was queued, with no row in `waiting`.
 fn with_rice() -> State {
@@ -20,8 +20,7 @@ fn file_for_ann(edit state: State, tested: Tested) {
 test "the first job to finish files its report, and a second changes nothing" {
   var state = with_rice()
   for _ in 0..2 { file_for_ann(edit state, Tested(:rice, rice)) }
-  expect state.reports.get(first.key())
-    == Private("ann", report.try_out(:rice, manuscript.plain(rice)))
+  expect state.reports.get(first.key()) == Private("ann", report.try_out(:rice, rice))
 }
 
 test "nothing is filed for a recipe that was deleted meanwhile" {

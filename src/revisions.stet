@@ -10,8 +10,7 @@ import ./dishes { Dish }
 import ./judging/diary
 import ./judging/report { Result }
 import ./kitchen/cooks
-import ./kitchen/manuscript
-import ./kitchen/method { Method }
+import ./kitchen/manuscript { Manuscript }
 import ./kitchen/proofreading
 import ./schedule { Schedule }
 import ./state { database, Revision, State }
@@ -24,7 +23,7 @@ pub fn add_routes(edit router: http.Router<Text>) {
 
 data Receipt is Json { number: Int, night: Moment }
 
-fn hand_in(caller: SignedIn<Text>, request: Request, id: Str, written: Method) -> Response {
+fn hand_in(caller: SignedIn<Text>, request: Request, id: Str, written: Manuscript) -> Response {
   nights = settings.Given<Schedule>.get()
   database.write(request, caller, (state, tx) => {
     recipe = access.recipe(state, access.writer_for(tx), id)
@@ -39,9 +38,9 @@ fn hand_in(caller: SignedIn<Text>, request: Request, id: Str, written: Method) -
   })
 }
 
-fn check_method(dish: Dish, written: Method) {
+fn check_method(dish: Dish, written: Manuscript) {
   claim succeeds
-    == (proofreading.can_be_followed(written)
+    == (proofreading.suits_every_cook(written)
       and every line in written.ingredients { dishes.allowed(dish).has(line.ingredient) })
 
   allowed = dishes.allowed(dish)
@@ -50,14 +49,14 @@ fn check_method(dish: Dish, written: Method) {
     fail error.with_field(refusal, "ingredients[{index}]")
   }
 
-  if proofreading.proofread_every_way(manuscript.plain(written)) is some(correction) {
+  if proofreading.proofread_every_way(written) is some(correction) {
     refusal = error.new(422, correction.message(), code: "cannot_be_followed")
     fail error.with_field(refusal, correction.field())
   }
 }
 
 // `results` is null until the revision has been cooked.
-pub data RevisionView { number: Int, night: Moment, results: List<Result>?, method: Method }
+pub data RevisionView { number: Int, night: Moment, results: List<Result>?, method: Manuscript }
 RevisionView is Json { writes_null = true }
 
 fn show(caller: SignedIn<Text>, request: Request, id: Str, number: Int) -> RevisionView {
@@ -79,14 +78,11 @@ fn show_diaries(caller: SignedIn<Text>, request: Request, id: Str, number: Int) 
     database.read(request, state => cooked_method(state, access.viewer_for(caller), id, number))
 
   request.compute(() => Diaries {
-    diaries: Map.of(
-      cooks.dozen,
-      cook => (copy cook.name, diary.entries(manuscript.plain(written), cook)),
-    ),
+    diaries: Map.of(cooks.dozen, cook => (copy cook.name, diary.entries(written, cook))),
   })
 }
 
-pub fn cooked_method(state: State, viewer: Viewer, id: Str, number: Int) -> Method {
+pub fn cooked_method(state: State, viewer: Viewer, id: Str, number: Int) -> Manuscript {
   revision = access.revision(state, viewer, id, number)
   if access.results(state, viewer, id, number) is none {
     fail error.conflict("this revision hasn't been cooked yet", code: "not_cooked_yet")

@@ -4,6 +4,7 @@ import server/saved_state { Tx }
 import server/store
 import ./dishes { Dish }
 import ./judging/report { Report }
+import ./kitchen/manuscript { Manuscript }
 import ./kitchen/method { Method }
 
 // These are for each editor.
@@ -19,7 +20,18 @@ pub data Recipe { title: Title, dish: Dish }
 pub type RecipeKey = (Text, Text)
 
 // One version of a recipe, and when it goes to the cooks.
-pub data Revision { method: Method, night: Moment }
+pub data Revision { method: Manuscript, night: Moment }
+
+pub Revision is store.Row {
+  version = 2
+  fn upgrade(take old: RevisionV1) -> Revision {
+    Revision { method: manuscript.plain(old.method), night: old.night }
+  }
+}
+
+// A revision as it was saved before there were fallbacks.
+data RevisionV1 { method: Method, night: Moment }
+pub RevisionV1 is store.Row
 
 // The recipe's key, and the revision's number, which counts from 1.
 pub type RevisionKey = (Text, Text, Int)

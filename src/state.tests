@@ -1,5 +1,6 @@
 // These tests break each rule in `State.rules` on purpose. The routes never do, so nothing else
 // would notice if a rule were weakened or removed.
+import json
 import ./cookbook
 
 // Returns whether the rules let `user_id` make this edit, starting from a State in which Ann has
@@ -20,7 +21,11 @@ fn add_recipe(edit state: State, owner: Str, id: Int) {
 }
 
 fn add_revision(edit state: State, owner: Str, number: Int, dish: Dish = :rice) {
-  revision = Revision { method: cookbook.first_draft(dish), night: Moment.epoch() }
+  revision = Revision {
+    method: manuscript.plain(cookbook.first_draft(dish)),
+    night: Moment.epoch(),
+  }
+
   state.waiting.put((owner, "0", number), revision.night)
   state.revisions.put((owner, "0", number), Private(owner, revision))
 }
@@ -109,4 +114,10 @@ test "a removed editor's rows are deleted, and nobody else's are" {
   expect state.revisions.all().keys() == [("bo", "0", 1), ("bo", "0", 2)]
   expect state.waiting.all().keys() == [("bo", "0", 2)]
   expect state.reports.all().keys() == [("bo", "0", 1)]
+}
+
+test "a revision that was saved before there were fallbacks reads as it did" (saved: RevisionV1) {
+  revision = Revision.upgrade(saved)
+  expect json.encode(revision.method) == json.encode(saved.method)
+  expect revision.night == saved.night
 }

@@ -64,25 +64,23 @@ pub fn try_out(dish: Dish, written: Manuscript) -> Report uses nothing {
   Report { results }
 }
 
-pub spec fn Report.is_of(self, dish: Dish, written: Method) -> Bool {
+pub spec fn Report.is_of(self, dish: Dish, written: Manuscript) -> Bool {
   finished_report(dish, written) is some(own) and identical(own, self)
 }
 
 // To a proof, this is none if the cooking panics. A store's rule can't call what might.
-fn finished_report(dish: Dish, written: Method) -> Report? {
-  try_out(dish, manuscript.plain(written))
-}
+fn finished_report(dish: Dish, written: Manuscript) -> Report? { try_out(dish, written) }
 
 // A report, with what it's a report of.
 pub type Tested {
   pub readonly dish: Dish,
-  pub readonly method: Method,
+  pub readonly method: Manuscript,
   pub readonly report: Report,
 }
   claim @report.is_of(@dish, @method)
 
-pub fn Tested.new(dish: Dish, written: Method) -> Tested {
-  Tested { dish, method: written, report: try_out(dish, manuscript.plain(written)) }
+pub fn Tested.new(dish: Dish, written: Manuscript) -> Tested {
+  Tested { dish, method: written, report: try_out(dish, written) }
 }
 
 // A result says truly whether the dish was on target, and if not, it names steps of the way.

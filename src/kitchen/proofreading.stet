@@ -87,8 +87,14 @@ pub spec fn can_be_followed(written: Method) -> Bool {
     and is_filled(written.serve, written.steps, written.steps.size)
 }
 
+pub spec fn suits_every_cook(written: Manuscript) -> Bool {
+  every cook in cooks.dozen { can_be_followed(written.way_in(cook.kitchen).method) }
+}
+
 // Returns the first slip that's written on any cook's way, if there is one.
 pub fn proofread_every_way(written: Manuscript) -> Correction? {
+  claim (result is none) == suits_every_cook(written)
+
   found = cooks.dozen.map(cook => correction_of(written.way_in(cook.kitchen)))
   after_every_step = Place { step: written.steps.size + 1 }
   first = try found.filter_map(own => own).min_by(own => (own.place else after_every_step).order())
