@@ -5,7 +5,8 @@ import server/verbs { Verbs }
 import ./dishes { Dish, Target }
 import ./kitchen/cooks { Cook }
 import ./kitchen/ingredients { Ingredient, Portion, Unit }
-import ./kitchen/method { Cue, Flame, Sign, Step, Vessel }
+import ./kitchen/manuscript { Instruction }
+import ./kitchen/method { Cue, Flame, Sign, Vessel }
 
 pub fn add_routes(edit router: http.Router<Text>) {
   router.read("GET /cooks", list_cooks)
@@ -33,7 +34,14 @@ fn list_dishes(_: Anyone) -> Dishes {
   Dishes { dishes: assignments }
 }
 
-data Action { means: Text, example: Step }
+data Word { means: Text, example: Instruction }
+
+fn word(means: Str, example: Str) -> Word {
+  Word {
+    means,
+    example: json.try_decode<Instruction>(example) else panic("each example is a step"),
+  }
+}
 
 // What each action means, with an example of it.
 const actions: List<(Text, Text)> = [
@@ -68,8 +76,25 @@ const actions: List<(Text, Text)> = [
   ),
 ]
 
+const otherwise_means =
+  "A step that needs a thermometer, a lid or a skillet may have a fallback of "
+    + "one or more steps. A cook who lacks anything that the step needs does those in its place, and "
+    + "then goes on. They count toward a revision's 30, and can't have fallbacks of their own."
+
+const otherwise_example =
+  `{"action":"heat","vessel":"saucepan","flame":"low","stirring":true,"until":{"celsius":82},`
+    + `"otherwise":[{"action":"heat","vessel":"saucepan","flame":"low","stirring":true,`
+    + `"until":{"sign":"coats_spoon"}}]}`
+
+const at_most_means = "A step that ends at a sign or a temperature may have a time limit, in "
+  + "minutes. A cook who hasn't seen it by then goes on, which is no failure in itself."
+
+const at_most_example = `{"action":"rest","vessel":"bowl","until":{"sign":"cool"},"at_most":20}`
+
 data Vocabulary is Json {
-  actions: List<Action>,
+  actions: List<Word>,
+  otherwise: Word,
+  at_most: Word,
   signs: Map<Text, Text>,
   vessels: List<Vessel>,
   flames: List<Flame>,
@@ -79,10 +104,9 @@ data Vocabulary is Json {
 
 fn vocabulary(_: Anyone) -> Vocabulary {
   Vocabulary {
-    actions: actions.map(((means, example)) => Action {
-      means,
-      example: json.try_decode<Step>(example) else panic("each example is a step"),
-    }),
+    actions: actions.map(((means, example)) => word(means, example)),
+    otherwise: word(otherwise_means, otherwise_example),
+    at_most: word(at_most_means, at_most_example),
     signs: Map.of(Sign.all, sign => (copy sign.name, meaning(sign.cue))),
     vessels: Vessel.all,
     flames: Flame.all,

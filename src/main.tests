@@ -364,6 +364,8 @@ test "anyone can read the dishes and the vocabulary" with scenarios {
       List.filled_by(words.int_at("actions.size"), i => words.text_at("actions.{i}.example.action"))
     expect named.join(" ") == "add pour stir whisk rest heat preheat bake"
     expect words.text_at("signs.golden") == "browning is up to 30, give or take 5"
+    expect words.text_at("otherwise.example.otherwise.0.until.sign") == "coats_spoon"
+    expect words.json_at("at_most.example.at_most") == "20.0"
   })
 }
 
