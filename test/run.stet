@@ -15,7 +15,7 @@ data Receipt is Json { number: Int }
 data Failure { step: Int }
 data Result { cook: Text, failures: List<Failure> }
 data Revision is Json { results: List<Result>? }
-data Entry { step: Int }
+data Entry { step: Int, timed_out: Bool = false }
 data Diaries is Json { diaries: Map<Text, List<Entry>> }
 
 // The most work that a method can be: thirty steps, which fill every vessel and then take all
@@ -35,6 +35,29 @@ fn largest_method(cups: Int) -> Text {
     + `}],"steps":[`
     + additions.join(",")
     + `,{"action":"bake","celsius":260,"until":{"minutes":240}}],"serve":"tin"}`
+}
+
+// With a fallback for each tool, the cooks go five different ways, and each way has its own trials.
+fn most_ways() -> Text {
+  portion = `"amount":500,"unit":"cup","ingredient":"flour"`
+  adding = `{"action":"add",` + portion + `,"to":`
+  additions = ["bowl", "small_bowl", "saucepan", "tin"].map(to => "{adding}{json.quote(to)}},")
+  or_add_more = `,"otherwise":[` + adding + `"tin"}]},`
+  warming = `{"action":"heat","vessel":"saucepan","flame":"low","until":`
+  `{"ingredients":[`
+    + List.filled(30, "\{{portion}}").join(",")
+    + `],"steps":[`
+    + List.filled_by(23, i => additions[i % 4]).join("")
+    + adding
+    + `"skillet"`
+    + or_add_more
+    + warming
+    + `{"celsius":20}`
+    + or_add_more
+    + warming
+    + `{"minutes":0.1},"covered":true`
+    + or_add_more
+    + `{"action":"bake","celsius":50,"until":{"sign":"brown"},"at_most":239}],"serve":"tin"}`
 }
 
 fn wait_for_results(api: web.Client, id: Str, number: Int) -> List<Result> {
@@ -75,12 +98,16 @@ fn main() {
     _ = api.post_json<Receipt>("/recipes/{id}/revisions", largest_method(cups))
   }
 
+  _ = api.post_json<Receipt>("/recipes/{id}/revisions", most_ways())
+
   // The revisions are really on the disk, and then so are their results.
   _ = exec.stop(server, :kill, 0s)
   server = start()
   results = wait_for_results(api, id, 1)
   if results.count(own => not own.failures.is_empty()) != 12 { panic("twelve cooks should fail") }
-  if wait_for_results(api, id, 2).size != 12 { panic("a result is missing") }
+  for number in 2..=3 {
+    if wait_for_results(api, id, number).size != 12 { panic("a result is missing") }
+  }
 
   _ = exec.stop(server, :kill, 0s)
   server = start()
@@ -93,6 +120,11 @@ fn main() {
     // These two have no skillet, and stop before the fourth step.
     steps = if own.cook == "chidi" or own.cook == "hana" { 3 } else { 30 }
     if diaries.get(own.cook)?.size != steps { panic("a diary is missing steps") }
+  }
+
+  // Everyone has a way to the last step, and waits there until its limit.
+  for _, diary in api.get_json<Diaries>("/recipes/{id}/revisions/3/diaries").diaries {
+    if diary.last() != Entry { step: 27, timed_out: true } { panic("a cook didn't go their way") }
   }
 
   // On Windows, :term is a kill.
