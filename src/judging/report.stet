@@ -52,7 +52,24 @@ pub fn try_out(dish: Dish, written: Manuscript) -> Report uses nothing {
 
   // Trials are most of a night's work, so cooks who go the same way share them.
   var trials = Map<Method, List<Trial>>(), results = List<Result>()
-  for cook in cooks.dozen {
+  for done, cook in cooks.dozen {
+    invariant every followed, kept in trials {
+      identical(kept, repairing.harmless_trials(dish, followed))
+    }
+
+    invariant results.size == done
+    invariant every index, own in results {
+      earlier = cooks.dozen[index]
+      their_way = written.way_in(earlier.kitchen)
+      passes_on_blame(
+        own,
+        dish,
+        their_way,
+        earlier,
+        repairing.harmless_trials(dish, their_way.method),
+      )
+    }
+
     way = written.way_in(cook.kitchen)
     if not trials.has(way.method) {
       trials[way.method] = repairing.harmless_trials(dish, way.method)
