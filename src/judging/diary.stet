@@ -3,7 +3,7 @@ import json { Json }
 import /src/kitchen/bench { Bench }
 import /src/kitchen/cooking
 import /src/kitchen/cooks { Cook }
-import /src/kitchen/manuscript { Manuscript }
+import /src/kitchen/manuscript { Manuscript, Place, Way }
 import /src/kitchen/method { Vessel }
 import /src/kitchen/mixture { Quality }
 import ./report { Readings }
@@ -19,8 +19,20 @@ pub data Entry is Json {
   mixtures: Map<Text, Readings>,  // Each vessel that isn't empty after the step, by name.
 }
 
+// The entries follow the way, and each says truly whether its limit ended the step.
+spec fn tells_of(diary: [Entry], way: Way, cook: Cook) -> Bool {
+  stages = cooking.follow(way.method, cook).stages
+  diary.size == stages.size - 1 and every index, entry in diary {
+    way.places.get(index) == Place { step: entry.step, fallback: entry.fallback }
+      and entry.timed_out != false
+      and (entry.timed_out == true) == (stages[index + 1].finish is :timed_out)
+  }
+}
+
 // Has an entry for each step that the cook began.
 pub fn entries(written: Manuscript, cook: Cook) -> List<Entry> {
+  claim tells_of(result, written.way_in(cook.kitchen), cook)
+
   way = written.way_in(cook.kitchen)
   stages = cooking.follow(way.method, cook).stages
   List.filled_by(stages.size - 1, index => {

@@ -1,7 +1,7 @@
 // A night's cooking of one revision by all twelve cooks, each of whom follows their own way.
 import json { Json }
 import /src/dishes { Dish }
-import /src/kitchen/cooking
+import /src/kitchen/cooking { Attempt }
 import /src/kitchen/cooks { Cook }
 import /src/kitchen/manuscript { Manuscript, Place, Way }
 import /src/kitchen/method { Method }
@@ -105,6 +105,7 @@ pub spec fn is_result_of(own: Result, dish: Dish, way: Way, cook: Cook) -> Bool 
   own.cook == cook.name
     and own.succeeded == blame.is_success(dish, way.method, cooking.follow(way.method, cook))
     and own.succeeded == own.failures.is_empty()
+    and identical(own.served, served_readings(dish, way.method, cooking.follow(way.method, cook)))
     and every finding in own.failures { way.places.has(finding.place()) }
 }
 
@@ -143,13 +144,16 @@ fn result_for(dish: Dish, way: Way, cook: Cook, trials: [Trial]) -> Result {
     explanation: wording.explanation(failure, written, attempt.stages),
   })
 
-  qualities = dishes.targets(dish).map(target => target.quality)
   Result {
     cook: cook.name,
     succeeded: findings.is_empty(),
-    served: attempt.served(written.serve).map(served => readings(served, qualities)),
+    served: served_readings(dish, written, attempt),
     failures: findings.sorted_by(finding => finding.place().order()),
   }
+}
+
+fn served_readings(dish: Dish, written: Method, attempt: Attempt) -> Readings? {
+  readings(try attempt.served(written.serve), dishes.targets(dish).map(target => target.quality))
 }
 
 // `gained` has the cooks who succeed now and didn't with the revision before, and `lost` the

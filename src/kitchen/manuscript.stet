@@ -21,6 +21,11 @@ pub data Manuscript is Json { ingredients: Portions, steps: Instructions, serve:
 
 // The method as a revision with no fallbacks.
 pub fn plain(written: Method) -> Manuscript {
+  claim result.ingredients == written.ingredients and result.serve == written.serve
+  claim result.steps.size == written.steps.size and every index, line in result.steps {
+    line.step.value == written.steps[index] and line.otherwise is none
+  }
+
   steps = written.steps.map(step => Instruction { step: format.Flat(step) })
   Manuscript { ingredients: written.ingredients, steps, serve: written.serve }
 }
@@ -37,9 +42,53 @@ pub data Way { method: Method, places: List<Place> } where places.size == method
 // `step` is one of the way's own, counting from 1.
 pub fn Way.is_fallback(self, step: Int) -> Bool { @places.get(step - 1)?.fallback is not none }
 
+pub spec fn Place.is_before(self, other: Place) -> Bool {
+  @step < other.step or (@step == other.step and (@fallback else 0) < (other.fallback else 0))
+}
+
+pub spec fn Manuscript.step_at(self, place: Place) -> Step? {
+  line = try @steps.get(place.step - 1)
+  if place.fallback is some(n) { (try line.otherwise).get(n - 1) } else { line.step.value }
+}
+
+// A fallback is for a kitchen that isn't equipped for its step, and the step is for all others.
+pub spec fn Manuscript.is_on_way(self, place: Place, kitchen: Kitchen) -> Bool {
+  line = @steps.get(place.step - 1) else return false
+  falls_back = line.otherwise is not none and not cooking.is_equipped(kitchen, line.step.value)
+  @step_at(place) is not none and (place.fallback is not none) == falls_back
+}
+
 pub fn Manuscript.way_in(self, kitchen: Kitchen) -> Way {
+  claim never panics  // A way always fits in a plain revision.
+  claim result.method.ingredients == @ingredients and result.method.serve == @serve
+
+  // It has every step that's meant for this kitchen and no other, once each, in written order.
+  claim every place: Place { result.places.has(place) == @is_on_way(place, kitchen) }
+  claim every index, place in result.places { @step_at(place) == result.method.steps[index] }
+  claim if @steps.all(line => line.otherwise is none) {
+    result.method.steps == @steps.map(line => line.step.value)
+  }
+
+  claim every later in 0..result.places.size {
+    every earlier in 0..later { result.places[earlier].is_before(result.places[later]) }
+  }
+
   var steps = List<Step>(), places = List<Place>()
   for index, line in @steps {
+    invariant places.size == steps.size
+    invariant index
+      <= steps.size
+      <= index + @steps[..index].sum(done => done.otherwise?.size else 0)
+    invariant every place in places { place.step <= index and @is_on_way(place, kitchen) }
+    invariant every place: Place {
+      if place.step <= index and @is_on_way(place, kitchen) { places.has(place) }
+    }
+
+    invariant every n, place in places { @step_at(place) == steps[n] }
+    invariant every later in 0..places.size {
+      every earlier in 0..later { places[earlier].is_before(places[later]) }
+    }
+
     if line.otherwise is some(fallback) and cooking.lacking(kitchen, line.step.value) is not none {
       steps.extend(fallback)
       places += List.filled_by(fallback.size, n => Place { step: index + 1, fallback: n + 1 })
@@ -50,4 +99,10 @@ pub fn Manuscript.way_in(self, kitchen: Kitchen) -> Way {
   }
 
   Way { method: Method { ingredients: @ingredients, steps, serve: @serve }, places }
+}
+
+// A cook only ever follows their way's method. So if that's handed in as a plain revision, they
+// follow the same one, and make the same dish.
+pub proof fn plain_revision_is_its_own_way(written: Method, kitchen: Kitchen) {
+  claim plain(written).way_in(kitchen).method == written
 }
