@@ -91,9 +91,44 @@ pub spec fn suits_every_cook(written: Manuscript) -> Bool {
   every cook in cooks.dozen { can_be_followed(written.way_in(cook.kitchen).method) }
 }
 
+// In these two, a `place` of none is the vessel that's served, which comes after every step.
+spec fn has_slip_at(place: Place?, slip: Slip, way: Way) -> Bool {
+  steps = way.method.steps
+  if place is none {
+    return slip is :empty_vessel and not is_filled(way.method.serve, steps, steps.size)
+  }
+
+  any index, own in way.places { own == place and has_slip(way.method, index, slip) }
+}
+
+spec fn is_sound_before(place: Place?, way: Way) -> Bool {
+  every index, own in way.places {
+    (place is some(given) and not own.is_before(given))
+      or every slip: Slip { not has_slip(way.method, index, slip) }
+  }
+}
+
 // Returns the first slip that's written on any cook's way, if there is one.
 pub fn proofread_every_way(written: Manuscript) -> Correction? {
   claim (result is none) == suits_every_cook(written)
+
+  // No way has a slip that's written before the one that's given.
+  claim if result is some(given) {
+    every cook in cooks.dozen { is_sound_before(given.place, written.way_in(cook.kitchen)) }
+  }
+
+  // The cook who's named has that slip on their way. If none is named, they all do.
+  claim if result is some(given) {
+    if given.cook is some(name) {
+      any cook in cooks.dozen {
+        cook.name == name and has_slip_at(given.place, given.slip, written.way_in(cook.kitchen))
+      }
+    } else {
+      every cook in cooks.dozen {
+        has_slip_at(given.place, given.slip, written.way_in(cook.kitchen))
+      }
+    }
+  }
 
   found = cooks.dozen.map(cook => correction_of(written.way_in(cook.kitchen)))
   after_every_step = Place { step: written.steps.size + 1 }
