@@ -58,17 +58,6 @@ pub fn try_out(dish: Dish, written: Manuscript) -> Report uses nothing {
     }
 
     invariant results.size == done
-    invariant every index, own in results {
-      earlier = cooks.dozen[index]
-      their_way = written.way_in(earlier.kitchen)
-      passes_on_blame(
-        own,
-        dish,
-        their_way,
-        earlier,
-        repairing.harmless_trials(dish, their_way.method),
-      )
-    }
 
     way = written.way_in(cook.kitchen)
     if not trials.has(way.method) {

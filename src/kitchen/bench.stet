@@ -84,6 +84,7 @@ pub fn Bench.work(edit self, cook: Cook, step: Step, until: Until) -> Finish {
   loop {
     spec ticks = (@seconds - started) / tick_seconds
 
+    // Waiting moves no solids and makes no water, however it ends.
     invariant if is_real(old self) {
       is_real(self) and has_same_solids(old self, self) and gains_no_water(old self, self)
     }

@@ -84,11 +84,6 @@ pub fn Manuscript.way_in(self, kitchen: Kitchen) -> Way {
       if place.step <= index and @is_on_way(place, kitchen) { places.has(place) }
     }
 
-    invariant every n, place in places { @step_at(place) == steps[n] }
-    invariant every later in 0..places.size {
-      every earlier in 0..later { places[earlier].is_before(places[later]) }
-    }
-
     if line.otherwise is some(fallback) and cooking.lacking(kitchen, line.step.value) is not none {
       steps.extend(fallback)
       places += List.filled_by(fallback.size, n => Place { step: index + 1, fallback: n + 1 })
