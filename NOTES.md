@@ -47,8 +47,8 @@ None.
 - Grams are exact with scales, and without them twice as far out as the cook's cups are. Butter and
   whole eggs are always exact.
 - A cook who is stirring or whisking sees a sign at once. Otherwise they see it when they next look.
-- A time limit ends its step exactly, and isn't a look. So a sign that has come but hasn't been seen by
-  then is `timed_out`, and one that's seen at that very moment isn't.
+- A time limit isn't a look. So a step whose sign has come but hasn't been seen by then is `timed_out`,
+  and one whose sign is seen at that very moment isn't.
 - A limit that falls just as the night ends still ends its step. If the night ends first, the cook is out
   of time, and the step isn't `timed_out`.
 - A step that ends at `celsius` waits for the food to get that hot on the hob or in the oven, and
@@ -62,8 +62,6 @@ None.
 - A revision's `gained` and `lost` are empty until the one before it has been cooked too.
 - In a trial, a failure is the same one if it misses the same target on the same side. So a change that
   takes a cake from dense to too airy is no repair.
-- If the step where a failure showed has none of the best repairs, a fallback's step that has one is named
-  before any other.
 - The limits on the list of ingredients never rule out a trial. Only those on a step do.
 - If the named step has several of the best repairs, the explanation gives the smallest amount or time.
 - An editor may keep 1,000 recipes and 1,000 revisions in all, and gets 409 past that. A title has at
