@@ -24,9 +24,15 @@ pub data Correction { place: Place?, slip: Slip, cook: Literal? = none }
 
 // A path in the revision's JSON, such as "steps[5].otherwise[0]".
 pub fn Correction.field(self) -> Text {
+  claim match @place {
+    none => result == "serve"
+    some(Place { step, fallback: none }) => result == "steps[{step - 1}]"
+    some(Place { step, fallback: some(n) }) => result == "steps[{step - 1}].otherwise[{n - 1}]"
+  }
+
   place = @place else return "serve"
-  step = "steps[{place.step - 1}]"
-  if place.fallback is some(n) { "{step}.otherwise[{n - 1}]" } else { step }
+  path = "steps[{place.step - 1}]"
+  if place.fallback is some(n) { "{path}.otherwise[{n - 1}]" } else { path }
 }
 
 pub fn Correction.message(self) -> error.Sentence {

@@ -2,7 +2,7 @@
 // bench's own tests, so that a slip in one of those is caught.
 import ./bench { Bench, Finish }
 import ./cooks { Cook }
-import ./method { Step, Until }
+import ./method { Minutes, Step, Until }
 import ./mixture { Mixture }
 import ./physics { tick_seconds }
 
@@ -25,9 +25,18 @@ pub spec fn ends_at_first_sight(
 
 // The step didn't run past its limit, and timed out if and only if it got there without being done.
 pub spec fn keeps_to_limit(step: Step, seconds: Int, finish: Finish) -> Bool {
-  limit = step.at_most() else return finish is not :timed_out
+  limit = limit_of(step) else return finish is not :timed_out
   seconds <= 6 * limit.units
     and (finish is :timed_out) == (seconds == 6 * limit.units and finish is not :done)
+}
+
+spec fn limit_of(step: Step) -> Minutes? {
+  match step {
+    :add(_) | :pour(_) => none
+    :stir(tend) | :whisk(tend) | :rest(tend) => tend.at_most
+    :heat(heat) => heat.at_most
+    :preheat(oven) | :bake(oven) => oven.at_most
+  }
 }
 
 // Whether the cook looks this many ticks into the step, and sees its sign or temperature.
