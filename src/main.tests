@@ -10,6 +10,7 @@ import server/scenarios {
 }
 import server/two_worlds
 import ./cookbook
+import ./kitchen/manuscript
 import ./kitchen/method { Method }
 import ./kitchen/writing
 
@@ -83,12 +84,23 @@ test "whatever fails, an acknowledged recipe is kept and a retry doesn't save it
   })
 }
 
+// It's nearly as cheap as `dry_rice`, and gives the generated requests a fallback and a limit to
+// vary.
+fn glanced_rice() -> Text {
+  glance = writing.limited(writing.rest(:bowl, :celsius(30)), 0.1)
+  written = manuscript.plain(Method { ..dry_rice, steps: dry_rice.steps + [glance] })
+  json.encode(writing.with_fallback(written, 2, [
+    writing.pour(:bowl, :tin),
+    writing.pour(:tin, :bowl),
+  ]))
+}
+
 // Creates one editor, with a revision that has been cooked. The next three tests find each route by
 // themselves.
 fn set_up_customer(name: Str) -> Customer {
   (owner, spare) = (sign_up(name), log_in(name))
   id = owner.post("/recipes", new_rice.replace("Plain", name)).text_at("id")
-  expect hand_in(owner, "/recipes/{id}", dry_rice).status() == 201
+  expect owner.post("/recipes/{id}/revisions", glanced_rice()).status() == 201
   wait(6s)
   expect spare.get("/recipes/{id}/revisions/1/diaries").status() == 200
   Customer { people: [owner], leavers: [(spare, spare.new_request("POST", "/logout", ""))] }
