@@ -1,7 +1,10 @@
 # Notes
 
 ## Open questions for the owner
-None.
+- **Should the diaries of revisions that were already cooked say when a cook ran out?** They don't, since
+  rule 6 says that a new release never changes a diary, and the ticket didn't lift that. So to see it for
+  the caramel and the sauce that you wrote about, hand them in again. If rule 6 may bend for this, every
+  diary can say it, with no change to what's saved.
 
 ## Rules that must always hold
 1. No cook uses more of an ingredient than I listed.
@@ -18,11 +21,17 @@ None.
 9. Each cook makes exactly the dish that they would if I handed in their way as a plain revision, with
    the same list.
 10. A failure never names a step that isn't on that cook's way.
+11. A diary never says that a cook ran out when they had enough left for the step.
+12. What a cook added and `short_by` come to what the step asks for, to within 0.01 g.
 
 ## Other rules
 - Anyone may sign up as an editor and pick any dish, and all recipes share one dozen cooks.
 - Each cook is sent exactly what the list says, so one who measures too much at one step runs short at
   a later one.
+- A cook *runs out* at an `add` if they have at least 0.005 g less left than its written amount. That's no
+  failure, and only the diary says so: `short_by` is the difference, rounded half up to two places.
+- A diary says who ran out only if the release that cooked the revision did. When it was handed in doesn't
+  matter.
 - A cook stops at a step that needs equipment that they lack, if it has no fallback or is in one. But one
   without scales guesses at grams.
 - A revision has at most 30 steps, counting those in fallbacks, and 30 lines of ingredients. An
