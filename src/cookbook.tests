@@ -1,5 +1,5 @@
 // Two methods for each dish: a first draft that works in the test kitchen, and one that travels.
-// Three recipes with fallbacks are at the end.
+// Three recipes with fallbacks are at the end, and then one in which cooks run out.
 import ./dishes { Dish }
 import ./kitchen/ingredients { Amount, Portion }
 import ./kitchen/manuscript { Manuscript, plain }
@@ -142,4 +142,18 @@ pub fn caramel_with_no_skillet(
   var written = with_fallback(plain(method_of(steps, :bowl)), 1, [add(1, :cup, :sugar, :saucepan)])
   if browning is some(step) { written = with_fallback(written, 2, [step]) }
   with_fallback(written, 3, [pour(:saucepan, :bowl)])
+}
+
+// The list has no sugar to spare for step 4.
+pub fn caramel_sweetened_twice() -> Method {
+  steps: List<Step> = [
+    add(1, :cup, :sugar, :saucepan),
+    heat(:saucepan, :medium, :sign(:brown), stirring: true),
+    add(0.8, :cup, :cream, :saucepan),
+    add(1, :tbsp, :sugar, :saucepan),
+    stir(:saucepan, :sign(:smooth)),
+    limited(rest(:saucepan, :sign(:cool)), 20),
+  ]
+
+  method_of(steps, :saucepan)
 }

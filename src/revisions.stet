@@ -78,7 +78,10 @@ fn show_diaries(caller: SignedIn<Text>, request: Request, id: Str, number: Int) 
     database.read(request, state => cooked_method(state, access.viewer_for(caller), id, number))
 
   request.compute(() => Diaries {
-    diaries: Map.of(cooks.dozen, cook => (copy cook.name, diary.entries(written, cook))),
+    diaries: Map.of(
+      cooks.dozen,
+      cook => (copy cook.name, diary.entries(written, cook, shows_shortfalls: false)),
+    ),
   })
 }
 
