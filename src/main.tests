@@ -483,3 +483,25 @@ test "a fallback or a limit that's out of place gets 400, and saves nothing" wit
     expect ann.post("{recipe}/revisions", "{opening}{fullest}]}").int_at("number") == 1
   })
 }
+
+test "a diary says who ran out, and the results don't" with scenarios {
+  with_server(() => {
+    ann = sign_up("ann")
+    id = ann.post("/recipes", `{"title":"Caramel","dish":"caramel"}`).text_at("id")
+    expect hand_in(ann, "/recipes/{id}", cookbook.caramel_sweetened_twice()).status() == 201
+
+    wait(day)
+    kill()
+    start([])
+    diaries = ann.get("/recipes/{id}/revisions/1/diaries")
+    expect diaries.json_at("diaries.emeka.3.short_by") == "8.06"
+    expect diaries.text_at("diaries.bruno.3.did")
+      == "added 0 g of sugar to the saucepan, which was all that was left"
+    for path in ["diaries.agnes", "diaries.bruno.0"] {
+      expect not diaries.json_at(path).contains("short")
+    }
+
+    expect not ann.get("/recipes/{id}/revisions/1").contains("short")
+    expect ann.get("/recipes/{id}").int_at("revisions.0.score.succeeded") == 12
+  })
+}

@@ -82,7 +82,7 @@ pub fn revision_hides_others(
   is_unmoved(edit state, viewer, change, now => revisions.with_results(now, viewer, id, number))
 }
 
-// The diaries are cooked from this method alone.
+// The diaries are cooked from this answer alone.
 pub fn diaries_hide_others(
   edit state: State,
   viewer: Viewer,

@@ -73,23 +73,28 @@ pub fn with_results(state: State, viewer: Viewer, id: Str, number: Int) -> Revis
 
 data Diaries is Json { diaries: Map<Text, List<diary.Entry>> }
 
-fn show_diaries(caller: SignedIn<Text>, request: Request, id: Str, number: Int) -> Diaries {
-  written =
-    database.read(request, state => cooked_method(state, access.viewer_for(caller), id, number))
+// All that a revision's diaries are cooked from.
+pub data Cooked { method: Manuscript, shows_shortfalls: Bool }
 
-  request.compute(() => Diaries {
+fn Cooked.diaries(self) -> Diaries {
+  Diaries {
     diaries: Map.of(
       cooks.dozen,
-      cook => (copy cook.name, diary.entries(written, cook, shows_shortfalls: false)),
+      cook => (copy cook.name, diary.entries(@method, cook, @shows_shortfalls)),
     ),
-  })
+  }
 }
 
-pub fn cooked_method(state: State, viewer: Viewer, id: Str, number: Int) -> Manuscript {
-  revision = access.revision(state, viewer, id, number)
-  if access.results(state, viewer, id, number) is none {
-    fail error.conflict("this revision hasn't been cooked yet", code: "not_cooked_yet")
-  }
+fn show_diaries(caller: SignedIn<Text>, request: Request, id: Str, number: Int) -> Diaries {
+  cooked =
+    database.read(request, state => cooked_method(state, access.viewer_for(caller), id, number))
 
-  revision.method
+  request.compute(() => cooked.diaries())
+}
+
+pub fn cooked_method(state: State, viewer: Viewer, id: Str, number: Int) -> Cooked {
+  revision = access.revision(state, viewer, id, number)
+  filed = access.results(state, viewer, id, number)
+    else fail error.conflict("this revision hasn't been cooked yet", code: "not_cooked_yet")
+  Cooked { method: revision.method, shows_shortfalls: filed.shows_shortfalls }
 }

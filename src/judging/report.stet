@@ -10,7 +10,9 @@ import ./blame { Failure }
 import ./repairing { Trial }
 import ./wording
 
-pub data Report { results: List<Result> }
+// A revision's diaries never change, though they're cooked again for each request. So its report
+// keeps whether they say when a cook ran out, which they didn't in earlier releases.
+pub data Report { results: List<Result>, shows_shortfalls: Bool = false }
 
 // `served` has the dish's reading for each target, or is none if the cook stopped early.
 pub data Result is Json { cook: Text, succeeded: Bool, served: Readings?, failures: List<Finding> }
@@ -38,7 +40,7 @@ pub fn readings(food: Mixture, qualities: [Quality]) -> Readings {
 
 // It uses no port, so neither the clock nor chance can make two reports on one method differ.
 pub fn try_out(dish: Dish, written: Manuscript) -> Report uses nothing {
-  claim result.results.size == 12
+  claim result.results.size == 12 and result.shows_shortfalls
   claim every index, own in result.results {
     cook = cooks.dozen[index]
     is_result_of(own, dish, written.way_in(cook.kitchen), cook)
@@ -67,7 +69,7 @@ pub fn try_out(dish: Dish, written: Manuscript) -> Report uses nothing {
     results.push(result_for(dish, way, cook, trials[way.method]))
   }
 
-  Report { results }
+  Report { results, shows_shortfalls: true }
 }
 
 pub spec fn Report.is_of(self, dish: Dish, written: Manuscript) -> Bool {

@@ -1,0 +1,29 @@
+import json
+import server/saved_state
+import ./cookbook
+import ./judging/report { Report }
+import ./state { Recipe }
+
+const caramel = manuscript.plain(cookbook.caramel_sweetened_twice())
+
+// Ann's diaries of the caramel, if this is the report that's saved for it.
+fn diaries_with(filed: Report) -> Diaries {
+  var state = State {}
+  revision = Revision { method: caramel, night: Moment.epoch() }
+  state.recipes.put(("ann", "0"), Private("ann", Recipe { title: "Caramel", dish: :caramel }))
+  state.revisions.put(("ann", "0", 1), Private("ann", revision))
+  state.reports.put(("ann", "0", 1), Private("ann", filed))
+
+  ann = access.writer_for(saved_state.fake_tx("ann", Moment.epoch()))
+  cooked_method(state, ann, "0", 1).diaries()
+}
+
+test "a revision that an earlier release cooked keeps its diaries, though a cook ran out" {
+  today = report.try_out(:caramel, caramel)
+  expect diaries_with(today).diaries["bruno"][3].short_by == some(12.6)
+
+  // An earlier release saved only the results.
+  earlier = diaries_with(Report { results: today.results })
+  expect earlier.diaries["bruno"][3].did == "added 0 g of sugar to the saucepan"
+  expect not ["short_by", "all that was left"].any(words => json.encode(earlier).contains(words))
+}
