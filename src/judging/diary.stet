@@ -5,8 +5,10 @@ import /src/kitchen/cooking { Stage }
 import /src/kitchen/cooks { Cook }
 import /src/kitchen/ingredients { Hundredths }
 import /src/kitchen/manuscript { Manuscript, Place, Way }
-import /src/kitchen/method { Step, Vessel }
+import /src/kitchen/method { Method, Step, Vessel }
 import /src/kitchen/mixture { Quality }
+import /src/kitchen/proofreading
+import /src/kitchen/running_out
 import ./report { Readings }
 import ./wording
 
@@ -31,16 +33,68 @@ spec fn tells_of(diary: [Entry], way: Way, cook: Cook) -> Bool {
   }
 }
 
+// The milligrams that a step asks for, less what the earlier ones left of the list.
+spec fn lacked_at(index: Int, written: Method, stages: [Stage]) -> Int {
+  require 0 <= index < stages.size
+
+  some(:add(add)) = written.steps.get(index) else return 0
+  portion = add.portion.value
+  listed = written.ingredients.sum(line => line.weight_of(portion.ingredient))
+  portion.weight() - (listed - cooking.used(stages[..index + 1], portion.ingredient))
+}
+
+// Less than 5 mg counts as none, and any more is rounded half up to hundredths of a gram.
+spec fn is_rounding_of(short_by: Hundredths?, milligrams: Int) -> Bool {
+  grams = short_by else return milligrams < 5
+  milligrams >= 5 and 10 * grams.units - 5 <= milligrams < 10 * grams.units + 5
+}
+
+spec fn tells_who_ran_out(diary: [Entry], written: Method, cook: Cook) -> Bool {
+  stages = cooking.follow(written, cook).stages
+  diary.size < stages.size and every index, entry in diary {
+    is_rounding_of(entry.short_by, lacked_at(index, written, stages))
+  }
+}
+
+// A cook who's said to have run out added all that was left. With `short_by`, that comes to what
+// the step asks for, to within 5 mg.
+spec fn adds_up(diary: [Entry], written: Method, cook: Cook) -> Bool {
+  stages = cooking.follow(written, cook).stages
+  diary.size < stages.size and every index, entry in diary {
+    if entry.short_by is some(grams) {
+      written.steps.get(index) is some(:add(add))
+        and stages[index + 1].added is some(added)
+        and added.weight == stages[index].pantry.stock(add.portion.value.ingredient)
+        and (added.weight + 10 * grams.units - add.portion.value.weight()).abs() <= 5
+    }
+  }
+}
+
 // Has an entry for each step that the cook began. Without `shows_shortfalls`, it's word for word as
 // it was before diaries said when a cook ran out.
 pub fn entries(written: Manuscript, cook: Cook, shows_shortfalls: Bool) -> List<Entry> {
   claim tells_of(result, written.way_in(cook.kitchen), cook)
+  claim if shows_shortfalls {
+    tells_who_ran_out(result, written.way_in(cook.kitchen).method, cook)
+  } else {
+    every entry in result { entry.short_by is none }
+  }
+
+  claim if proofreading.can_be_followed(written.way_in(cook.kitchen).method) {
+    adds_up(result, written.way_in(cook.kitchen).method, cook)
+  }
 
   way = written.way_in(cook.kitchen)
   stages = cooking.follow(way.method, cook).stages
   List.filled_by(stages.size - 1, index => {
     (step, before, after) = (way.method.steps[index], stages[index], stages[index + 1])
     short_by = if shows_shortfalls { shortfall(step, before) } else { none }
+    proof running_out.takes_all_that_is_left(way.method, cook, stages, index)
+    prove if step is :add(add) {
+      lacked_at(index, way.method, stages)
+        == add.portion.value.weight() - before.pantry.stock(add.portion.value.ingredient)
+    }
+
     deed = wording.deed(step, before, after)
     Entry {
       step: way.places[index].step,
@@ -56,6 +110,15 @@ pub fn entries(written: Manuscript, cook: Cook, shows_shortfalls: Bool) -> List<
 
 // The grams by which what's left falls short of the step's written amount, unless that rounds to 0.
 fn shortfall(step: Step, before: Stage) -> Hundredths? {
+  claim if step is :add(add) {
+    is_rounding_of(
+      result,
+      add.portion.value.weight() - before.pantry.stock(add.portion.value.ingredient),
+    )
+  } else {
+    result is none
+  }
+
   :add(add) = step else return none
   portion = add.portion.value
   milligrams = portion.weight() - before.pantry.left(portion.ingredient)

@@ -43,6 +43,15 @@ pub spec fn used(stages: [Stage], ingredient: Ingredient) -> Int {
   })
 }
 
+// Whether the step took what the cook measures out or all that was left, and nothing else.
+pub spec fn draws_for(step: Step, cook: Cook, before: Stage, after: Stage) -> Bool {
+  :add(add) = step else return after.added is none
+  portion = add.portion.value
+  after.added is some(added)
+    and added.ingredient == portion.ingredient
+    and added.weight == min(cook.measure(portion), before.pantry.stock(portion.ingredient))
+}
+
 // Whether the kitchen has all that the step mentions.
 pub spec fn is_equipped(kitchen: Kitchen, step: Step) -> Bool {
   has_skillet = kitchen.equipment.has(:skillet)
@@ -66,6 +75,18 @@ pub fn follow(written: Method, cook: Cook) -> Attempt uses nothing {
   // No ingredient is used beyond the amount listed, even by a method that wasn't proofread.
   claim every ingredient: Ingredient {
     used(result.stages, ingredient) <= ingredients.total(written.ingredients, ingredient)
+  }
+
+  // What's left after each step is the list, less all that has been taken.
+  claim every ingredient: Ingredient {
+    listed = written.ingredients.sum(line => line.weight_of(ingredient))
+    every n, stage in result.stages {
+      stage.pantry.stock(ingredient) == listed - used(result.stages[..n + 1], ingredient)
+    }
+  }
+
+  claim every n in 1..result.stages.size {
+    draws_for(written.steps[n - 1], cook, result.stages[n - 1], result.stages[n])
   }
 
   // After each step, the vessels hold the solids that have left the pantry, to a milligram.
@@ -115,6 +136,17 @@ pub fn resume(steps: [Step], cook: Cook, pantry: Pantry, bench: Bench) -> Attemp
   }
 
   claim every ingredient: Ingredient { used(result.stages, ingredient) <= pantry.left(ingredient) }
+  claim every ingredient: Ingredient {
+    every n, stage in result.stages {
+      stage.pantry.stock(ingredient)
+        == pantry.stock(ingredient) - used(result.stages[..n + 1], ingredient)
+    }
+  }
+
+  claim every n in 1..result.stages.size {
+    draws_for(steps[n - 1], cook, result.stages[n - 1], result.stages[n])
+  }
+
   claim if is_real(bench) {
     every stage in result.stages { is_real(stage.bench) }
   }

@@ -52,7 +52,7 @@ spec fn is_filled(vessel: Vessel, steps: [Step], done: Int) -> Bool {
 }
 
 // What each slip is. A step may have several.
-spec fn has_slip(written: Method, index: Int, slip: Slip) -> Bool {
+pub spec fn has_slip(written: Method, index: Int, slip: Slip) -> Bool {
   step = written.steps.get(index) else return false
   match (slip, step) {
     (:not_listed, :add(add)) => every line in written.ingredients {
