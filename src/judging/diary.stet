@@ -90,10 +90,6 @@ pub fn entries(written: Manuscript, cook: Cook, shows_shortfalls: Bool) -> List<
     (step, before, after) = (way.method.steps[index], stages[index], stages[index + 1])
     short_by = if shows_shortfalls { shortfall(step, before) } else { none }
     proof running_out.takes_all_that_is_left(way.method, cook, stages, index)
-    prove if step is :add(add) {
-      lacked_at(index, way.method, stages)
-        == add.portion.value.weight() - before.pantry.stock(add.portion.value.ingredient)
-    }
 
     deed = wording.deed(step, before, after)
     Entry {

@@ -35,13 +35,14 @@ pub proof fn takes_all_that_is_left(written: Method, cook: Cook, stages: [Stage]
 
   :add(add) = written.steps[index] else return
   ingredient = add.portion.value.ingredient
-  prove cooking.draws_for(written.steps[index], cook, stages[index], stages[index + 1])
   if not proofreading.can_be_followed(written) { return }
   if is_light_with(cook, ingredient) {
     prove not proofreading.has_slip(written, index, :more_than_listed)
     light_hand_takes_no_more(written.steps, cook, stages, index, ingredient)
     prove written.steps[..index + 1].sum(step => step.calls_for(ingredient))
       == written.steps[..index].sum(step => step.calls_for(ingredient)) + add.portion.value.weight()
+
+    // The prover can find this one, but it's why a light hand never runs out.
     prove stages[index].pantry.stock(ingredient) >= add.portion.value.weight()
   } else {
     prove cook.measure(add.portion.value) >= add.portion.value.weight()
@@ -66,7 +67,6 @@ proof fn light_hand_takes_no_more(
 
   if done > 0 {
     light_hand_takes_no_more(steps, cook, stages, done - 1, ingredient)
-    prove cooking.draws_for(steps[done - 1], cook, stages[done - 1], stages[done])
     if steps[done - 1] is :add(add) and add.portion.value.ingredient == ingredient {
       prove cook.measure(add.portion.value) <= add.portion.value.weight()
     }
