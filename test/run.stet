@@ -15,7 +15,7 @@ data Receipt is Json { number: Int }
 data Failure { step: Int }
 data Result { cook: Text, failures: List<Failure> }
 data Revision is Json { results: List<Result>? }
-data Entry { step: Int, timed_out: Bool = false }
+data Entry { step: Int, short_by: F64? = none, timed_out: Bool = false }
 data Diaries is Json { diaries: Map<Text, List<Entry>> }
 
 // The most work that a method can be: thirty steps, which fill every vessel and then take all
@@ -121,6 +121,9 @@ fn main() {
     steps = if own.cook == "chidi" or own.cook == "hana" { 3 } else { 30 }
     if diaries.get(own.cook)?.size != steps { panic("a diary is missing steps") }
   }
+
+  // Bruno has heaped four lots of flour by 15%, so he lacks 1,200 cups of the fifth.
+  if diaries["bruno"][24].short_by != some(149_760.0) { panic("bruno should run out of flour") }
 
   // Everyone has a way to the last step, and waits there until its limit.
   for _, diary in api.get_json<Diaries>("/recipes/{id}/revisions/3/diaries").diaries {
