@@ -1,20 +1,9 @@
-// Checks the built server, for what a simulation can't show: real sockets, files and time. It
-// starts in an empty folder, with the program's path in PROGRAM, a free port in PORT and its
-// address in URL.
+// Checks the built server, for what a simulation can't show: real sockets, files and time.
 import exec
 import json { Json }
-import settings
-import tasks
 import unix
-import web
+import ./serving { Receipt, Recipe, program, start, wait_for_results }
 
-data Login is Json { name: Text, password: Text }
-data Joined is Json { token: Text }
-data Recipe is Json { id: Text }
-data Receipt is Json { number: Int }
-data Failure { step: Int }
-data Result { cook: Text, failures: List<Failure> }
-data Revision is Json { results: List<Result>? }
 data Entry { step: Int, short_by: F64? = none, timed_out: Bool = false }
 data Diaries is Json { diaries: Map<Text, List<Entry>> }
 
@@ -60,39 +49,9 @@ fn most_ways() -> Text {
     + `{"action":"bake","celsius":50,"until":{"sign":"brown"},"at_most":239}],"serve":"tin"}`
 }
 
-fn wait_for_results(api: web.Client, id: Str, number: Int) -> List<Result> {
-  for _ in 0..600 {
-    if api.get_json<Revision>("/recipes/{id}/revisions/{number}").results is some(results) {
-      return results
-    }
-
-    _ = tasks.sleep(100ms)
-  }
-
-  panic("the revision wasn't cooked")
-}
-
-// Starts the server, and waits until it says that it's ready.
-fn start() -> exec.Child {
-  program = settings.program("PROGRAM") else panic("PROGRAM isn't set")
-  options = exec.Start {
-    output: :pipe,
-    error: :inherit,
-    settings: [exec.EnvVar { name: "NIGHT_EVERY_SECONDS", value: "1" }],
-    overrides: exec.any_environment(),
-  }
-
-  :started(server) = exec.start(program, options) else panic("the server didn't start")
-  if Exec.stream(server, :output)?.next() is none { panic("the server didn't start") }
-  server
-}
-
 fn main() {
-  url = settings.url("URL") else panic("URL isn't set")
-  var api = web.Client { site: web.site(url) }, server = start()
-  login = Login { name: "ann", password: "a long password" }
-  token = api.post_json<Joined>("/join", json.encode(login)).token
-  api.auth = web.bearer_from_secret(copy token, url)
+  var server = start(program())
+  api = serving.sign_up("ann")
   id = api.post_json<Recipe>("/recipes", `{"title":"Too much cake","dish":"butter_cake"}`).id
   for cups in [2_000, 500] {
     _ = api.post_json<Receipt>("/recipes/{id}/revisions", largest_method(cups))
@@ -102,7 +61,7 @@ fn main() {
 
   // The revisions are really on the disk, and then so are their results.
   _ = exec.stop(server, :kill, 0s)
-  server = start()
+  server = start(program())
   results = wait_for_results(api, id, 1)
   if results.count(own => not own.failures.is_empty()) != 12 { panic("twelve cooks should fail") }
   for number in 2..=3 {
@@ -110,10 +69,8 @@ fn main() {
   }
 
   _ = exec.stop(server, :kill, 0s)
-  server = start()
-  if api.get_json<Revision>("/recipes/{id}/revisions/1").results != results {
-    panic("the results are lost")
-  }
+  server = start(program())
+  if serving.results(api, id, 1) != results { panic("the results are lost") }
 
   diaries = api.get_json<Diaries>("/recipes/{id}/revisions/1/diaries").diaries
   for own in results {
