@@ -43,7 +43,12 @@ pub fn results(api: web.Client, id: Str, number: Int) -> List<Result>? {
   api.get_json<Revision>("/recipes/{id}/revisions/{number}").results
 }
 
-pub fn wait_for_results(api: web.Client, id: Str, number: Int, most: Duration = 1m) -> List<Result> {
+pub fn wait_for_results(
+  api: web.Client,
+  id: Str,
+  number: Int,
+  most: Duration = 1m,
+) -> List<Result> {
   for _ in 0..most.ms() / 100 {
     if results(api, id, number) is some(cooked) { return cooked }
     _ = tasks.sleep(100ms)
