@@ -4,9 +4,11 @@
 import cores
 import settings
 import system
+import tasks
 import server/auth
 import server/config
 import server/http
+import server/jobs
 import server/members
 import server/private_rows
 import server/saved_state
@@ -27,6 +29,11 @@ claim never uses private_rows.read_as except [
   access.writer_for,
   access.for_the_cooks,
 ]
+
+// A revision is the same work at every try, so a limit that stopped one try would stop them all.
+claim before jobs.Queue.run(_, _, _, _, _, options) {
+  options.limits == tasks.Limits { cpu: :total(forever) } and options.try_timeout == forever
+}
 
 fn add_routes(edit router: http.Router<Text>) {
   accounts.add_routes(edit router)
