@@ -23,6 +23,7 @@
 10. A failure never names a step that isn't on that cook's way.
 11. A diary never says that a cook ran out when they had enough left for the step.
 12. What a cook added and `short_by` come to what the step asks for, to within 0.01 g.
+13. Every revision that's accepted gets its twelve results, so long as the server has room to save them.
 
 ## Other rules
 - Anyone may sign up as an editor and pick any dish, and all recipes share one dozen cooks.
@@ -48,7 +49,7 @@
 - Results and diaries count steps from 1, as they're written, and a fallback's own steps from 1 too. A
   cook's failures are in that order. An error's `field`, such as `steps[5].otherwise[0]`, is a JSON path.
 - A cook has four hours of simulated time, and one who hasn't finished by then serves nothing. The
-  results themselves appear moments after the night begins.
+  results themselves usually appear moments after the night begins, but cooking has no limit in real time.
 - A revision is cooked at the first night after it's handed in, or as soon as the server is back if it
   was down then. Several revisions may share a night.
 - A revision that has no results four days after it went to the cooks is sent to them again, for as long

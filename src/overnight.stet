@@ -3,6 +3,7 @@
 import cores
 import error
 import json { Json }
+import tasks
 import server/http
 import server/jobs
 import server/private_rows { Private }
@@ -25,6 +26,13 @@ data Trials {}
 Trials is jobs.Queue {
   name = "trials"
   Value = Trial
+}
+
+// The limits on a revision already bound the work of cooking it, so a try takes as long as this
+// machine needs.
+const unhurried = jobs.Options {
+  try_timeout: forever,
+  limits: tasks.Limits { cpu: :total(forever) },
 }
 
 pub fn add_work(edit router: http.Router<Text>) {
@@ -52,6 +60,7 @@ pub fn add_work(edit router: http.Router<Text>) {
         tx.act_for(operator, trial.editor)
         file(edit state, tx, trial, tested)
       },
+      unhurried,
     ),
   )
 }
