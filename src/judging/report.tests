@@ -4,7 +4,7 @@ import sha256
 import sim
 import /src/cookbook { until_it_coats }
 import /src/kitchen/manuscript { Instruction, plain }
-import /src/kitchen/method { Minutes, Step }
+import /src/kitchen/method { Flame, Minutes, Step, Until }
 import /src/kitchen/writing {
   add, bake, heat, limited, method_of, pour, preheat, rest, stir, with_step,
 }
@@ -449,4 +449,39 @@ test "a cook's way goes as it would in a plain revision, but for its numbers and
 
     expect finding.cause == twin.cause and finding.place() == places[step - 1]
   }
+}
+
+// Agnes's failures with a custard that's stirred over this flame, in a step for each ending.
+fn stirred_custard(flame: Flame, endings: List<Until>) -> List<Finding> {
+  heating = endings.map(until => heat(:saucepan, flame, until, stirring: true))
+  report_on(:custard, cookbook.custard(heating)).results[0].failures
+}
+
+// The step and the explanation of a failure that's put down to the recipe.
+fn told_of(problem: Str, findings: [Finding]) -> (Int, Text) {
+  finding = findings.first_where(it => it.problem.starts_with(problem)) else panic("it isn't there")
+  expect finding.cause is :recipe
+  (finding.step, finding.explanation)
+}
+
+const took_thickness =
+  "The test kitchen couldn't have saved this. This step took the dish's thickness from"
+
+test "a custard that thickens and then breaks is said to, at the step where it broke" {
+  never_mended = "and no later one made up for it."
+  change = "Changing this step from 30 minutes to 7.5 minutes repaired it in the test kitchen."
+  expect told_of("too thin", stirred_custard(:medium, [:minutes(30)]))
+    == (4, "{took_thickness} 5.9 up to 39 and back down to 9.2, {never_mended} {change}")
+  expect told_of("too thin", stirred_custard(:medium, [:sign(:steaming), :minutes(20)]))
+    == (5, "{took_thickness} 26.1 up to 39 and back down to 8.5, {never_mended}")
+
+  (step, why) = told_of("too thin", stirred_custard(:medium, [:sign(:boiling), :minutes(5)]))
+  expect step == 4
+    and why.starts_with("{took_thickness} 5.9 up to 39 and back down to 25.6, and no")
+}
+
+test "a custard that was never thick enough is said to have fallen short" {
+  (step, why) = told_of("too thin", stirred_custard(:low, [:minutes(15)]))
+  expect step == 4
+  expect why.starts_with("{took_thickness} 5.9 to 13.8, and in the end that wasn't enough.")
 }
