@@ -4,11 +4,13 @@ import sha256
 import sim
 import /src/cookbook { until_it_coats }
 import /src/kitchen/manuscript { Instruction, plain }
-import /src/kitchen/method { Flame, Minutes, Step, Until }
+import /src/kitchen/method { Flame, Minutes, Step, Until, Vessel }
+import /src/kitchen/proofreading
 import /src/kitchen/writing {
-  add, bake, heat, limited, method_of, pour, preheat, rest, stir, with_step,
+  add, bake, heat, limited, method_of, pour, preheat, rest, stir, whisk, with_step,
 }
 import ./diary
+import ./fall_model
 import ./repair_model
 
 fn report_on(dish: Dish, written: Method) -> Report { try_out(dish, plain(written)) }
@@ -484,4 +486,75 @@ test "a custard that was never thick enough is said to have fallen short" {
   (step, why) = told_of("too thin", stirred_custard(:low, [:minutes(15)]))
   expect step == 4
   expect why.starts_with("{took_thickness} 5.9 to 13.8, and in the end that wasn't enough.")
+}
+
+// Begins as the dish's reliable method does, and then wanders. It may overcook the dish, leave it
+// standing, split it between vessels, or make something on the side that's never served.
+fn wandering(dish: Dish) -> Method {
+  sound = cookbook.reliable(dish)
+  begun = copy sound.steps[..sound.steps.size - Sim.below(3)]
+  var written = method_of(begun, sound.serve)
+  for _ in 0..1 + Sim.below(6) {
+    vessel = sim.one_of<Vessel>([written.serve, written.serve, :saucepan, :small_bowl])
+    until = Until.minutes(sim.one_of<Minutes>([0.5, 4, 12, 25]))
+    step = match Sim.below(10) {
+      0 | 1 => add(1, :tbsp, sim.one_of(dishes.allowed(dish)), vessel)
+      2 => pour(vessel, sim.one_of<Vessel>([written.serve, :saucepan, :tin]))
+      3 => whisk(vessel, until)
+      4 => rest(vessel, until)
+      5 => sim.one_of([preheat(180, until), bake(sim.one_of([60, 200]), until)])
+      else => heat(:saucepan, sim.one_of(Flame.all), until, stirring: Sim.below(4) > 0)
+    }
+
+    serve = if step is :pour(moved) and moved.from == written.serve {
+      moved.to
+    } else {
+      written.serve
+    }
+
+    longer = method_of(written.steps + [step], serve)
+    if proofreading.proofread(longer) is none { written = longer }
+  }
+
+  written
+}
+
+fn shown(reading: Reading, quality: Quality) -> Text {
+  "{reading.text().without_trailing_zeros()}{quality.unit}"
+}
+
+test "a reading that was once high enough is traced to its last fall, and never falls short" (
+  dish: Dish,
+  who: u8,
+) {
+  set_time_limit(120s)
+  cook = cooks.dozen[Int(who) % 12]
+  for _ in 0..10 {
+    written = wandering(dish)
+    attempt = cooking.follow(written, cook)
+    food = attempt.served(written.serve) else continue
+
+    // With no trials, a recipe's failure is named where it showed.
+    findings = result_for(dish, plain(written).way_in(cook.kitchen), cook, []).failures
+    for miss in dishes.misses(dishes.targets(dish), food) {
+      problem = wording.problem(:missed(miss), food)
+      finding = findings.first_where(it => it.problem == problem) else panic("it isn't reported")
+      if miss.is_high or finding.cause is :kitchen { continue }
+
+      fall = fall_model.last_fall(miss.target, written, cook, attempt.stages)
+      fall_model.Fall { step, readings } = fall else {
+        expect not finding.explanation.contains("up to")
+        continue
+      }
+
+      quality = miss.target.quality
+      (first, last) = (shown(readings[0], quality), shown(readings[readings.size - 1], quality))
+      highest = shown(readings.max() else panic("a step has a start"), quality)
+      by_way_of = if readings[0] < miss.target.low { " up to {highest} and back down" } else { "" }
+      expect finding.step == step
+      expect finding.explanation.ends_with(
+        "from {first}{by_way_of} to {last}, and no later one made up for it."
+      )
+    }
+  }
 }

@@ -1,0 +1,74 @@
+// A slow, plain model of where a reading that was once high enough last fell below its target. It
+// lives through the cook's night again, one tick at a time.
+import /src/dishes { Target }
+import /src/kitchen/bench { Bench, night_seconds }
+import /src/kitchen/cooking { Stage }
+import /src/kitchen/cooks { Cook }
+import /src/kitchen/method { Heat, Method, Oven, Step, Tend, Until, Vessel }
+import /src/kitchen/mixture { Mixture, Reading }
+import /src/kitchen/physics { tick_seconds }
+
+// Whether these steps leave what's in the vessel where it'll be served.
+pub fn gets_served(vessel: Vessel, steps: [Step], serve: Vessel) -> Bool {
+  var now = vessel
+  for step in steps {
+    if step is :pour(pour) and pour.from == now { now = pour.to }
+  }
+
+  now == serve
+}
+
+// With one tick of the night left, a cook does just that much of a timed step.
+fn one_tick_on(earlier: Bench, cook: Cook, step: Step) -> Bench {
+  until = Until.minutes(1)
+  timed = match step {
+    :add(_) | :pour(_) => panic("the step takes no time")
+    :stir(tend) => Step.stir(Tend { vessel: tend.vessel, until })
+    :whisk(tend) => :whisk(Tend { vessel: tend.vessel, until })
+    :rest(tend) => :rest(Tend { vessel: tend.vessel, until })
+    :heat(hob) => :heat(Heat { ..hob, until, at_most: none })
+    :preheat(oven) => :preheat(Oven { celsius: oven.celsius, until })
+    :bake(oven) => :bake(Oven { celsius: oven.celsius, until })
+  }
+
+  var later = Bench { ..earlier, seconds: night_seconds - tick_seconds }
+  _ = later.work(cook, timed, until)
+  Bench { ..later, seconds: earlier.seconds + tick_seconds }
+}
+
+// The dish at every moment of a step, which counts from 1, from its start to its end.
+fn moments(number: Int, written: Method, cook: Cook, stages: [Stage]) -> List<Mixture> {
+  var benches: List<Bench> = [stages[number - 1].bench]
+  while benches[benches.size - 1].seconds < stages[number].bench.seconds {
+    benches.push(one_tick_on(benches[benches.size - 1], cook, written.steps[number - 1]))
+  }
+
+  parts =
+    Vessel.all.filter(vessel => gets_served(vessel, written.steps[number - 1..], written.serve))
+  benches.map(then => {
+    var dish = Mixture {}
+    for vessel in parts { dish = dish.plus(then.contents(vessel)) }
+    dish
+  })
+}
+
+// The step's number, and the dish's readings during it.
+pub data Fall { step: Int, readings: List<Reading> }
+
+// For a reading that ends too low. Returns none unless it was high enough at some moment after the
+// dish's last ingredient went in.
+pub fn last_fall(target: Target, written: Method, cook: Cook, stages: [Stage]) -> Fall? {
+  var last: Fall? = none
+  for index, step in written.steps {
+    readings = moments(index + 1, written, cook, stages).map(dish => dish.reading(target.quality))
+    if readings.any(reading => reading >= target.low) { last = Fall { step: index + 1, readings } }
+
+    if step is :add(add)
+        and gets_served(add.to, written.steps[index + 1..], written.serve)
+        and (stages[index + 1].added?.weight else 0) >= 5 {
+      last = none
+    }
+  }
+
+  last
+}
