@@ -1,10 +1,9 @@
 # Notes
 
 ## Open questions for the owner
-- **Should the diaries of revisions that were already cooked say when a cook ran out?** They don't, since
-  rule 6 says that a new release never changes a diary, and the ticket didn't lift that. So to see it for
-  the caramel and the sauce that you wrote about, hand them in again. If rule 6 may bend for this, every
-  diary can say it, with no change to what's saved.
+- **Does rule 14 cover a reading that ends too high?** It's taken to be about those that end too low, as
+  the ticket's second fault is. So a cake that's served too hot may still be told that its cooling "wasn't
+  enough", though its batter was cool before it was baked.
 
 ## Rules that must always hold
 1. No cook uses more of an ingredient than I listed.
@@ -24,6 +23,7 @@
 11. A diary never says that a cook ran out when they had enough left for the step.
 12. What a cook added and `short_by` come to what the step asks for, to within 0.01 g.
 13. Every revision that's accepted gets its twelve results, so long as the server has room to save them.
+14. No explanation says "wasn't enough" of a reading that the dish reached after its last ingredient went in.
 
 ## Other rules
 - Anyone may sign up as an editor and pick any dish, and all recipes share one dozen cooks.
@@ -69,6 +69,11 @@
 - In an explanation, "the dish" is all that will be served, as if its parts were already together, so its
   numbers may not be any one vessel's. Streaks are those of the vessel that the other parts go into.
   What a step measured out is given in grams, and less than 0.005 g counts as none.
+- A reading that ends too low, but was high enough at any tick after the dish's last ingredient went in,
+  *showed* at the step where it last fell below the target. If that step also began below it, a `recipe`
+  explanation that says how the step moved the dish gives the highest reading during it.
+- The dish's *last ingredient* is the last `add` at which the cook put at least 0.005 g into something that
+  will be served, even if that's poured in later.
 - A revision's `gained` and `lost` are empty until the one before it has been cooked too.
 - In a trial, a failure is the same one if it misses the same target on the same side. So a change that
   takes a cake from dense to too airy is no repair.

@@ -9,7 +9,7 @@
 // The method here is always the cook's own way, and steps are numbered along it.
 import /src/dishes { Dish, Miss }
 import /src/kitchen/cooking { Attempt, Stage }
-import /src/kitchen/cooks { Cook, Equipment, test_kitchen }
+import /src/kitchen/cooks { Cook, Equipment, Kitchen, test_kitchen }
 import /src/kitchen/manuscript { Way }
 import /src/kitchen/method { Method, Step }
 import /src/kitchen/mixture { Mixture }
@@ -104,8 +104,14 @@ spec fn names_best_repair(failure: Failure, trials: [Trial]) -> Bool {
   }
 }
 
-// `trials` are the method's harmless ones.
-pub fn failures(dish: Dish, way: Way, attempt: Attempt, trials: [Trial]) -> List<Failure> {
+// The attempt was made in `kitchen`, and `trials` are the method's harmless ones.
+pub fn failures(
+  dish: Dish,
+  way: Way,
+  kitchen: Kitchen,
+  attempt: Attempt,
+  trials: [Trial],
+) -> List<Failure> {
   require attempt.fits(way.method.steps)
   require trials.all(trial => 1 <= trial.step <= way.method.steps.size)
   claim result.is_empty() == is_success(dish, way.method, attempt)
@@ -151,7 +157,7 @@ pub fn failures(dish: Dish, way: Way, attempt: Attempt, trials: [Trial]) -> List
       misses = dishes.misses(dishes.targets(dish), attempt.last_bench().contents(written.serve))
       if misses.is_empty() { return [] }
       outcomes = takeovers(written, attempt.stages)
-      misses.map(miss => blame_miss(miss, way, attempt.stages, outcomes, trials))
+      misses.map(miss => blame_miss(miss, way, kitchen, attempt.stages, outcomes, trials))
     }
   }
 }
@@ -161,7 +167,7 @@ pub proof fn working_method_is_not_blamed(dish: Dish, way: Way, cook: Cook) {
   claim if cooking.follow(way.method, cook) returns attempt
       and cooking.follow(way.method, test_kitchen) returns _
       and repairing.misses_as_written(dish, way.method) is some([]) {
-    every failure in failures(dish, way, attempt, []) { failure.reason is :quirk }
+    every failure in failures(dish, way, cook.kitchen, attempt, []) { failure.reason is :quirk }
   }
 
   written = way.method
@@ -183,6 +189,7 @@ pub proof fn working_method_is_not_blamed(dish: Dish, way: Way, cook: Cook) {
 fn blame_miss(
   miss: Miss,
   way: Way,
+  kitchen: Kitchen,
   stages: [Stage],
   outcomes: [Mixture?],
   trials: [Trial],
@@ -194,7 +201,7 @@ fn blame_miss(
 
   fault = Fault.missed(miss)
   if last_chance(outcomes, fault) is some(step) { return Failure { fault, step, reason: :quirk } }
-  found = tracing.trace_miss(miss, way.method, stages)
+  found = tracing.trace_miss(miss, way.method, kitchen, stages)
   blame_method(Failure { fault, step: found.step, reason: :traced(found) }, way, trials)
 }
 

@@ -6,7 +6,7 @@ import /src/kitchen/writing { add, bake, cook_named, heat, preheat, rest }
 fn blamed(dish: Dish, written: Method, cook: Cook) -> List<Text> {
   trials = repairing.harmless_trials(dish, written)
   way = manuscript.plain(written).way_in(cook.kitchen)
-  failures(dish, way, cooking.follow(written, cook), trials).map(failure => {
+  failures(dish, way, cook.kitchen, cooking.follow(written, cook), trials).map(failure => {
     fault = if failure.fault is :missed(miss) { "{miss.target.quality}" } else { "{failure.fault}" }
     "{fault} at {failure.step}, by the {if failure.reason is :quirk { "cook" } else { "method" }}"
   })

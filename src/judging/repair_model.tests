@@ -2,7 +2,7 @@
 // method for each trial, and cooks it again for each failure.
 import /src/dishes { Dish }
 import /src/kitchen/cooking { Attempt }
-import /src/kitchen/cooks { test_kitchen }
+import /src/kitchen/cooks { Kitchen, test_kitchen }
 import /src/kitchen/ingredients { Hundredths }
 import /src/kitchen/method { Method, Step, Tenths, Until }
 import /src/kitchen/writing { add, bake, heat, limited, preheat, rest, stir, whisk, with_step }
@@ -49,6 +49,7 @@ pub fn faults(dish: Dish, written: Method, attempt: Attempt) -> List<Fault> {
 pub fn step_to_name(
   dish: Dish,
   written: Method,
+  kitchen: Kitchen,
   attempt: Attempt,
   fault: Fault,
   fallbacks: List<Int> = [],
@@ -72,7 +73,7 @@ pub fn step_to_name(
   }
 
   showed_at = if fault is :missed(miss) {
-    tracing.trace_miss(miss, written, attempt.stages).step
+    tracing.trace_miss(miss, written, kitchen, attempt.stages).step
   } else {
     attempt.stages.size - 1
   }

@@ -104,7 +104,7 @@ pub spec fn is_result_of(own: Result, dish: Dish, way: Way, cook: Cook) -> Bool 
 spec fn passes_on_blame(own: Result, dish: Dish, way: Way, cook: Cook, trials: [Trial]) -> Bool {
   attempt = cooking.follow(way.method, cook)
   food = attempt.last_bench().contents(way.method.serve)
-  failures = blame.failures(dish, way, attempt, trials)
+  failures = blame.failures(dish, way, cook.kitchen, attempt, trials)
   own.failures.size == failures.size
     and every finding in own.failures {
       any failure in failures { tells_of(finding, failure, way, food) }
@@ -127,7 +127,7 @@ fn result_for(dish: Dish, way: Way, cook: Cook, trials: [Trial]) -> Result {
   written = way.method
   attempt = cooking.follow(written, cook)
   food = attempt.last_bench().contents(written.serve)
-  findings = blame.failures(dish, way, attempt, trials).map(failure => Finding {
+  findings = blame.failures(dish, way, cook.kitchen, attempt, trials).map(failure => Finding {
     problem: wording.problem(failure.fault, food),
     step: way.places[failure.step - 1].step,
     fallback: way.places[failure.step - 1].fallback,

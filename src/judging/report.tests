@@ -243,12 +243,13 @@ test "whichever numbers are wrong, a recipe's failure names a step with one of t
   written =
     spoiled(if is_timed { cookbook.first_draft(dish) } else { cookbook.reliable(dish) }, slips)
   findings = report_on(dish, written).results[Int(who) % 12].failures
-  attempt = cooking.follow(written, cooks.dozen[Int(who) % 12])
+  cook = cooks.dozen[Int(who) % 12]
+  attempt = cooking.follow(written, cook)
   for fault in repair_model.faults(dish, written, attempt) {
     problem = wording.problem(fault, attempt.last_bench().contents(written.serve))
     finding = findings.first_where(own => own.problem == problem) else panic("it isn't reported")
     if finding.cause is :recipe {
-      expect finding.step == repair_model.step_to_name(dish, written, attempt, fault)
+      expect finding.step == repair_model.step_to_name(dish, written, cook.kitchen, attempt, fault)
     }
   }
 }
@@ -261,9 +262,11 @@ test "an editor who makes the suggested change is rid of the failure, and gets n
   set_time_limit(120s)
   written = spoiled(cookbook.reliable(dish), slips)
   had = repair_model.faults(dish, written, cooking.follow(written, cooks.test_kitchen))
-  attempt = cooking.follow(written, cooks.dozen[Int(who) % 12])
+  cook = cooks.dozen[Int(who) % 12]
+  attempt = cooking.follow(written, cook)
   way = plain(written).way_in(cooks.test_kitchen.kitchen)
-  for failure in blame.failures(dish, way, attempt, repairing.harmless_trials(dish, written)) {
+  trials = repairing.harmless_trials(dish, written)
+  for failure in blame.failures(dish, way, cook.kitchen, attempt, trials) {
     revised = with_step(written, failure.step, failure.repair else continue)
     retest = cooking.follow(revised, cooks.test_kitchen)
     expect retest.ending is :served
@@ -446,7 +449,7 @@ test "a cook's way goes as it would in a plain revision, but for its numbers and
     twin = as_plain.failures.first_where(it => it.problem == problem) else panic("it has no twin")
     step = match twin.cause {
       :kitchen => twin.step
-      :recipe => repair_model.step_to_name(dish, way, attempt, fault, fallbacks)
+      :recipe => repair_model.step_to_name(dish, way, cook.kitchen, attempt, fault, fallbacks)
     }
 
     expect finding.cause == twin.cause and finding.place() == places[step - 1]
@@ -480,6 +483,16 @@ test "a custard that thickens and then breaks is said to, at the step where it b
   (step, why) = told_of("too thin", stirred_custard(:medium, [:sign(:boiling), :minutes(5)]))
   expect step == 4
     and why.starts_with("{took_thickness} 5.9 up to 39 and back down to 25.6, and no")
+}
+
+test "only what goes into the dish counts as its last ingredient" {
+  broken = heat(:saucepan, :medium, :minutes(30), stirring: true)
+  aside = cookbook.custard([broken, add(1, :tbsp, :cream, :bowl)])
+  expect told_of("too thin", report_on(:custard, aside).results[0].failures).1.contains("up to 39")
+
+  late = cookbook.custard([broken, add(1, :tbsp, :cream, :bowl), pour(:bowl, :saucepan)])
+  expect told_of("too thin", report_on(:custard, late).results[0].failures).1
+    .contains("to 9.2, and in")
 }
 
 test "a custard that was never thick enough is said to have fallen short" {

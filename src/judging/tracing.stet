@@ -1,8 +1,11 @@
 // Traces a miss that isn't down to the cook, by looking at how its quality moved at each step.
 import /src/dishes { Miss }
+import /src/kitchen/bench { Bench }
 import /src/kitchen/cooking { Stage }
-import /src/kitchen/method { Method }
-import /src/kitchen/mixture { Mixture, Quality }
+import /src/kitchen/cooks { Kitchen }
+import /src/kitchen/ingredients
+import /src/kitchen/method { Method, Vessel }
+import /src/kitchen/mixture { Mixture, Quality, rounded }
 
 pub type Mistake =
   | went_too_far  // The step took the quality off target, and nothing brought it back.
@@ -14,16 +17,21 @@ pub data Trace { step: Int, mistake: Mistake, quality: Quality, change: Change }
 
 // How the quality stood on either side of a step. What a step measures out is given in grams, since
 // its share of an unfinished dish may stay the same or even fall.
-pub type Change = level(before: F64, after: F64) | grams(before: F64, after: F64)
+pub type Change =
+  | level(before: F64, after: F64)
+  | grams(before: F64, after: F64)
+  | peaked(before: F64, highest: F64, after: F64)  // It was high enough only in mid-step.
 
-// `stages` are those of an attempt that was served.
-pub fn trace_miss(miss: Miss, written: Method, stages: [Stage]) -> Trace {
+// `stages` are those of an attempt that was served in this kitchen.
+pub fn trace_miss(miss: Miss, written: Method, kitchen: Kitchen, stages: [Stage]) -> Trace {
   require stages.size == written.steps.size + 1
   claim 1 <= result.step <= written.steps.size
 
   // Parts that are still in separate vessels haven't been mixed, well or badly.
   quality = miss.target.quality
   dish = if quality is :streaks { main_part(written, stages) } else { dish_so_far(written, stages) }
+  if last_fall(miss, written, kitchen, stages, dish) is some(found) { return found }
+
   (step, mistake) = culprit(miss, written, dish) else (written.steps.size, Mistake.left_out)
   (before, after) = (dish[step - 1], dish[step])
   change = if course(quality) is :measured_out and written.steps[step - 1] is :add(_) {
@@ -35,20 +43,70 @@ pub fn trace_miss(miss: Miss, written: Method, stages: [Stage]) -> Trace {
   Trace { step, mistake, quality, change }
 }
 
-// For each stage, all that will end up being served, as if it were already in one vessel.
-fn dish_so_far(written: Method, stages: [Stage]) -> List<Mixture> {
-  var sources = Set.of([written.serve]), dish = List<Mixture>()
-  for n, stage in reverse stages {
-    var combined = Mixture {}
-    for vessel in sources { combined = combined.plus(stage.bench.contents(vessel)) }
-    dish.push(combined)
+// For a reading that ends too low, but was high enough at some moment after the dish's last
+// ingredient went in, the step in which it last fell below the target.
+fn last_fall(
+  miss: Miss,
+  written: Method,
+  kitchen: Kitchen,
+  stages: [Stage],
+  dish: [Mixture],
+) -> Trace? {
+  claim if result is some(found) { 1 <= found.step <= written.steps.size }
 
-    if n > 0 and written.steps[n - 1] is :pour(pour) {
-      if sources.has(pour.to) { sources.add(pour.from) } else { _ = sources.swap_remove(pour.from) }
+  if miss.is_high { return none }
+  quality = miss.target.quality
+  for index, step in reverse written.steps {
+    vessels = vessels_of_dish(written, index)
+    if step is :add(add) and vessels.has(add.to) and stages[index + 1].added is some(added) {
+      if as_shown(ingredients.grams(added.weight)) > 0.0 { return none }
+    }
+
+    (before, after) = (dish[index].level(quality), dish[index + 1].level(quality))
+    found = Trace {
+      step: index + 1,
+      mistake: :went_too_far,
+      quality,
+      change: :level(before, after),
+    }
+
+    if rounded(before) >= miss.target.low { return found }
+
+    highest = stages[index].bench.highest_during(
+      kitchen,
+      step,
+      stages[index + 1].bench.seconds,
+      then => together(then, vessels).level(quality),
+    )
+
+    if rounded(highest) >= miss.target.low {
+      return Trace { ..found, change: :peaked(before, highest, after) }
     }
   }
 
-  dish.reversed()
+  none
+}
+
+// The vessels whose contents, once this many steps are done, will end up being served.
+fn vessels_of_dish(written: Method, done: Int) -> Set<Vessel> {
+  var vessels = Set.of([written.serve])
+  for step in reverse written.steps[done..] {
+    :pour(pour) = step else continue
+    if vessels.has(pour.to) { vessels.add(pour.from) } else { _ = vessels.swap_remove(pour.from) }
+  }
+
+  vessels
+}
+
+fn together(now: Bench, vessels: Set<Vessel>) -> Mixture {
+  var combined = Mixture {}
+  for vessel in vessels { combined = combined.plus(now.contents(vessel)) }
+  combined
+}
+
+// For each stage, all that will end up being served, as if it were already in one vessel.
+fn dish_so_far(written: Method, stages: [Stage]) -> List<Mixture> {
+  List.filled_by(stages.size, done => together(stages[done].bench, vessels_of_dish(written, done)))
 }
 
 // For each stage, the part of the dish that the others will be added to or poured into.
@@ -77,6 +135,7 @@ table course(quality: Quality) -> Course {
   :airiness or :toughness or :browning or :scorching => :developed
 }
 
+// The rules of thumb, for a miss that has no `last_fall`.
 fn culprit(miss: Miss, written: Method, dish: [Mixture]) -> (Int, Mistake)? {
   quality = miss.target.quality
   numbers = List.filled_by(written.steps.size, index => index + 1)
@@ -104,7 +163,7 @@ fn culprit(miss: Miss, written: Method, dish: [Mixture]) -> (Int, Mistake)? {
     }
     (:developed, true) => (try turn, :went_too_far)
     (kind, false) => {
-      if (if kind is :passing { turn } else { late_turn }) is some(n) { return (n, :went_too_far) }
+      if kind is :passing and turn is some(n) { return (n, :went_too_far) }
       (try most(timed, n => levels[n] - levels[n - 1]), :fell_short)
     }
   }

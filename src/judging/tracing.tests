@@ -14,7 +14,7 @@ fn traced(dish: Dish, quality: Quality, written: Method) -> (Int, Mistake) {
   attempt = cooking.follow(written, test_kitchen)
   misses = dishes.misses(dishes.targets(dish), attempt.last_bench().contents(written.serve))
   miss = misses.first_where(miss => miss.target.quality == quality) else panic("it's on target")
-  found = trace_miss(miss, written, attempt.stages)
+  found = trace_miss(miss, written, test_kitchen.kitchen, attempt.stages)
   (found.step, found.mistake)
 }
 
@@ -109,7 +109,7 @@ test "streaks are traced to a step that made or stirred them, as the diary shows
     stages = attempt.stages
     for miss in dishes.misses(dishes.targets(dish), attempt.last_bench().contents(written.serve)) {
       if miss.target.quality is not :streaks { continue }
-      found = trace_miss(miss, written, stages)
+      found = trace_miss(miss, written, test_kitchen.kitchen, stages)
       (before, after) = (stages[found.step - 1].bench, stages[found.step].bench)
       expect found.mistake is not :left_out
       expect vessels.any(
@@ -120,12 +120,15 @@ test "streaks are traced to a step that made or stirred them, as the diary shows
   }
 }
 
-// The two numbers in "took the dish's fat from 3 g to 20 g".
+// The two numbers in "took the dish's fat from 3 g to 20 g", or those of the fall in "from 6 up to
+// 39 and back down to 9".
 fn quoted_change(explanation: Str) -> (F64, F64) {
   bare = explanation.replace("°C", "").replace("%", "").replace(",", "")
-  [before, after] =
-    bare.words().filter_map(word => word.to_float()) else panic("it quotes two numbers")
-  (before, after)
+  match bare.words().filter_map(word => word.to_float()) {
+    [before, after] => (before, after)
+    [before, highest, after] if bare.contains(" up to ") and before < highest => (highest, after)
+    else => panic("it quotes two numbers, or a rise and a fall")
+  }
 }
 
 test "an explanation's numbers bear it out, and it overlooks nothing that was added" (dish: Dish) {
@@ -134,7 +137,7 @@ test "an explanation's numbers bear it out, and it overlooks nothing that was ad
     attempt = cooking.follow(written, test_kitchen)
     served = attempt.last_bench().contents(written.serve)
     for miss in dishes.misses(dishes.targets(dish), served) {
-      found = trace_miss(miss, written, attempt.stages)
+      found = trace_miss(miss, written, test_kitchen.kitchen, attempt.stages)
       if found.mistake is :left_out {
         makeup = served.makeup
         expect 0.01 > match miss.target.quality {

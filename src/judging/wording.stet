@@ -71,12 +71,14 @@ fn quantity(step: Step) -> Text {
 
 fn mistake(found: Trace) -> Text {
   quality = found.quality
-  (from, to) = match found.change {
-    :level(before, after) => (amount(rounded(before), quality), amount(rounded(after), quality))
-    :grams(before, after) => (weight(before), weight(after))
+  course = match found.change {
+    :level(before, after) => "{level(before, quality)} to {level(after, quality)}"
+    :grams(before, after) => "{weight(before)} to {weight(after)}"
+    :peaked(before, highest, after) => "{level(before, quality)} up to {level(highest, quality)} "
+      + "and back down to {level(after, quality)}"
   }
 
-  moved = "This step took the dish's {quality.name} from {from} to {to}"
+  moved = "This step took the dish's {quality.name} from {course}"
   match found.mistake {
     :went_too_far => "{moved}, and no later one made up for it."
     :fell_short => "{moved}, and in the end that wasn't enough."
@@ -128,5 +130,6 @@ fn span(seconds: Int) -> Text {
 }
 
 fn weight(grams: F64) -> Text { "{grams.to_fixed(2).without_trailing_zeros()} g" }
+fn level(exact: F64, quality: Quality) -> Text { amount(rounded(exact), quality) }
 fn amount(reading: Reading, quality: Quality) -> Text { "{number(reading)}{quality.unit}" }
 fn number(reading: Reading) -> Text { reading.text().without_trailing_zeros() }

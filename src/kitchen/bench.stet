@@ -72,11 +72,7 @@ pub fn Bench.work(edit self, cook: Cook, step: Step, until: Until) -> Finish {
     is_real(self) and has_same_solids(old self, self) and gains_no_water(old self, self)
   }
 
-  if step is :preheat(oven) | :bake(oven) {
-    @dial = oven.celsius
-    @is_oven_ready = false
-  }
-
+  @set_dial(step)
   is_hands_on = @conditions(step, cook.kitchen).beating > 0.0
   between_looks = if is_hands_on { tick_seconds } else { cook.habits.seconds_between_looks }
   limit = step.at_most().map(minutes => seconds_in(minutes))
@@ -111,6 +107,32 @@ pub fn Bench.work(edit self, cook: Cook, step: Step, until: Until) -> Finish {
     if limit is some(most) and spent >= most { return :timed_out }
     if @seconds == night_seconds { return :cut_short }
     @pass_tick(cook.kitchen, step)
+  }
+}
+
+// Goes through a step again, from this bench until the time `ended`, and returns the highest that
+// `level` is at any moment.
+pub fn Bench.highest_during(
+  self,
+  kitchen: Kitchen,
+  step: Step,
+  ended: Seconds,
+  level: fn(Bench) -> F64,
+) -> F64 {
+  var now = self, highest = level(self)
+  now.set_dial(step)
+  while now.seconds < ended {
+    now.pass_tick(kitchen, step)
+    highest = max(highest, level(now))
+  }
+
+  highest
+}
+
+fn Bench.set_dial(edit self, step: Step) {
+  if step is :preheat(oven) | :bake(oven) {
+    @dial = oven.celsius
+    @is_oven_ready = false
   }
 }
 
