@@ -501,6 +501,22 @@ test "a custard that was never thick enough is said to have fallen short" {
   expect why.starts_with("{took_thickness} 5.9 to 13.8, and in the end that wasn't enough.")
 }
 
+test "a suggested change says what it leaves wrong" {
+  (step, why) = told_of("undercooked", stirred_custard(:low, [:minutes(15)]))
+  expect step == 1
+    and why.ends_with(
+      "Changing this step from 4 whole to 1 whole repaired it in the test kitchen. "
+        + "Still wrong after that: too thin."
+    )
+
+  (later, reason) = told_of("too dry", stirred_custard(:medium, [:sign(:steaming), :minutes(30)]))
+  expect later == 5
+    and reason.ends_with(
+      "Changing this step from 30 minutes to 7.5 minutes repaired it in the test kitchen. "
+        + "Still wrong after that: too thin, curdled."
+    )
+}
+
 // Begins as the dish's reliable method does, and then wanders. It may overcook the dish, leave it
 // standing, split it between vessels, or make something on the side that's never served.
 fn wandering(dish: Dish) -> Method {
