@@ -4,9 +4,10 @@ import /src/dishes { Target }
 import /src/kitchen/bench { Bench, night_seconds }
 import /src/kitchen/cooking { Stage }
 import /src/kitchen/cooks { Cook }
-import /src/kitchen/method { Heat, Method, Oven, Step, Tend, Until, Vessel }
+import /src/kitchen/method { Method, Step, Vessel }
 import /src/kitchen/mixture { Mixture, Reading }
 import /src/kitchen/physics { tick_seconds }
+import /src/kitchen/writing
 
 // Whether these steps leave what's in the vessel where it'll be served.
 pub fn gets_served(vessel: Vessel, steps: [Step], serve: Vessel) -> Bool {
@@ -20,19 +21,8 @@ pub fn gets_served(vessel: Vessel, steps: [Step], serve: Vessel) -> Bool {
 
 // With one tick of the night left, a cook does just that much of a timed step.
 fn one_tick_on(earlier: Bench, cook: Cook, step: Step) -> Bench {
-  until = Until.minutes(1)
-  timed = match step {
-    :add(_) | :pour(_) => panic("the step takes no time")
-    :stir(tend) => Step.stir(Tend { vessel: tend.vessel, until })
-    :whisk(tend) => :whisk(Tend { vessel: tend.vessel, until })
-    :rest(tend) => :rest(Tend { vessel: tend.vessel, until })
-    :heat(hob) => :heat(Heat { ..hob, until, at_most: none })
-    :preheat(oven) => :preheat(Oven { celsius: oven.celsius, until })
-    :bake(oven) => :bake(Oven { celsius: oven.celsius, until })
-  }
-
   var later = Bench { ..earlier, seconds: night_seconds - tick_seconds }
-  _ = later.work(cook, timed, until)
+  _ = later.work(cook, writing.lasting(step, 1), :minutes(1))
   Bench { ..later, seconds: earlier.seconds + tick_seconds }
 }
 

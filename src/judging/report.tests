@@ -3,8 +3,9 @@ import format
 import sha256
 import sim
 import /src/cookbook { until_it_coats }
+import /src/kitchen/ingredients { Hundredths }
 import /src/kitchen/manuscript { Instruction, plain }
-import /src/kitchen/method { Flame, Minutes, Step, Until, Vessel }
+import /src/kitchen/method { Flame, Minutes, Step, Tenths, Until, Vessel }
 import /src/kitchen/proofreading
 import /src/kitchen/writing {
   add, bake, heat, limited, method_of, pour, preheat, rest, stir, whisk, with_step,
@@ -272,6 +273,34 @@ test "an editor who makes the suggested change is rid of the failure, and gets n
     expect retest.ending is :served
     expect repair_model.faults(dish, revised, retest)
       .all(fault => fault != failure.fault and had.has(fault))
+  }
+}
+
+test "an editor who makes the suggested change has been told all that will still be wrong" (
+  dish: Dish,
+  slips: Slips,
+  who: u8,
+) {
+  set_time_limit(120s)
+  written = spoiled(cookbook.first_draft(dish), slips)
+  for finding in report_on(dish, written).results[Int(who) % 12].failures {
+    (_, advice) = finding.explanation.cut_text("Changing this step from ")
+    (change, ending) = (advice else continue).cut_text(" repaired it in the test kitchen.")
+
+    // The editor has only the words to go by, as in "4 whole to 1 whole".
+    number = Hundredths.read(change.words().get(3) else "") else panic("that's no number")
+    step = match written.steps[finding.step - 1] {
+      :add(was) => add(number, was.portion.value.unit, was.portion.value.ingredient, was.to)
+      timed => writing.lasting(timed, Tenths.units(number.units / 10))
+    }
+
+    revised = with_step(written, finding.step, step)
+    retest = cooking.follow(revised, cooks.test_kitchen)
+    food = retest.last_bench().contents(revised.serve)
+    names = repair_model.faults(dish, revised, retest)
+      .map(fault => copy wording.problem(fault, food).cut_text(" (").0)
+    expect ending
+      == if names.is_empty() { "" } else { " Still wrong after that: {names.join(", ")}." }
   }
 }
 

@@ -60,6 +60,20 @@ pub fn limited(step: Step, at_most: Minutes) -> Step {
   }
 }
 
+// Has a step that takes time end after these minutes, whatever it waited for.
+pub fn lasting(step: Step, minutes: Minutes) -> Step {
+  until = Until.minutes(minutes)
+  match step {
+    :add(_) | :pour(_) => panic("the step takes no time")
+    :stir(tend) => stir(tend.vessel, until)
+    :whisk(tend) => whisk(tend.vessel, until)
+    :rest(tend) => rest(tend.vessel, until)
+    :heat(hob) => heat(hob.vessel, hob.flame, until, hob.stirring, hob.covered)
+    :preheat(oven) => preheat(oven.celsius, until)
+    :bake(oven) => bake(oven.celsius, until)
+  }
+}
+
 pub fn cook_named(name: Str) -> Cook {
   cooks.dozen.first_where(cook => cook.name == name) else panic("no such cook")
 }
