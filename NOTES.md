@@ -79,6 +79,8 @@
   takes a cake from dense to too airy is no repair.
 - The limits on the list of ingredients never rule out a trial. Only those on a step do.
 - If the named step has several of the best repairs, the explanation gives the smallest amount or time.
+- If the change that's suggested leaves the test kitchen with failures, the explanation ends with "Still wrong
+  after that:" and their names, as `problem` words them, in the order of the dish's targets.
 - An editor may keep 1,000 recipes and 1,000 revisions in all, and gets 409 past that. A title has at
   most 200 bytes.
 - Deleting a recipe or an account deletes its revisions and results, even those not cooked yet.

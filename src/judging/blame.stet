@@ -11,7 +11,7 @@ import /src/dishes { Dish, Miss }
 import /src/kitchen/cooking { Attempt, Stage }
 import /src/kitchen/cooks { Cook, Equipment, Kitchen, test_kitchen }
 import /src/kitchen/manuscript { Way }
-import /src/kitchen/method { Method, Step }
+import /src/kitchen/method { Method }
 import /src/kitchen/mixture { Mixture }
 import ./repairing { Trial }
 import ./tracing { Trace }
@@ -24,8 +24,8 @@ pub type Reason =
   | too_long       // The method outlasts the night, whoever finishes it.
   | indirect       // The method's fault showed at another step, but this one has a better repair.
 
-// `step` counts from 1. `repair` is what a trial that repaired the fault did in that step's place.
-pub data Failure { fault: Fault, step: Int, reason: Reason, repair: Step? = none }
+// `step` counts from 1. `repair` is a trial that repaired the fault by changing that step.
+pub data Failure { fault: Fault, step: Int, reason: Reason, repair: Trial? = none }
 
 pub spec fn is_success(dish: Dish, written: Method, attempt: Attempt) -> Bool {
   attempt.ending is :served and every target in dishes.targets(dish) {
@@ -91,14 +91,10 @@ spec fn is_named_before(step: Int, other: Int, way: Way) -> Bool {
   }
 }
 
-// If any trial repairs the fault, then the failure has the step and the change of one of the best.
+// If any trial repairs the fault, then the failure has one of the best, and names its step.
 spec fn names_best_repair(failure: Failure, trials: [Trial]) -> Bool {
-  if failure.repair is some(changed) {
-    any best in trials {
-      best.step == failure.step
-        and best.changed == changed
-        and is_best_repair(best, failure.fault, trials)
-    }
+  if failure.repair is some(best) {
+    trials.has(best) and best.step == failure.step and is_best_repair(best, failure.fault, trials)
   } else {
     every trial in trials { not is_rid_of(trial, failure.fault) }
   }
@@ -231,7 +227,7 @@ fn blame_method(seen: Failure, way: Way, trials: [Trial]) -> Failure {
     )
   ) else return seen
   reason = if best.step == seen.step { seen.reason } else { Reason.indirect }
-  Failure { fault: seen.fault, step: best.step, reason, repair: best.changed }
+  Failure { fault: seen.fault, step: best.step, reason, repair: best }
 }
 
 // Every trial was served, so any of them repairs running out of night.

@@ -268,7 +268,7 @@ test "an editor who makes the suggested change is rid of the failure, and gets n
   way = plain(written).way_in(cooks.test_kitchen.kitchen)
   trials = repairing.harmless_trials(dish, written)
   for failure in blame.failures(dish, way, cook.kitchen, attempt, trials) {
-    revised = with_step(written, failure.step, failure.repair else continue)
+    revised = with_step(written, failure.step, failure.repair?.changed else continue)
     retest = cooking.follow(revised, cooks.test_kitchen)
     expect retest.ending is :served
     expect repair_model.faults(dish, revised, retest)

@@ -1,4 +1,5 @@
 // Puts what happened in a kitchen into an editor's words.
+import /src/dishes { Miss }
 import /src/kitchen/cooking { Stage }
 import /src/kitchen/cooks { test_kitchen }
 import /src/kitchen/ingredients
@@ -14,20 +15,25 @@ pub fn problem(fault: Fault, food: Mixture) -> Text {
     :out_of_time => "still cooking when the night ended"
     :missed(miss) => {
       quality = miss.target.quality
-      verdict = if miss.is_high { quality.too_high } else { quality.too_low }
       wanted = "{number(miss.target.low)} to {amount(miss.target.high, quality)}"
-      "{verdict} ({quality.name} {amount(food.reading(quality), quality)}, wanted {wanted})"
+      "{verdict(miss)} ({quality.name} {amount(food.reading(quality), quality)}, wanted {wanted})"
     }
   }
+}
+
+fn verdict(miss: Miss) -> Str {
+  if miss.is_high { miss.target.quality.too_high } else { miss.target.quality.too_low }
 }
 
 // Why the failure's step is the one to look at.
 pub fn explanation(failure: Failure, written: Method, stages: [Stage]) -> Text {
   why = what_happened(failure, written, stages)
   repair = failure.repair else return why
-  (was, now) = (quantity(written.steps[failure.step - 1]), quantity(repair))
-  what = if repair.at_most() is none { "this step" } else { "this step's time limit" }
-  "{why} Changing {what} from {was} to {now} repaired it in the test kitchen."
+  (was, now) = (quantity(written.steps[failure.step - 1]), quantity(repair.changed))
+  what = if repair.changed.at_most() is none { "this step" } else { "this step's time limit" }
+  advice = "{why} Changing {what} from {was} to {now} repaired it in the test kitchen."
+  if repair.misses.is_empty() { return advice }
+  "{advice} Still wrong after that: {repair.misses.map(miss => verdict(miss)).join(", ")}."
 }
 
 fn what_happened(failure: Failure, written: Method, stages: [Stage]) -> Text {
