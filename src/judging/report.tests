@@ -546,6 +546,36 @@ test "a suggested change says what it leaves wrong" {
     )
 }
 
+// Ines's one failure, if the finished sauce stands during these steps.
+fn cold_sauce(meanwhile: List<Step>) -> Finding {
+  night = report_on(:white_sauce, method_of(sauce.steps + meanwhile, :saucepan))
+  [finding] = night.results[8].failures else panic("she has one failure")
+  expect finding.problem.starts_with("too cold") and finding.cause is :kitchen
+  finding
+}
+
+test "a sauce that goes cold while the cook is busy with something else is mentioned" {
+  whisking = cold_sauce([
+    add(2, :tbsp, :cream, :bowl),
+    whisk(:bowl, :minutes(12)),
+    pour(:bowl, :saucepan),
+    stir(:saucepan, :sign(:smooth)),
+  ])
+
+  whisked = "spent 12 min, leaving the bowl at 20°C with airiness 19, and the saucepan at"
+  expect whisking.step == 10
+    and whisking.explanation
+      == "The cook {whisked} 60°C. From the same start, the test kitchen {whisked} 71.3°C, "
+        + "and avoided this."
+
+  preheating = cold_sauce([preheat(180, :minutes(15))])
+  waited = "spent 15 min, with the oven reaching 180°C, leaving the saucepan at"
+  expect preheating.step == 9
+    and preheating.explanation
+      == "The cook {waited} 55.3°C. From the same start, the test kitchen {waited} 67.1°C, "
+        + "and avoided this."
+}
+
 // Begins as the dish's reliable method does, and then wanders. It may overcook the dish, leave it
 // standing, split it between vessels, or make something on the side that's never served.
 fn wandering(dish: Dish) -> Method {
