@@ -646,3 +646,50 @@ test "a reading that was once high enough is traced to its last fall, and never 
     }
   }
 }
+
+// As in "the tin at 40°C with browning 12". The temperature isn't given twice.
+fn mention(vessel: Vessel, food: Mixture, quality: Quality) -> Text {
+  warmth = "the {vessel.name} at {shown(food.reading(:temperature), :temperature)}"
+  if quality is :temperature { return warmth }
+  "{warmth} with {quality.name} {shown(food.reading(quality), quality)}"
+}
+
+test "both halves of a kitchen's explanation give each other part of the dish that differs" (
+  dish: Dish,
+) {
+  set_time_limit(120s)
+  for _ in 0..5 {
+    written = wandering(dish)
+    way = plain(written).way_in(cooks.test_kitchen.kitchen)
+    for cook in cooks.dozen {
+      attempt = cooking.follow(written, cook)
+      for failure in blame.failures(dish, way, cook.kitchen, attempt, []) {
+        if failure.reason is not :quirk or failure.fault is :lacked(_) { continue }
+        quality = if failure.fault is :missed(miss) {
+          miss.target.quality
+        } else {
+          Quality.temperature
+        }
+
+        why = wording.explanation(failure, written, attempt.stages)
+        (first, second) = why.cut_text("From the same start")
+
+        step = written.steps[failure.step - 1]
+        own = attempt.stages[failure.step].bench
+        other = cooking.perform(step, cooks.test_kitchen, attempt.stages[failure.step - 1]).bench
+        for vessel in Vessel.all {
+          if step.vessel() == vessel { continue }
+          (left, would_leave) = (own.contents(vessel), other.contents(vessel))
+          halves = (mention(vessel, left, quality), mention(vessel, would_leave, quality))
+          is_part = fall_model.gets_served(vessel, written.steps[failure.step..], written.serve)
+            and max(left.makeup.weight(), would_leave.makeup.weight()) >= 0.005
+          if is_part and halves.0 != halves.1 {
+            expect first.contains(halves.0) and second?.contains(halves.1) == true
+          } else {
+            expect not why.contains("the {vessel.name} at")
+          }
+        }
+      }
+    }
+  }
+}
