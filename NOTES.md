@@ -74,6 +74,9 @@
   explanation that says how the step moved the dish gives the highest reading during it.
 - The dish's *last ingredient* is the last `add` at which the cook put at least 0.005 g into something that
   will be served, even if that's poured in later.
+- Both halves of a `kitchen` explanation also give the temperature and the missed quality of each other vessel
+  that holds part of the dish, if either reading differs between the two after that step. For a cook who ran
+  out of night, that's just the temperature.
 - A revision's `gained` and `lost` are empty until the one before it has been cooked too.
 - In a trial, a failure is the same one if it misses the same target on the same side. So a change that
   takes a cake from dense to too airy is no repair.

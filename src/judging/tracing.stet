@@ -88,7 +88,7 @@ fn last_fall(
 }
 
 // The vessels whose contents, once this many steps are done, will end up being served.
-fn vessels_of_dish(written: Method, done: Int) -> Set<Vessel> {
+pub fn vessels_of_dish(written: Method, done: Int) -> Set<Vessel> {
   var vessels = Set.of([written.serve])
   for step in reverse written.steps[done..] {
     :pour(pour) = step else continue

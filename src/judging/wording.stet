@@ -3,7 +3,7 @@ import /src/dishes { Miss }
 import /src/kitchen/cooking { Stage }
 import /src/kitchen/cooks { test_kitchen }
 import /src/kitchen/ingredients
-import /src/kitchen/method { Method, Step }
+import /src/kitchen/method { Method, Step, Vessel }
 import /src/kitchen/mixture { Mixture, Quality, Reading, rounded }
 import ./blame { Failure, Fault }
 import ./tracing { Trace }
@@ -45,9 +45,17 @@ fn what_happened(failure: Failure, written: Method, stages: [Stage]) -> Text {
   step = written.steps[failure.step - 1]
   match failure.reason {
     :quirk => {
-      before = stages[failure.step - 1]
-      did = deed(step, before, stages[failure.step], quality)
-      would_have = deed(step, before, cooking.perform(step, test_kitchen, before), quality)
+      (before, after) = (stages[failure.step - 1], stages[failure.step])
+      instead = cooking.perform(step, test_kitchen, before)
+      parts = tracing.vessels_of_dish(written, failure.step)
+      others = Vessel.all.filter(
+        vessel => step.vessel() != vessel
+          and parts.has(vessel)
+          and differ(after.bench.contents(vessel), instead.bench.contents(vessel), quality)
+      )
+
+      did = deed(step, before, after, quality, others)
+      would_have = deed(step, before, instead, quality, others)
       "The cook {did}. From the same start, the test kitchen {would_have}, and avoided this."
     }
     :too_long => {
@@ -58,6 +66,13 @@ fn what_happened(failure: Failure, written: Method, stages: [Stage]) -> Text {
     // The night may have ended before the cook reached this step, so it may have no stage.
     :indirect => "The test kitchen couldn't have saved this as it's written."
   }
+}
+
+// Whether there's food in either, and its temperature or `quality` reads differently in the two.
+fn differ(one: Mixture, other: Mixture, quality: Quality?) -> Bool {
+  if one.is_empty() and other.is_empty() { return false }
+  one.reading(:temperature) != other.reading(:temperature)
+    or (quality is some(missed) and one.reading(missed) != other.reading(missed))
 }
 
 // A step's amount, set time or limit, as in "2 tsp" or "1.6 minutes".
@@ -93,8 +108,14 @@ fn mistake(found: Trace) -> Text {
 }
 
 // What a cook did in a step, as in "added 31 g of flour to the bowl". If the step took time, this
-// also says where it left `quality`, and whatever the step was for.
-pub fn deed(step: Step, before: Stage, after: Stage, quality: Quality? = none) -> Text {
+// also says where it left `quality`, and whatever the step was for, and how it left the `others`.
+pub fn deed(
+  step: Step,
+  before: Stage,
+  after: Stage,
+  quality: Quality? = none,
+  others: [Vessel] = [],
+) -> Text {
   if step is :pour(pour) {
     return "emptied the {pour.from.name} into the {pour.to.name}"
   }
@@ -109,17 +130,21 @@ pub fn deed(step: Step, before: Stage, after: Stage, quality: Quality? = none) -
     text += ", with the oven reaching {after.bench.oven_celsius.round()}°C"
   }
 
+  var left = others.map(vessel => state(vessel, after.bench.contents(vessel), it => quality == it))
   if step.vessel() is some(vessel) {
     food = after.bench.contents(vessel)
-    text += ", leaving the {vessel.name} at {amount(food.reading(:temperature), :temperature)}"
-    shown = Quality.all.filter(
-      other => other is not :temperature and (quality == other or aims_at(step, other))
-    )
-    levels = shown.map(other => "{other.name} {amount(food.reading(other), other)}")
-    if not levels.is_empty() { text += " with {levels.join(" and ")}" }
+    left.insert(0, state(vessel, food, it => quality == it or aims_at(step, it)))
   }
 
-  text
+  if left.is_empty() { text } else { "{text}, leaving {left.join(", and ")}" }
+}
+
+// As in "the bowl at 20°C with airiness 19".
+fn state(vessel: Vessel, food: Mixture, is_shown: fn(Quality) -> Bool) -> Text {
+  text = "the {vessel.name} at {amount(food.reading(:temperature), :temperature)}"
+  shown = Quality.all.filter(quality => quality is not :temperature and is_shown(quality))
+  levels = shown.map(quality => "{quality.name} {amount(food.reading(quality), quality)}")
+  if levels.is_empty() { text } else { "{text} with {levels.join(" and ")}" }
 }
 
 fn aims_at(step: Step, quality: Quality) -> Bool {
