@@ -1,5 +1,6 @@
 // Two methods for each dish: a first draft that works in the test kitchen, and one that travels.
-// Three recipes with fallbacks are at the end, and then one in which cooks run out.
+// Three recipes with fallbacks are at the end, and then one in which cooks run out and one
+// that boils dry.
 import ./dishes { Dish }
 import ./kitchen/ingredients { Amount, Portion }
 import ./kitchen/manuscript { Manuscript, plain }
@@ -156,4 +157,10 @@ pub fn caramel_sweetened_twice() -> Method {
   ]
 
   method_of(steps, :saucepan)
+}
+
+// The lid keeps a trace of water in the pan, long after the rest has boiled away.
+pub fn dry_pan() -> Method {
+  boiling = heat(:saucepan, :high, :minutes(20), covered: true)
+  method_of([add(1, :cup, :water, :saucepan), boiling], :saucepan)
 }

@@ -505,3 +505,24 @@ test "a diary says who ran out, and the results don't" with scenarios {
     expect ann.get("/recipes/{id}").int_at("revisions.0.score.succeeded") == 12
   })
 }
+
+test "a pan that boils dry under a lid is too dry, and is left out of the diary" with scenarios {
+  with_server(() => {
+    ann = sign_up("ann")
+    recipe = start_rice(ann)
+    expect hand_in(ann, recipe, cookbook.dry_pan()).status() == 201
+
+    wait(day)
+    kill()
+    start([])
+    morning = ann.get("{recipe}/revisions/1")
+    too_dry = `"too dry (water 0%, wanted 55 to 72%)"`
+    expect morning.json_at("results.1").contains(too_dry + `,"step":2`)
+    for cook in [4, 8, 10] { expect morning.json_at("results.{cook}").contains(too_dry) }
+    expect morning.json_at("results.0").contains("too wet")
+    expect morning.json_at("results.0.served.weight") == "15.3"
+
+    diaries = ann.get("{recipe}/revisions/1/diaries")
+    for name in ["bruno", "kavya"] { expect diaries.json_at("diaries.{name}.1.mixtures") == "\{}" }
+  })
+}

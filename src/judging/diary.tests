@@ -195,6 +195,22 @@ test "the same methods' diaries go on saying who ran out as they first did" {
   expect fingerprint(methods, shows_shortfalls: true) == "4c83bbeaf0304186"
 }
 
+// Two drops of water, which are still streaky when they've dried up.
+const streaky_drops = method_of(
+  [
+    add(0.01, :g, :water, :saucepan),
+    add(0.01, :g, :water, :saucepan),
+    heat(:saucepan, :low, :sign(:boiling), covered: true),
+    stir(:saucepan, :minutes(0.1)),
+  ],
+  :saucepan,
+)
+
+test "diaries that showed what was left in a dry pan go on showing it" {
+  expect fingerprint([cookbook.dry_pan(), streaky_drops], shows_shortfalls: true)
+    == "3e5798b8e2495dba"
+}
+
 fn diary_of(name: Str, written: Manuscript) -> List<Entry> {
   entries(written, writing.cook_named(name), shows_shortfalls: true)
 }
