@@ -4,6 +4,7 @@
 import codec
 import random
 import sha256
+import sim
 import /src/cookbook
 import /src/dishes { Dish }
 import /src/kitchen/ingredients { Amount, Ingredient, Portion, Unit }
@@ -375,6 +376,47 @@ test "what a diary says was added and lacking comes to what the step asks for" (
     for index, entry in diary_of(cook.name, written) {
       grams = entry.short_by else continue
       expect (milligrams_in(entry.did) + 10 * grams.units - portions[index].weight()).abs() <= 10
+    }
+  }
+}
+
+// Heats a little water, perhaps with a crumb of something, for long enough that it may dry up.
+fn drying() -> Method {
+  drop = add(
+    sim.one_of<Amount>([0.01, 2, 60]),
+    :g,
+    sim.one_of<Ingredient>([:water, :water, :milk]),
+    :saucepan,
+  )
+  var steps = List.filled(1 + Sim.below(2), drop)
+  for _ in 0..1 + Sim.below(3) {
+    until = Until.minutes(sim.one_of<method.Minutes>([0.1, 2, 10]))
+    steps.push(match Sim.below(4) {
+      0 => stir(:saucepan, until)
+      else => heat(:saucepan, sim.one_of(flames), until, covered: Sim.below(3) > 0)
+    })
+  }
+
+  method_of(steps, :saucepan)
+}
+
+test "less than 0.005 g reads as nothing, in a diary, a result and an explanation" (who: u8) {
+  cook = cooks.dozen[Int(who) % 12]
+  written = drying()
+  stages = cooking.follow(written, cook).stages
+  is_dry = stages.map(stage => stage.bench.contents(:saucepan).makeup.weight() < 0.005)
+  for entry in diary_of(cook.name, plain(written)) {
+    expect entry.mixtures.is_empty() == is_dry[entry.step]
+    if is_dry[entry.step] and entry.did.contains("streaks") { expect entry.did.ends_with(" 0") }
+  }
+
+  own = report.try_out(:rice, plain(written)).results[Int(who) % 12]
+  if own.served is some(served) and is_dry[written.steps.size] {
+    expect served.all((quality, reading) => (reading == 0) == (quality != "temperature"))
+    for finding in own.failures {
+      if finding.problem.starts_with("too dry") and finding.explanation.contains("dish's water") {
+        expect finding.explanation.contains("% to 0%, and no later one made up for it.")
+      }
     }
   }
 }
