@@ -31,8 +31,10 @@
   a later one.
 - A cook *runs out* at an `add` if they have at least 0.005 g less left than its written amount. That's no
   failure, and only the diary says so: `short_by` is the difference, rounded half up to two places.
-- A diary says who ran out only if the release that cooked the revision did. When it was handed in doesn't
-  matter.
+- A vessel that holds less than 0.005 g reads as empty: every reading but its temperature is 0, and a diary
+  leaves it out of `mixtures`. What's in it still cooks, and a cook who waits for a sign still goes by it.
+- A diary says who ran out, or reads such a vessel as empty, only if the release that cooked the revision did.
+  When it was handed in doesn't matter.
 - A cook stops at a step that needs equipment that they lack, if it has no fallback or is in one. But one
   without scales guesses at grams.
 - A revision has at most 30 steps, counting those in fallbacks, and 30 lines of ingredients. An

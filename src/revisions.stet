@@ -74,13 +74,13 @@ pub fn with_results(state: State, viewer: Viewer, id: Str, number: Int) -> Revis
 data Diaries is Json { diaries: Map<Text, List<diary.Entry>> }
 
 // All that a revision's diaries are cooked from.
-pub data Cooked { method: Manuscript, shows_shortfalls: Bool }
+pub data Cooked { method: Manuscript, shows_shortfalls: Bool, hides_traces: Bool }
 
 fn Cooked.diaries(self) -> Diaries {
   Diaries {
     diaries: Map.of(
       cooks.dozen,
-      cook => (copy cook.name, diary.entries(@method, cook, @shows_shortfalls)),
+      cook => (copy cook.name, diary.entries(@method, cook, @shows_shortfalls, @hides_traces)),
     ),
   }
 }
@@ -96,5 +96,9 @@ pub fn cooked_method(state: State, viewer: Viewer, id: Str, number: Int) -> Cook
   revision = access.revision(state, viewer, id, number)
   filed = access.results(state, viewer, id, number)
     else fail error.conflict("this revision hasn't been cooked yet", code: "not_cooked_yet")
-  Cooked { method: revision.method, shows_shortfalls: filed.shows_shortfalls }
+  Cooked {
+    method: revision.method,
+    shows_shortfalls: filed.shows_shortfalls,
+    hides_traces: filed.hides_traces,
+  }
 }

@@ -6,10 +6,10 @@ import ./state { Recipe }
 
 const caramel = manuscript.plain(cookbook.caramel_sweetened_twice())
 
-// Ann's diaries of the caramel, if this is the report that's saved for it.
-fn diaries_with(filed: Report) -> Diaries {
+// Ann's diaries of a revision, if this is the report that's saved for it.
+fn diaries_with(filed: Report, written: Manuscript = caramel) -> Diaries {
   var state = State {}
-  revision = Revision { method: caramel, night: Moment.epoch() }
+  revision = Revision { method: written, night: Moment.epoch() }
   state.recipes.put(("ann", "0"), Private("ann", Recipe { title: "Caramel", dish: :caramel }))
   state.revisions.put(("ann", "0", 1), Private("ann", revision))
   state.reports.put(("ann", "0", 1), Private("ann", filed))
@@ -26,4 +26,14 @@ test "a revision that an earlier release cooked keeps its diaries, though a cook
   earlier = diaries_with(Report { results: today.results })
   expect earlier.diaries["bruno"][3].did == "added 0 g of sugar to the saucepan"
   expect not ["short_by", "all that was left"].any(words => json.encode(earlier).contains(words))
+}
+
+test "a revision that an earlier release cooked keeps its diaries, though a pan boiled dry" {
+  dry = manuscript.plain(cookbook.dry_pan())
+  today = report.try_out(:rice, dry)
+  expect diaries_with(today, dry).diaries["bruno"][1].mixtures.is_empty()
+
+  earlier = diaries_with(Report { results: today.results, shows_shortfalls: true }, dry)
+  pan = earlier.diaries["bruno"][1].mixtures["saucepan"]
+  expect pan["weight"] == 0 and pan["water"] == 100
 }

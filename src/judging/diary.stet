@@ -20,7 +20,7 @@ pub data Entry is Json {
   short_by: Hundredths?,  // In grams. It's left out unless the cook ran out.
   seconds_so_far: Int,
   timed_out: Bool?,               // It's left out, and never false.
-  mixtures: Map<Text, Readings>,  // Each vessel that isn't empty after the step, by name.
+  mixtures: Map<Text, Readings>,  // Each vessel that doesn't read as empty after the step, by name.
 }
 
 // The entries follow the way, and each says truly whether its limit ended the step.
@@ -70,9 +70,14 @@ spec fn adds_up(diary: [Entry], written: Method, cook: Cook) -> Bool {
   }
 }
 
-// Has an entry for each step that the cook began. Without `shows_shortfalls`, it's word for word as
-// it was before diaries said when a cook ran out.
-pub fn entries(written: Manuscript, cook: Cook, shows_shortfalls: Bool) -> List<Entry> {
+// Has an entry for each step that the cook began. Without `shows_shortfalls` or `hides_traces`,
+// it's word for word as it was in the releases before each of those.
+pub fn entries(
+  written: Manuscript,
+  cook: Cook,
+  shows_shortfalls: Bool,
+  hides_traces: Bool,
+) -> List<Entry> {
   claim tells_of(result, written.way_in(cook.kitchen), cook)
   claim if shows_shortfalls {
     tells_who_ran_out(result, written.way_in(cook.kitchen).method, cook)
@@ -91,7 +96,7 @@ pub fn entries(written: Manuscript, cook: Cook, shows_shortfalls: Bool) -> List<
     short_by = if shows_shortfalls { shortfall(step, before) } else { none }
     proof running_out.takes_all_that_is_left(way.method, cook, stages, index)
 
-    deed = wording.deed(step, before, after)
+    deed = wording.deed(step, before, after, hides_traces: hides_traces)
     Entry {
       step: way.places[index].step,
       fallback: way.places[index].fallback,
@@ -99,7 +104,7 @@ pub fn entries(written: Manuscript, cook: Cook, shows_shortfalls: Bool) -> List<
       short_by,
       seconds_so_far: after.bench.seconds,
       timed_out: if after.finish is :timed_out { true } else { none },
-      mixtures: mixtures_on(after.bench),
+      mixtures: mixtures_on(after.bench, hides_traces),
     }
   })
 }
@@ -121,7 +126,17 @@ fn shortfall(step: Step, before: Stage) -> Hundredths? {
   if milligrams < 5 { none } else { Hundredths.units((milligrams + 5) / 10) }
 }
 
-fn mixtures_on(bench: Bench) -> Map<Text, Readings> {
-  filled = Vessel.all.filter(vessel => not bench.contents(vessel).is_empty())
-  Map.of(filled, vessel => (copy vessel.name, report.readings(bench.contents(vessel), Quality.all)))
+fn mixtures_on(bench: Bench, hides_traces: Bool) -> Map<Text, Readings> {
+  filled = Vessel.all.filter(vessel => {
+    food = bench.contents(vessel)
+    not if hides_traces { food.reads_as_empty() } else { food.is_empty() }
+  })
+
+  Map.of(
+    filled,
+    vessel => (
+      copy vessel.name,
+      report.readings(bench.contents(vessel), Quality.all, hides_traces),
+    ),
+  )
 }

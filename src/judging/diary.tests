@@ -49,12 +49,16 @@ const signs: List<Sign> = [
 ]
 
 // Covers every word and number in the twelve diaries of each method.
-fn fingerprint(methods: [Method], shows_shortfalls: Bool = false) -> Text {
+fn fingerprint(
+  methods: [Method],
+  shows_shortfalls: Bool = false,
+  hides_traces: Bool = false,
+) -> Text {
   var diaries = ""
   for written in methods {
     expect proofreading.proofread(written) is none
     for cook in cooks.dozen {
-      diaries += json.encode(entries(plain(written), cook, shows_shortfalls))
+      diaries += json.encode(entries(plain(written), cook, shows_shortfalls, hides_traces))
     }
   }
 
@@ -212,8 +216,14 @@ test "diaries that showed what was left in a dry pan go on showing it" {
     == "3e5798b8e2495dba"
 }
 
+test "diaries that leave out what's left in a dry pan go on as they first did" {
+  set_time_limit(120s)
+  methods = List.filled_by(100, seed => drawn_method(seed)) + [cookbook.dry_pan(), streaky_drops]
+  expect fingerprint(methods, shows_shortfalls: true, hides_traces: true) == "5bb457f157254345"
+}
+
 fn diary_of(name: Str, written: Manuscript) -> List<Entry> {
-  entries(written, writing.cook_named(name), shows_shortfalls: true)
+  entries(written, writing.cook_named(name), shows_shortfalls: true, hides_traces: true)
 }
 
 // How long the cook stirs a custard that has this limit, and whether the diary says it timed out.

@@ -11,8 +11,13 @@ import ./repairing { Trial }
 import ./wording
 
 // A revision's diaries never change, though they're cooked again for each request. So its report
-// keeps whether they say when a cook ran out, which they didn't in earlier releases.
-pub data Report { results: List<Result>, shows_shortfalls: Bool = false }
+// keeps whether they say when a cook ran out, and whether a trace in a vessel reads as nothing.
+// Earlier releases did neither.
+pub data Report {
+  results: List<Result>,
+  shows_shortfalls: Bool = false,
+  hides_traces: Bool = false,
+}
 
 // `served` has the dish's reading for each target, or is none if the cook stopped early.
 pub data Result is Json { cook: Text, succeeded: Bool, served: Readings?, failures: List<Finding> }
@@ -34,13 +39,13 @@ pub type Cause = kitchen | recipe
 // By the name of each quality.
 pub type Readings = Map<Text, Reading>
 
-pub fn readings(food: Mixture, qualities: [Quality]) -> Readings {
-  Map.of(qualities, quality => (copy quality.name, food.reading(quality)))
+pub fn readings(food: Mixture, qualities: [Quality], hides_traces: Bool = true) -> Readings {
+  Map.of(qualities, quality => (copy quality.name, food.reading(quality, hides_traces)))
 }
 
 // It uses no port, so neither the clock nor chance can make two reports on one method differ.
 pub fn try_out(dish: Dish, written: Manuscript) -> Report uses nothing {
-  claim result.results.size == 12 and result.shows_shortfalls
+  claim result.results.size == 12 and result.shows_shortfalls and result.hides_traces
   claim every index, own in result.results {
     cook = cooks.dozen[index]
     is_result_of(own, dish, written.way_in(cook.kitchen), cook)
@@ -69,7 +74,7 @@ pub fn try_out(dish: Dish, written: Manuscript) -> Report uses nothing {
     results.push(result_for(dish, way, cook, trials[way.method]))
   }
 
-  Report { results, shows_shortfalls: true }
+  Report { results, shows_shortfalls: true, hides_traces: true }
 }
 
 pub spec fn Report.is_of(self, dish: Dish, written: Manuscript) -> Bool {

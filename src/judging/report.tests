@@ -41,7 +41,12 @@ test "the cooks, the physics and the targets are as they were first released" {
     for target in dishes.targets(dish) { targets += "{target.quality} {target.low} {target.high};" }
     for written in [cookbook.first_draft(dish), cookbook.reliable(dish)] {
       for cook in cooks.dozen {
-        for entry in diary.entries(plain(written), cook, shows_shortfalls: true) {
+        for entry in diary.entries(
+          plain(written),
+          cook,
+          shows_shortfalls: true,
+          hides_traces: true,
+        ) {
           diaries += "{entry.seconds_so_far} {json.encode(entry.mixtures)}"
         }
       }
@@ -456,12 +461,12 @@ test "a cook's way goes as it would in a plain revision, but for its numbers and
   (written, places) = folded(way)
   cook = sim.one_of(cooks.dozen.filter(own => not own.kitchen.equipment.has(:thermometer)))
 
-  var renumbered = diary.entries(plain(way), cook, shows_shortfalls: true)
+  var renumbered = diary.entries(plain(way), cook, shows_shortfalls: true, hides_traces: true)
   for index, edit entry in renumbered {
     entry = diary.Entry { ..entry, step: places[index].step, fallback: places[index].fallback }
   }
 
-  expect diary.entries(written, cook, shows_shortfalls: true) == renumbered
+  expect diary.entries(written, cook, shows_shortfalls: true, hides_traces: true) == renumbered
 
   trials = repairing.harmless_trials(dish, way)
   as_plain = result_for(dish, plain(way).way_in(cook.kitchen), cook, trials)

@@ -101,7 +101,7 @@ pub fn vessels_of_dish(written: Method, done: Int) -> Set<Vessel> {
 fn together(now: Bench, vessels: Set<Vessel>) -> Mixture {
   var combined = Mixture {}
   for vessel in vessels { combined = combined.plus(now.contents(vessel)) }
-  combined
+  combined.as_read()
 }
 
 // For each stage, all that will end up being served, as if it were already in one vessel.
@@ -113,7 +113,7 @@ fn dish_so_far(written: Method, stages: [Stage]) -> List<Mixture> {
 fn main_part(written: Method, stages: [Stage]) -> List<Mixture> {
   var vessel = written.serve, parts = List<Mixture>()
   for n, stage in reverse stages {
-    parts.push(stage.bench.contents(vessel))
+    parts.push(stage.bench.contents(vessel).as_read())
 
     if n > 0 and written.steps[n - 1] is :pour(pour) and pour.to == vessel {
       if stages[n - 1].bench.contents(vessel).is_empty() { vessel = pour.from }

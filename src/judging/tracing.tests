@@ -113,8 +113,10 @@ test "streaks are traced to a step that made or stirred them, as the diary shows
       (before, after) = (stages[found.step - 1].bench, stages[found.step].bench)
       expect found.mistake is not :left_out
       expect vessels.any(
-        vessel => found.change
-          == :level(before.contents(vessel).level(:streaks), after.contents(vessel).level(:streaks))
+        vessel => found.change == :level(
+          before.contents(vessel).as_read().level(:streaks),
+          after.contents(vessel).as_read().level(:streaks),
+        )
       )
     }
   }

@@ -70,7 +70,7 @@ fn what_happened(failure: Failure, written: Method, stages: [Stage]) -> Text {
 
 // Whether there's food in either, and its temperature or `quality` reads differently in the two.
 fn differ(one: Mixture, other: Mixture, quality: Quality?) -> Bool {
-  if one.is_empty() and other.is_empty() { return false }
+  if one.reads_as_empty() and other.reads_as_empty() { return false }
   one.reading(:temperature) != other.reading(:temperature)
     or (quality is some(missed) and one.reading(missed) != other.reading(missed))
 }
@@ -115,6 +115,7 @@ pub fn deed(
   after: Stage,
   quality: Quality? = none,
   others: [Vessel] = [],
+  hides_traces: Bool = true,
 ) -> Text {
   if step is :pour(pour) {
     return "emptied the {pour.from.name} into the {pour.to.name}"
@@ -130,20 +131,23 @@ pub fn deed(
     text += ", with the oven reaching {after.bench.oven_celsius.round()}°C"
   }
 
-  var left = others.map(vessel => state(vessel, after.bench.contents(vessel), it => quality == it))
+  var left = others.map(
+    vessel => state(vessel, after.bench.contents(vessel), hides_traces, it => quality == it)
+  )
   if step.vessel() is some(vessel) {
     food = after.bench.contents(vessel)
-    left.insert(0, state(vessel, food, it => quality == it or aims_at(step, it)))
+    left.insert(0, state(vessel, food, hides_traces, it => quality == it or aims_at(step, it)))
   }
 
   if left.is_empty() { text } else { "{text}, leaving {left.join(", and ")}" }
 }
 
 // As in "the bowl at 20°C with airiness 19".
-fn state(vessel: Vessel, food: Mixture, is_shown: fn(Quality) -> Bool) -> Text {
+fn state(vessel: Vessel, food: Mixture, hides_traces: Bool, is_shown: fn(Quality) -> Bool) -> Text {
   text = "the {vessel.name} at {amount(food.reading(:temperature), :temperature)}"
   shown = Quality.all.filter(quality => quality is not :temperature and is_shown(quality))
-  levels = shown.map(quality => "{quality.name} {amount(food.reading(quality), quality)}")
+  levels =
+    shown.map(quality => "{quality.name} {amount(food.reading(quality, hides_traces), quality)}")
   if levels.is_empty() { text } else { "{text} with {levels.join(" and ")}" }
 }
 

@@ -214,7 +214,18 @@ pub Quality is Json
 // Dishes are judged by the same rounded numbers that editors are shown.
 pub type Reading = Decimal(1)
 
-pub fn Mixture.reading(self, quality: Quality) -> Reading { rounded(@level(quality)) }
+// Less than 0.005 g is a trace, which still cooks but reads as nothing. The margin is there because
+// the parts of exactly that much can add up to a hair less.
+pub fn Mixture.reads_as_empty(self) -> Bool { @makeup.weight() < 0.005 - 1e-12 }
+
+pub fn Mixture.as_read(self) -> Mixture {
+  if @reads_as_empty() { Mixture { celsius: @celsius } } else { self }
+}
+
+// Only the diaries of earlier releases show traces.
+pub fn Mixture.reading(self, quality: Quality, hides_traces: Bool = true) -> Reading {
+  rounded(if hides_traces { @as_read().level(quality) } else { @level(quality) })
+}
 
 pub fn rounded(level: F64) -> Reading {
   Reading.from_float(level, :half_up) else panic("a level is finite")

@@ -26,3 +26,10 @@ test "an empty vessel can be read" {
   quality = each(Quality.all)
   expect Mixture {}.reading(quality) == if quality is :temperature { 20 } else { 0 }
 }
+
+test "a trace reads as nothing but its temperature, and 0.005 g is no trace" {
+  (ingredient, quality) = (each(Ingredient.all), each(Quality.all))
+  left = Mixture { ..Mixture.of(ingredient, 0.0049), celsius: 409.0, unmixed: 1.0 }
+  expect left.reading(quality) == if quality is :temperature { 409 } else { 0 }
+  expect not left.is_empty() and not Mixture.of(ingredient, 0.005).reads_as_empty()
+}
