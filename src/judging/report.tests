@@ -551,6 +551,13 @@ test "a suggested change says what it leaves wrong" {
     )
 }
 
+test "a dry pan is as hot in an explanation as it is in the diary" {
+  boiled = with_step(cookbook.dry_pan(), 1, add(1, :tbsp, :water, :saucepan))
+  written = method_of(boiled.steps + [rest(:saucepan, :minutes(1))], :saucepan)
+  (_, why) = told_of("too hot (temperature 392.7°C", report_on(:rice, written).results[1].failures)
+  expect why.contains("from 409.1°C to 392.7°C")
+}
+
 // Ines's one failure, if the finished sauce stands during these steps.
 fn cold_sauce(meanwhile: List<Step>) -> Finding {
   night = report_on(:white_sauce, method_of(sauce.steps + meanwhile, :saucepan))
