@@ -410,7 +410,9 @@ fn drying() -> Method {
   method_of(steps, :saucepan)
 }
 
-test "less than 0.005 g reads as nothing, in a diary, a result and an explanation" (who: u8) {
+test "less than 0.005 g reads as nothing but its heat, in a diary, a result and an explanation" (
+  who: u8,
+) {
   cook = cooks.dozen[Int(who) % 12]
   written = drying()
   stages = cooking.follow(written, cook).stages
@@ -421,6 +423,13 @@ test "less than 0.005 g reads as nothing, in a diary, a result and an explanatio
   }
 
   own = report.try_out(:rice, plain(written)).results[Int(who) % 12]
+  for finding in own.failures {
+    if finding.explanation.contains("took the dish's temperature") {
+      celsius = stages[finding.step].bench.contents(:saucepan).reading(:temperature)
+      expect finding.explanation.contains("to {celsius.text().without_trailing_zeros()}°C, and")
+    }
+  }
+
   if own.served is some(served) and is_dry[written.steps.size] {
     expect served.all((quality, reading) => (reading == 0) == (quality != "temperature"))
     for finding in own.failures {
