@@ -70,6 +70,7 @@
 - A result has no `served` if the cook stopped early.
 - In an explanation, "the dish" is all that will be served, as if its parts were already together, so its
   numbers may not be any one vessel's. Streaks are those of the vessel that the other parts go into.
+  A dish that has boiled away altogether is as hot as the hottest of its vessels.
   What a step measured out is given in grams, and less than 0.005 g counts as none.
 - A reading that ends too low, but was high enough at any tick after the dish's last ingredient went in,
   *showed* at the step where it last fell below the target. If that step also began below it, a `recipe`

@@ -38,7 +38,8 @@ fn moments(number: Int, written: Method, cook: Cook, stages: [Stage]) -> List<Mi
   benches.map(then => {
     var dish = Mixture {}
     for vessel in parts { dish = dish.plus(then.contents(vessel)) }
-    dish
+    hottest = parts.map(vessel => then.contents(vessel)).max_by(food => food.celsius)
+    if dish.is_empty() { hottest else dish } else { dish }
   })
 }
 

@@ -100,7 +100,13 @@ pub fn vessels_of_dish(written: Method, done: Int) -> Set<Vessel> {
 
 fn together(now: Bench, vessels: Set<Vessel>) -> Mixture {
   var combined = Mixture {}
-  for vessel in vessels { combined = combined.plus(now.contents(vessel)) }
+  for vessel in vessels {
+    // `plus` would ignore a pan that has boiled dry, but if that's all there is, it's still hot.
+    food = now.contents(vessel)
+    is_hotter_than_nothing = combined.is_empty() and food.celsius > combined.celsius
+    combined = if is_hotter_than_nothing { food } else { combined.plus(food) }
+  }
+
   combined.as_read()
 }
 
