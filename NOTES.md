@@ -1,29 +1,22 @@
 # Notes
 
-## Open questions for the owner
-- **Does rule 14 cover a reading that ends too high?** It's taken to be about those that end too low, as
-  the ticket's second fault is. So a cake that's served too hot may still be told that its cooling "wasn't
-  enough", though its batter was cool before it was baked.
-
 ## Rules that must always hold
 1. No cook uses more of an ingredient than I listed.
 2. A cook does the steps of their way, in my order, and nothing else. Their *way* is my steps, with a
-   step's fallback in its place if they lack anything that the step needs.
+   step's fallback in its place if they lack anything that the step needs. They make exactly the dish that
+   they would if I handed in their way as a plain revision, with the same list.
 3. A cook never uses equipment that their kitchen doesn't have.
 4. My revision faces the same cooks with the same quirks, so the same steps make the same dishes.
    No release retunes the existing cooks, physics or targets, though one may explain new results better.
-5. I get all twelve results, and each failure names the step where it first went astray.
-6. What I hand in is cooked overnight, once, and neither it nor its results change afterward, even
-   in a new release. Nor do its diaries.
+5. Every revision that's accepted is cooked overnight, once, and gets all twelve results, so long as the
+   server has room to save them. Each failure names the step on that cook's way where it first went astray.
+6. A revision, its results and its diaries never change, even in a new release.
 7. No other editor can see or change my recipes.
 8. When a trial repairs a failure of my recipe, the step that's named has a change that repairs it.
-9. Each cook makes exactly the dish that they would if I handed in their way as a plain revision, with
-   the same list.
-10. A failure never names a step that isn't on that cook's way.
-11. A diary never says that a cook ran out when they had enough left for the step.
-12. What a cook added and `short_by` come to what the step asks for, to within 0.01 g.
-13. Every revision that's accepted gets its twelve results, so long as the server has room to save them.
-14. No explanation says "wasn't enough" of a reading that the dish reached after its last ingredient went in.
+9. A diary says that a cook ran out only if they had too little left for the step. What they added and
+   `short_by` then come to what the step asks for, to within 0.01 g.
+10. If a reading ends too low, no explanation says "wasn't enough" of it when it was high enough after the
+    dish's last ingredient went in.
 
 ## Other rules
 - Anyone may sign up as an editor and pick any dish, and all recipes share one dozen cooks.
