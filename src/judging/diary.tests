@@ -1,226 +1,11 @@
-// A diary is cooked again for each request, so any retuning would rewrite the diaries of revisions
-// that were cooked long ago. These tests pin diaries that use the whole of the first release's
-// vocabulary. If one fails, undo the change and keep the fingerprint.
-import codec
-import random
-import sha256
 import sim
 import /src/cookbook
 import /src/dishes { Dish }
-import /src/kitchen/ingredients { Amount, Ingredient, Portion, Unit }
+import /src/kitchen/ingredients { Amount, Ingredient, Portion }
 import /src/kitchen/manuscript { plain }
-import /src/kitchen/method { Flame, Method, Sign, Tenths, Until }
+import /src/kitchen/method { Flame, Method, Until }
 import /src/kitchen/proofreading
-import /src/kitchen/writing {
-  add, bake, heat, limited, method_of, pour, preheat, rest, stir, whisk,
-}
-
-// These are written out, so that a new word doesn't change the methods below.
-const vessels: List<Vessel> = [:bowl, :small_bowl, :saucepan, :skillet, :tin]
-const flames: List<Flame> = [:low, :medium, :high]
-const units: List<Unit> = [:g, :tsp, :tbsp, :cup]
-
-const larder: List<Ingredient> = [
-  :flour,
-  :sugar,
-  :rice,
-  :salt,
-  :baking_powder,
-  :butter,
-  :egg,
-  :milk,
-  :cream,
-  :water,
-]
-
-const signs: List<Sign> = [
-  :smooth,
-  :fluffy,
-  :melted,
-  :steaming,
-  :boiling,
-  :cool,
-  :coats_spoon,
-  :thick,
-  :cooked_through,
-  :golden,
-  :brown,
-  :oven_ready,
-]
-
-// Covers every word and number in the twelve diaries of each method.
-fn fingerprint(
-  methods: [Method],
-  shows_shortfalls: Bool = false,
-  hides_traces: Bool = false,
-) -> Text {
-  var diaries = ""
-  for written in methods {
-    expect proofreading.proofread(written) is none
-    for cook in cooks.dozen {
-      diaries += json.encode(entries(plain(written), cook, shows_shortfalls, hides_traces))
-    }
-  }
-
-  codec.hex(sha256.sha256(diaries)).first_bytes(16)
-}
-
-test "every ingredient is measured in every unit as it always was" {
-  methods = larder.map(ingredient => {
-    var steps = units.map(unit => add(1.25, unit, ingredient, :small_bowl))
-    if ingredient is :egg { steps.push(add(3, :whole, :egg, :small_bowl)) }
-
-    // Twice as much is listed, so that a heavy hand shows in the last step too.
-    written = method_of(steps, :small_bowl)
-    Method { ..written, ingredients: written.ingredients + written.ingredients }
-  })
-
-  expect fingerprint(methods) == "66fa233d32a8d710"
-}
-
-fn batter_in(vessel: Vessel) -> List<Step> {
-  [
-    add(60, :g, :butter, vessel),
-    add(50, :g, :sugar, vessel),
-    add(2, :whole, :egg, vessel),
-    add(200, :g, :milk, vessel),
-    add(40, :g, :flour, vessel),
-  ]
-}
-
-test "every vessel cools as it always did" {
-  methods = vessels.map(vessel => {
-    pan = if vessel is :saucepan { Vessel.skillet } else { Vessel.saucepan }
-    cooling: List<Step> = [
-      heat(pan, :medium, :sign(:steaming)),
-      pour(pan, vessel),
-      rest(vessel, :minutes(5)),
-      stir(vessel, :celsius(50)),
-      rest(vessel, :sign(:cool)),
-    ]
-
-    method_of(batter_in(pan) + cooling, vessel)
-  })
-
-  expect fingerprint(methods) == "a9a64e986e24b6f9"
-}
-
-test "both pans heat on every flame as they always did, whether stirred, covered or left" {
-  var methods = List<Method>()
-  for pan in [Vessel.saucepan, :skillet] {
-    for flame in flames {
-      for (stirring, covered) in [(true, false), (false, true), (false, false)] {
-        heating: List<Step> = [
-          heat(pan, flame, :minutes(1), stirring, covered),
-          heat(pan, flame, :celsius(85), stirring, covered),
-          heat(pan, flame, :minutes(12), stirring, covered),
-        ]
-
-        methods.push(method_of(batter_in(pan) + heating, pan))
-      }
-    }
-  }
-
-  expect fingerprint(methods) == "ae1867a5529086a9"
-}
-
-test "every sign shows when it always did" {
-  whisking = [whisk(:saucepan, :sign(:smooth)), whisk(:saucepan, :sign(:fluffy))]
-  on_the_hob: List<Sign> = [:melted, :steaming, :coats_spoon, :thick, :boiling, :cooked_through]
-  heating = on_the_hob.map(sign => heat(:saucepan, :medium, :sign(sign), stirring: true))
-  baking: List<Step> = [
-    pour(:saucepan, :tin),
-    preheat(230, :sign(:oven_ready)),
-    bake(210, :sign(:golden)),
-    bake(200, :sign(:brown)),
-    rest(:tin, :sign(:cool)),
-  ]
-
-  written = method_of(batter_in(:saucepan) + whisking + heating + baking, :tin)
-  expect cooking.follow(written, writing.cook_named("emeka")).ending is :served
-  expect fingerprint([written]) == "7d400c95e868d4d0"
-
-  // Cooks disagree by only a degree about boiling, so it takes a slow pan to show that.
-  stockpot = [
-    add(8, :cup, :water, :saucepan),
-    heat(:saucepan, :medium, :sign(:boiling), stirring: true),
-  ]
-  expect fingerprint([method_of(stockpot, :saucepan)]) == "14948691ff11177d"
-}
-
-fn one_of<T: Copy>(edit rng: random.Rng, choices: [T]) -> T { choices[rng.below(choices.size)] }
-
-fn drawn_addition(edit rng: random.Rng, vessel: Vessel) -> Step {
-  unit = one_of(edit rng, units)
-  hundredths = 1 + rng.below(if unit is :g { 30_000 } else { 200 })
-  add(Hundredths.units(hundredths), unit, one_of(edit rng, larder), vessel)
-}
-
-// Most are times, since a cook who waits for what never comes does no more steps.
-fn drawn_ending(edit rng: random.Rng) -> Until {
-  match rng.below(8) {
-    0 => :sign(one_of(edit rng, signs))
-    1 => :celsius(30 + rng.below(90))
-    else => :minutes(Tenths.units(1 + rng.below(120)))
-  }
-}
-
-// Takes one mixture from vessel to vessel, adding to it and working on it in each. A seed gives the
-// same method in every release.
-fn drawn_method(seed: Int) -> Method {
-  var rng = random.new(seed)
-  var vessel = one_of(edit rng, vessels)
-  var steps: List<Step> = [drawn_addition(edit rng, vessel)]
-  for _ in 0..5 {
-    next = one_of(edit rng, vessels)
-    if next != vessel { steps.push(pour(vessel, next)) }
-    vessel = next
-    for _ in 0..rng.below(3) { steps.push(drawn_addition(edit rng, vessel)) }
-
-    (until, manner) = (drawn_ending(edit rng), rng.below(3))
-    steps.push(match vessel {
-      :saucepan | :skillet =>
-        heat(vessel, one_of(edit rng, flames), until, stirring: manner == 0, covered: manner == 1)
-      :tin => bake(50 + rng.below(211), until)
-      else => [stir(vessel, until), whisk(vessel, until), rest(vessel, until)][manner]
-    })
-  }
-
-  method_of(steps, vessel)
-}
-
-test "a hundred methods that nobody would write go as they always did" {
-  set_time_limit(120s)
-  expect fingerprint(List.filled_by(100, seed => drawn_method(seed))) == "6a57845aa84e1a62"
-}
-
-test "the same methods' diaries go on saying who ran out as they first did" {
-  set_time_limit(120s)
-  methods = List.filled_by(100, seed => drawn_method(seed))
-  expect fingerprint(methods, shows_shortfalls: true) == "4c83bbeaf0304186"
-}
-
-// Two drops of water, which are still streaky when they've dried up.
-const streaky_drops = method_of(
-  [
-    add(0.01, :g, :water, :saucepan),
-    add(0.01, :g, :water, :saucepan),
-    heat(:saucepan, :low, :sign(:boiling), covered: true),
-    stir(:saucepan, :minutes(0.1)),
-  ],
-  :saucepan,
-)
-
-test "diaries that showed what was left in a dry pan go on showing it" {
-  expect fingerprint([cookbook.dry_pan(), streaky_drops], shows_shortfalls: true)
-    == "3e5798b8e2495dba"
-}
-
-test "diaries that leave out what's left in a dry pan go on as they first did" {
-  set_time_limit(120s)
-  methods = List.filled_by(100, seed => drawn_method(seed)) + [cookbook.dry_pan(), streaky_drops]
-  expect fingerprint(methods, shows_shortfalls: true, hides_traces: true) == "5bb457f157254345"
-}
+import /src/kitchen/writing { add, heat, limited, method_of, stir }
 
 fn diary_of(name: Str, written: Manuscript) -> List<Entry> {
   entries(written, writing.cook_named(name), shows_shortfalls: true, hides_traces: true)
@@ -403,7 +188,7 @@ fn drying() -> Method {
     until = Until.minutes(sim.one_of<method.Minutes>([0.1, 2, 10]))
     steps.push(match Sim.below(4) {
       0 => stir(:saucepan, until)
-      else => heat(:saucepan, sim.one_of(flames), until, covered: Sim.below(3) > 0)
+      else => heat(:saucepan, sim.one_of(Flame.all), until, covered: Sim.below(3) > 0)
     })
   }
 

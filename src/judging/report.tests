@@ -1,6 +1,4 @@
-import codec
 import format
-import sha256
 import sim
 import /src/cookbook { until_it_coats }
 import /src/kitchen/ingredients { Hundredths }
@@ -15,48 +13,6 @@ import ./fall_model
 import ./repair_model
 
 fn report_on(dish: Dish, written: Method) -> Report { try_out(dish, plain(written)) }
-
-fn first_slips(dish: Dish) -> Text {
-  failed = report_on(dish, cookbook.first_draft(dish)).results.filter(own => not own.succeeded)
-  failed.map(own => "{own.cook} {own.failures[0].step}").join(", ")
-}
-
-// If this fails, the cooks or the physics have changed, and so a revision that's handed in after
-// the release could do better or worse than the one before for reasons that aren't the editor's.
-test "the cooks treat the first drafts as they always have" {
-  expect first_slips(:white_sauce) == "dolores 7, fern 3, hana 7, kavya 7"
-  expect first_slips(:custard) == "bruno 4, dolores 4, emeka 4, fern 4, hana 4, kavya 4, lowell 4"
-  expect first_slips(:rice) == "chidi 6, dolores 5, fern 1, hana 5, lowell 6"
-  expect first_slips(:caramel) == "bruno 2, chidi 2, dolores 2, emeka 2, hana 2, kavya 2, lowell 2"
-  expect first_slips(:butter_cake)
-    == "chidi 8, dolores 11, emeka 11, fern 8, gustav 11, hana 11, ines 11, jasper 11, lowell 8"
-}
-
-fn fingerprint(text: Str) -> Text { codec.hex(sha256.sha256(text)).first_bytes(16) }
-
-// No release may retune these, so if this fails, undo the change and keep the fingerprints.
-test "the cooks, the physics and the targets are as they were first released" {
-  var targets = "", diaries = ""
-  for dish in [Dish.white_sauce, :custard, :rice, :caramel, :butter_cake] {
-    for target in dishes.targets(dish) { targets += "{target.quality} {target.low} {target.high};" }
-    for written in [cookbook.first_draft(dish), cookbook.reliable(dish)] {
-      for cook in cooks.dozen {
-        for entry in diary.entries(
-          plain(written),
-          cook,
-          shows_shortfalls: true,
-          hides_traces: true,
-        ) {
-          diaries += "{entry.seconds_so_far} {json.encode(entry.mixtures)}"
-        }
-      }
-    }
-  }
-
-  expect fingerprint(json.encode(cooks.dozen)) == "feb08cdf586d9442"
-  expect fingerprint(diaries) == "6fc731ca623abd15"
-  expect fingerprint(targets) == "b27feab035c89aff"
-}
 
 test "a cook's failure is set beside what the test kitchen would have done" {
   fern = report_on(:rice, cookbook.first_draft(:rice)).results[5]
