@@ -4,8 +4,8 @@ import /src/dishes { Dish }
 import /src/kitchen/cooking { Attempt }
 import /src/kitchen/cooks { Kitchen, test_kitchen }
 import /src/kitchen/ingredients { Hundredths }
-import /src/kitchen/method { Method, Step, Tenths, Until }
-import /src/kitchen/writing { add, bake, heat, limited, preheat, rest, stir, whisk, with_step }
+import /src/kitchen/method { Method, Step, Tenths }
+import /src/kitchen/writing { add, lasting, limited, with_step }
 import ./blame { Fault }
 import ./tracing
 
@@ -25,17 +25,7 @@ pub fn in_twelfths(step: Step, twelfths: Int) -> Step {
 
   some(:minutes(minutes)) = step.until() else return step
   tenths = (minutes.units * twelfths + 6) / 12
-  if tenths < 1 or tenths > 2_400 { return step }
-  until = Until.minutes(Tenths.units(tenths))
-  match step {
-    :add(_) | :pour(_) => step
-    :stir(tend) => stir(tend.vessel, until)
-    :whisk(tend) => whisk(tend.vessel, until)
-    :rest(tend) => rest(tend.vessel, until)
-    :heat(hob) => heat(hob.vessel, hob.flame, until, hob.stirring, hob.covered)
-    :preheat(oven) => preheat(oven.celsius, until)
-    :bake(oven) => bake(oven.celsius, until)
-  }
+  if 1 <= tenths <= 2_400 { lasting(step, Tenths.units(tenths)) } else { step }
 }
 
 pub fn faults(dish: Dish, written: Method, attempt: Attempt) -> List<Fault> {

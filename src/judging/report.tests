@@ -4,11 +4,11 @@ import /src/cookbook { until_it_coats }
 import /src/kitchen/ingredients { Hundredths }
 import /src/kitchen/manuscript { Instruction, plain }
 import /src/kitchen/method { Flame, Minutes, Step, Tenths, Until, Vessel }
-import /src/kitchen/proofreading
 import /src/kitchen/writing {
   add, bake, heat, limited, method_of, pour, preheat, rest, stir, whisk, with_step,
 }
 import ./diary
+import ./drawing { Slips, spoiled, wandering }
 import ./fall_model
 import ./repair_model
 
@@ -175,24 +175,6 @@ test "a repair may only make up for a mistake that no trial varies" {
   night = report_on(:rice, cookbook.rice([heat(:saucepan, :high, :sign(:golden))]))
   expect night.steps_blamed("too little") == List.filled(12, 1)
   expect night.steps_blamed("scorched") == List.filled(12, 5)
-}
-
-type Slips = Int where 1 <= it <= 3
-
-// Gets some of the method's amounts or times wrong, by up to six times either way.
-fn spoiled(sound: Method, slips: Slips) -> Method {
-  numbers = List
-    .filled_by(sound.steps.size, index => index + 1)
-    .filter(n => sound.steps[n - 1] is :add(_) or sound.steps[n - 1].until() is some(:minutes(_)))
-
-  var written = sound
-  for _ in 0..slips {
-    n = sim.one_of(numbers)
-    twelfths = sim.one_of([2, 3, 4, 5, 6, 8, 18, 24, 30, 36, 48, 72])
-    written = with_step(written, n, repair_model.in_twelfths(sound.steps[n - 1], twelfths))
-  }
-
-  written
 }
 
 test "whichever numbers are wrong, a recipe's failure names a step with one of the best repairs" (
@@ -542,37 +524,6 @@ test "a sauce that goes cold while the cook is busy with something else is menti
     and preheating.explanation
       == "The cook {waited} 55.3°C. From the same start, the test kitchen {waited} 67.1°C, "
         + "and avoided this."
-}
-
-// Begins as the dish's reliable method does, and then wanders. It may overcook the dish, leave it
-// standing, split it between vessels, or make something on the side that's never served.
-fn wandering(dish: Dish) -> Method {
-  sound = cookbook.reliable(dish)
-  begun = copy sound.steps[..sound.steps.size - Sim.below(3)]
-  var written = method_of(begun, sound.serve)
-  for _ in 0..1 + Sim.below(6) {
-    vessel = sim.one_of<Vessel>([written.serve, written.serve, :saucepan, :small_bowl])
-    until = Until.minutes(sim.one_of<Minutes>([0.5, 4, 12, 25]))
-    step = match Sim.below(10) {
-      0 | 1 => add(1, :tbsp, sim.one_of(dishes.allowed(dish)), vessel)
-      2 => pour(vessel, sim.one_of<Vessel>([written.serve, :saucepan, :tin]))
-      3 => whisk(vessel, until)
-      4 => rest(vessel, until)
-      5 => sim.one_of([preheat(180, until), bake(sim.one_of([60, 200]), until)])
-      else => heat(:saucepan, sim.one_of(Flame.all), until, stirring: Sim.below(4) > 0)
-    }
-
-    serve = if step is :pour(moved) and moved.from == written.serve {
-      moved.to
-    } else {
-      written.serve
-    }
-
-    longer = method_of(written.steps + [step], serve)
-    if proofreading.proofread(longer) is none { written = longer }
-  }
-
-  written
 }
 
 fn shown(reading: Reading, quality: Quality) -> Text {

@@ -4,9 +4,9 @@ import /src/dishes { Dish }
 import /src/kitchen/cooks { test_kitchen }
 import /src/kitchen/ingredients { Amount }
 import /src/kitchen/method { Minutes, Step, Vessel }
-import /src/kitchen/proofreading
 import /src/kitchen/writing { add, heat, method_of, pour, rest, stir }
 import ./blame { Failure }
+import ./drawing
 import ./wording
 
 // The step and the mistake behind the test kitchen's miss of `quality`.
@@ -92,14 +92,11 @@ fn drawn_step(dish: Dish) -> Step {
 
 // A method that proofreading accepts, which may make its parts in several vessels.
 fn drawn_method(dish: Dish) -> Method {
-  var written = method_of([add(100, :g, sim.one_of(dishes.allowed(dish)), :bowl)], :bowl)
-  for _ in 0..2 + Sim.below(12) {
+  start = method_of([add(100, :g, sim.one_of(dishes.allowed(dish)), :bowl)], :bowl)
+  drawing.grown(start, 2 + Sim.below(12), _ => {
     step = drawn_step(dish)
-    longer = method_of(written.steps + [step], step.vessel() else panic("it has a vessel"))
-    if proofreading.proofread(longer) is none { written = longer }
-  }
-
-  written
+    (step, step.vessel() else panic("it has a vessel"))
+  })
 }
 
 test "streaks are traced to a step that made or stirred them, as the diary shows" (dish: Dish) {
