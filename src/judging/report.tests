@@ -10,9 +10,10 @@ import /src/kitchen/writing {
 import ./diary
 import ./drawing { Slips, spoiled, wandering }
 import ./fall_model
+import ./findings {
+  finding_for, recipe_failures, report_on, steps_blamed, summary, summary_for, told_of,
+}
 import ./repair_model
-
-fn report_on(dish: Dish, written: Method) -> Report { try_out(dish, plain(written)) }
 
 test "a cook's failure is set beside what the test kitchen would have done" {
   fern = report_on(:rice, cookbook.first_draft(:rice)).results[5]
@@ -82,19 +83,6 @@ const cake = with_step(
   stir(:bowl, :minutes(1.6)),
 )
 
-// Every cook's failures of one kind that are put down to the recipe.
-fn Report.recipe_failures(self, problem: Str) -> List<Finding> {
-  @results.flat_map(
-    own => own.failures.filter(
-      finding => finding.cause is :recipe and finding.problem.starts_with(problem)
-    )
-  )
-}
-
-fn Report.steps_blamed(self, problem: Str) -> List<Int> {
-  @recipe_failures(problem).map(finding => finding.step)
-}
-
 test "the cake, the sauce and the rice work until they're spoiled" {
   (dish, written) = each((Dish.butter_cake, cake), (Dish.white_sauce, sauce), (Dish.rice, rice))
   expect report_on(dish, written).results.all(own => own.succeeded)
@@ -102,55 +90,55 @@ test "the cake, the sauce and the rice work until they're spoiled" {
 
 test "a dense cake is blamed on too little baking powder, and not on the whisking" {
   night = report_on(:butter_cake, with_step(cake, 7, add(0.5, :tsp, :baking_powder, :bowl)))
-  expect night.steps_blamed("dense") == List.filled(12, 7)
-  expect night.recipe_failures("dense").all(finding => finding.explanation.contains(" 2 tsp"))
+  expect steps_blamed(night, "dense") == List.filled(12, 7)
+  expect recipe_failures(night, "dense").all(finding => finding.explanation.contains(" 2 tsp"))
 }
 
 test "an airy cake is blamed on too much baking powder, and not on the baking" {
   night = report_on(:butter_cake, with_step(cake, 7, add(6, :tsp, :baking_powder, :bowl)))
-  expect night.steps_blamed("too airy") == List.filled(12, 7)
-  expect night.recipe_failures("too airy").all(
+  expect steps_blamed(night, "too airy") == List.filled(12, 7)
+  expect recipe_failures(night, "too airy").all(
     finding => finding.explanation.contains(" 2 tsp") or finding.explanation.contains(" 3 tsp")
   )
 }
 
 test "lumps are blamed on the brief stirring, though they form in the oven" {
   night = report_on(:butter_cake, with_step(cake, 8, stir(:bowl, :minutes(0.4))))
-  expect night.steps_blamed("lumpy") == List.filled(12, 8)
-  expect night.steps_blamed("not mixed") == List.filled(12, 8)
+  expect steps_blamed(night, "lumpy") == List.filled(12, 8)
+  expect steps_blamed(night, "not mixed") == List.filled(12, 8)
 }
 
 test "a thick sauce is blamed on too much flour" {
   night = report_on(:white_sauce, with_step(sauce, 3, add(10, :tbsp, :flour, :saucepan)))
-  expect night.steps_blamed("too thick") == List.filled(12, 3)
+  expect steps_blamed(night, "too thick") == List.filled(12, 3)
 }
 
 test "two wrong amounts are each blamed for their own failure" {
   floury = with_step(sauce, 3, add(15, :tbsp, :flour, :saucepan))
   night = report_on(:white_sauce, with_step(floury, 6, add(2, :tsp, :salt, :saucepan)))
-  expect night.steps_blamed("too thick") == List.filled(12, 3)
-  expect night.steps_blamed("too salty") == List.filled(12, 6)
+  expect steps_blamed(night, "too thick") == List.filled(12, 3)
+  expect steps_blamed(night, "too salty") == List.filled(12, 6)
 }
 
 test "rice that never cooks through is blamed on too little water" {
   night = report_on(:rice, with_step(rice, 2, add(0.8, :cup, :water, :saucepan)))
-  expect night.steps_blamed("still cooking") == List.filled(10, 2)
-  expect night.steps_blamed("too little") == [2, 2]
-  expect night.steps_blamed("too dry") == [2, 2]
+  expect steps_blamed(night, "still cooking") == List.filled(10, 2)
+  expect steps_blamed(night, "too little") == [2, 2]
+  expect steps_blamed(night, "too dry") == [2, 2]
 }
 
 test "the step where a failure showed is named if no other has a better repair" {
   simmer = heat(:saucepan, :low, :minutes(60), stirring: true)
   night = report_on(:rice, with_step(rice, 6, simmer))
-  expect night.steps_blamed("too little") == List.filled(11, 6)
-  expect night.steps_blamed("too dry") == List.filled(9, 6)
+  expect steps_blamed(night, "too little") == List.filled(11, 6)
+  expect steps_blamed(night, "too dry") == List.filled(9, 6)
 }
 
 test "a wait that no trial repairs is blamed where the night ended" {
   simmer = heat(:saucepan, :low, :sign(:oven_ready), stirring: true)
   night = report_on(:rice, with_step(rice, 6, simmer))
-  expect night.steps_blamed("still cooking") == List.filled(12, 6)
-  for finding in night.recipe_failures("still cooking") {
+  expect steps_blamed(night, "still cooking") == List.filled(12, 6)
+  for finding in recipe_failures(night, "still cooking") {
     expect finding.explanation.starts_with("The cook spent ")
     expect finding.explanation.ends_with(". The test kitchen couldn't finish in a night either.")
   }
@@ -159,22 +147,22 @@ test "a wait that no trial repairs is blamed where the night ended" {
 test "an explanation gives the change, after what the step did if the failure showed there" {
   night = report_on(:butter_cake, with_step(cake, 8, stir(:bowl, :minutes(0.4))))
   change = "Changing this step from 0.4 minutes to 1.2 minutes repaired it in the test kitchen."
-  expect night.recipe_failures("lumpy")[0].explanation
+  expect recipe_failures(night, "lumpy")[0].explanation
     == "The test kitchen couldn't have saved this as it's written. {change}"
-  expect night.recipe_failures("not mixed")[0].explanation.ends_with("wasn't enough. {change}")
+  expect recipe_failures(night, "not mixed")[0].explanation.ends_with("wasn't enough. {change}")
 }
 
 test "a repair may be at a step that the cook never reached" {
   slow = with_step(cake, 12, bake(140, :sign(:golden)))
   written = with_step(slow, 13, rest(:tin, :minutes(240)))
   expect cooking.follow(written, writing.cook_named("dolores")).stages.size - 1 == 12
-  expect report_on(:butter_cake, written).steps_blamed("still cooking") == List.filled(12, 13)
+  expect steps_blamed(report_on(:butter_cake, written), "still cooking") == List.filled(12, 13)
 }
 
 test "a repair may only make up for a mistake that no trial varies" {
   night = report_on(:rice, cookbook.rice([heat(:saucepan, :high, :sign(:golden))]))
-  expect night.steps_blamed("too little") == List.filled(12, 1)
-  expect night.steps_blamed("scorched") == List.filled(12, 5)
+  expect steps_blamed(night, "too little") == List.filled(12, 1)
+  expect steps_blamed(night, "scorched") == List.filled(12, 5)
 }
 
 test "whichever numbers are wrong, a recipe's failure names a step with one of the best repairs" (
@@ -190,8 +178,7 @@ test "whichever numbers are wrong, a recipe's failure names a step with one of t
   cook = cooks.dozen[Int(who) % 12]
   attempt = cooking.follow(written, cook)
   for fault in repair_model.faults(dish, written, attempt) {
-    problem = wording.problem(fault, attempt.last_bench().contents(written.serve))
-    finding = findings.first_where(own => own.problem == problem) else panic("it isn't reported")
+    finding = finding_for(fault, attempt.last_bench().contents(written.serve), findings)
     if finding.cause is :recipe {
       expect finding.step == repair_model.step_to_name(dish, written, cook.kitchen, attempt, fault)
     }
@@ -259,31 +246,23 @@ test "a dish that isn't stirred after a pour is blamed on the pour, and not on m
     :saucepan,
   )
 
-  expect report_on(:caramel, written).steps_blamed("not mixed") == List.filled(12, 4)
+  expect steps_blamed(report_on(:caramel, written), "not mixed") == List.filled(12, 4)
 }
 
 test "a step that's named for what it added is explained by how much that was" {
   night = report_on(:white_sauce, with_step(sauce, 1, add(4, :g, :butter, :saucepan)))
-  expect night.recipe_failures("too lean")[0].explanation
+  expect recipe_failures(night, "too lean")[0].explanation
     == "The test kitchen couldn't have saved this. "
       + "This step took the dish's fat from 3.28 g to 20.42 g, and in the end that wasn't enough."
 }
 
 test "bland rice is blamed on its salt, however small the pinch" {
   night = report_on(:rice, with_step(rice, 3, add(0.01, each(:tsp, :g), :salt, :saucepan)))
-  expect night.steps_blamed("bland") == List.filled(12, 3)
-}
-
-// Each failure, as in "hana: too thin at 4 (kitchen)", with "4.2" for step 4's second fallback.
-fn Report.summary(self) -> List<Text> {
-  @results.flat_map(own => own.failures.map(finding => {
-    place = if finding.fallback is some(n) { "{finding.step}.{n}" } else { "{finding.step}" }
-    "{own.cook}: {finding.problem.cut_text(" (").0} at {place} ({finding.cause})"
-  }))
+  expect steps_blamed(night, "bland") == List.filled(12, 3)
 }
 
 test "reaching a limit is no failure in itself, but may be too soon for a slow hob" {
-  expect report_on(:custard, cookbook.custard([limited(until_it_coats, 20)])).summary() == [
+  expect summary(report_on(:custard, cookbook.custard([limited(until_it_coats, 20)]))) == [
     "dolores: too thin at 4 (kitchen)",
     "dolores: undercooked at 4 (kitchen)",
     "hana: too thin at 4 (kitchen)",
@@ -299,9 +278,9 @@ test "a limit that's too short for everyone is the recipe's fault, and a trial l
   expect night.results.all(own => own.failures.size == 2)
 
   problem = each("too thin", "undercooked")
-  expect night.steps_blamed(problem) == List.filled(12, 4)
+  expect steps_blamed(night, problem) == List.filled(12, 4)
   change = "Changing this step's time limit from 5 minutes to 20 minutes repaired it"
-  expect night.recipe_failures(problem).all(finding => finding.explanation.contains(change))
+  expect recipe_failures(night, problem).all(finding => finding.explanation.contains(change))
 }
 
 test "good fallbacks bring all twelve cooks round" {
@@ -319,34 +298,30 @@ const poor_custard = cookbook.custard_with_no_thermometer([
   heat(:saucepan, :low, :minutes(10), covered: true),
 ])
 
-fn Report.summary_for(self, name: Str) -> List<Text> {
-  @summary().filter(line => line.starts_with(name))
-}
-
 test "a poor fallback fails only those who take it, and at its own steps" {
   night = try_out(:custard, poor_custard)
-  for name in ["agnes", "emeka", "ines", "kavya"] { expect night.summary_for(name).is_empty() }
+  for name in ["agnes", "emeka", "ines", "kavya"] { expect summary_for(night, name).is_empty() }
   for name in ["chidi", "lowell"] {
-    expect night.summary_for(name) == ["{name}: stopped for want of a lid at 4.2 (kitchen)"]
+    expect summary_for(night, name) == ["{name}: stopped for want of a lid at 4.2 (kitchen)"]
   }
 
-  expect night.summary_for("bruno")
+  expect summary_for(night, "bruno")
     == ["bruno: too thin at 4.2 (kitchen)", "bruno: curdled at 4.2 (kitchen)"]
 }
 
 test "the test kitchen follows the cook's way in its trials, though it has a skillet" {
   brief = heat(:saucepan, :medium, :minutes(4), stirring: true)
   night = try_out(:caramel, cookbook.caramel_with_no_skillet(brief))
-  expect night.summary() == ["chidi: too pale at 2.1 (recipe)", "hana: too pale at 2.1 (recipe)"]
+  expect summary(night) == ["chidi: too pale at 2.1 (recipe)", "hana: too pale at 2.1 (recipe)"]
   expect night.results[2].served?.get("browning") == 13.2
   expect night.results[7].served?.get("browning") == 0
-  expect night.recipe_failures("too pale")
+  expect recipe_failures(night, "too pale")
     .all(finding => finding.explanation.contains("from 4 minutes to 6 minutes"))
 }
 
 test "a fallback's step is named before an earlier one that repairs the failure as well" {
   night = try_out(:custard, poor_custard)
-  expect night.summary_for("dolores")
+  expect summary_for(night, "dolores")
     == ["dolores: too thin at 4.1 (recipe)", "dolores: undercooked at 4.1 (recipe)"]
   expect night.results[3].failures.all(
     finding => finding.explanation.contains("from 5 minutes to 7.5 minutes")
@@ -354,7 +329,7 @@ test "a fallback's step is named before an earlier one that repairs the failure 
 
   // In a plain revision, the eggs come first.
   her_way = poor_custard.way_in(writing.cook_named("dolores").kitchen).method
-  expect report_on(:custard, her_way).summary_for("dolores")
+  expect summary_for(report_on(:custard, her_way), "dolores")
     == ["dolores: too thin at 1 (recipe)", "dolores: undercooked at 1 (recipe)"]
 }
 
@@ -416,9 +391,9 @@ test "a cook's way goes as it would in a plain revision, but for its numbers and
   fallbacks =
     List.filled_by(places.size, i => i + 1).filter(n => places[n - 1].fallback is not none)
   for fault in repair_model.faults(dish, way, attempt) {
-    problem = wording.problem(fault, attempt.last_bench().contents(way.serve))
-    finding = own.failures.first_where(it => it.problem == problem) else panic("it isn't reported")
-    twin = as_plain.failures.first_where(it => it.problem == problem) else panic("it has no twin")
+    food = attempt.last_bench().contents(way.serve)
+    finding = finding_for(fault, food, own.failures)
+    twin = finding_for(fault, food, as_plain.failures)
     step = match twin.cause {
       :kitchen => twin.step
       :recipe => repair_model.step_to_name(dish, way, cook.kitchen, attempt, fault, fallbacks)
@@ -432,13 +407,6 @@ test "a cook's way goes as it would in a plain revision, but for its numbers and
 fn stirred_custard(flame: Flame, endings: List<Until>) -> List<Finding> {
   heating = endings.map(until => heat(:saucepan, flame, until, stirring: true))
   report_on(:custard, cookbook.custard(heating)).results[0].failures
-}
-
-// The step and the explanation of a failure that's put down to the recipe.
-fn told_of(problem: Str, findings: [Finding]) -> (Int, Text) {
-  finding = findings.first_where(it => it.problem.starts_with(problem)) else panic("it isn't there")
-  expect finding.cause is :recipe
-  (finding.step, finding.explanation)
 }
 
 const took_thickness =
@@ -544,8 +512,7 @@ test "a reading that was once high enough is traced to its last fall, and never 
     // With no trials, a recipe's failure is named where it showed.
     findings = result_for(dish, plain(written).way_in(cook.kitchen), cook, []).failures
     for miss in dishes.misses(dishes.targets(dish), food) {
-      problem = wording.problem(:missed(miss), food)
-      finding = findings.first_where(it => it.problem == problem) else panic("it isn't reported")
+      finding = finding_for(:missed(miss), food, findings)
       if miss.is_high or finding.cause is :kitchen { continue }
 
       fall = fall_model.last_fall(miss.target, written, cook, attempt.stages)
