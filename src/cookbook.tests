@@ -1,12 +1,11 @@
-// Two methods for each dish: a first draft that works in the test kitchen, and one that travels.
-// Three recipes with fallbacks are at the end, and then one in which cooks run out and one
-// that boils dry.
+// The recipes that tests share. Each dish has a first draft that works in the test kitchen, and a
+// reliable method that works for all twelve cooks.
 import ./dishes { Dish }
 import ./kitchen/ingredients { Amount, Portion }
 import ./kitchen/manuscript { Manuscript, plain }
 import ./kitchen/method { Method, Step }
 import ./kitchen/writing {
-  add, bake, heat, limited, method_of, pour, preheat, rest, stir, whisk, with_fallback,
+  add, bake, heat, limited, method_of, pour, preheat, rest, stir, whisk, with_fallback, with_step,
 }
 
 pub fn first_draft(dish: Dish) -> Method {
@@ -42,6 +41,15 @@ pub fn reliable(dish: Dish) -> Method {
     ])
   }
 }
+
+// Works for all twelve cooks, though step 8 stirs for a set time.
+pub const stirred_cake = with_step(cake_by_signs, 8, stir(:bowl, :minutes(1.6)))
+
+pub const cake_by_signs = butter_cake([
+  preheat(170, :sign(:oven_ready)),
+  bake(170, :sign(:cooked_through)),
+  bake(170, :sign(:golden)),
+])
 
 // `cooking` begins at step 7.
 pub fn white_sauce(cooking: List<Step>) -> Method {
