@@ -1,8 +1,10 @@
 // Shorthand for reading reports in tests.
+import /src/cookbook
 import /src/dishes { Dish }
 import /src/kitchen/manuscript { plain }
-import /src/kitchen/method { Method }
-import /src/kitchen/mixture { Mixture }
+import /src/kitchen/method { Flame, Method, Until }
+import /src/kitchen/mixture { Mixture, Quality, Reading }
+import /src/kitchen/writing { heat }
 import ./blame { Fault }
 import ./report { Finding, Report }
 import ./wording
@@ -45,4 +47,15 @@ pub fn summary(night: Report) -> List<Text> {
 
 pub fn summary_for(night: Report, name: Str) -> List<Text> {
   summary(night).filter(line => line.starts_with(name))
+}
+
+// Agnes's failures with a custard that's stirred over this flame, in a step for each ending.
+pub fn stirred_custard(flame: Flame, endings: List<Until>) -> List<Finding> {
+  heating = endings.map(until => heat(:saucepan, flame, until, stirring: true))
+  report_on(:custard, cookbook.custard(heating)).results[0].failures
+}
+
+// A reading as an explanation gives it, as in "55.3°C".
+pub fn shown(reading: Reading, quality: Quality) -> Text {
+  "{reading.text().without_trailing_zeros()}{quality.unit}"
 }

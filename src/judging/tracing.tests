@@ -3,10 +3,16 @@ import /src/cookbook
 import /src/dishes { Dish }
 import /src/kitchen/cooks { test_kitchen }
 import /src/kitchen/ingredients { Amount }
+import /src/kitchen/manuscript { plain }
 import /src/kitchen/method { Minutes, Step, Vessel }
-import /src/kitchen/writing { add, heat, method_of, pour, rest, stir }
+import /src/kitchen/writing { add, heat, method_of, pour, rest, stir, with_step }
 import ./blame { Failure }
-import ./drawing
+import ./drawing { wandering }
+import ./fall_model
+import ./findings {
+  finding_for, recipe_failures, report_on, shown, steps_blamed, stirred_custard, told_of,
+}
+import ./report { result_with }
 import ./wording
 
 // The step and the mistake behind the test kitchen's miss of `quality`.
@@ -155,6 +161,113 @@ test "an explanation's numbers bear it out, and it overlooks nothing that was ad
       (before, after) = quoted_change(wording.explanation(failure, written, attempt.stages))
       should_rise = miss.is_high == (found.mistake is :went_too_far)
       expect if should_rise { before < after } else { before > after }
+    }
+  }
+}
+
+test "a dish that isn't stirred after a pour is blamed on the pour, and not on measuring ahead" {
+  written = method_of(
+    [
+      add(0.8, :cup, :cream, :small_bowl),
+      add(1, :cup, :sugar, :saucepan),
+      heat(:saucepan, :medium, :sign(:brown), stirring: true),
+      pour(:small_bowl, :saucepan),
+      rest(:saucepan, :sign(:cool)),
+    ],
+    :saucepan,
+  )
+
+  expect steps_blamed(report_on(:caramel, written), "not mixed") == List.filled(12, 4)
+}
+
+test "a step that's named for what it added is explained by how much that was" {
+  night = report_on(
+    :white_sauce,
+    with_step(cookbook.reliable(:white_sauce), 1, add(4, :g, :butter, :saucepan)),
+  )
+  expect recipe_failures(night, "too lean")[0].explanation
+    == "The test kitchen couldn't have saved this. "
+      + "This step took the dish's fat from 3.28 g to 20.42 g, and in the end that wasn't enough."
+}
+
+test "bland rice is blamed on its salt, however small the pinch" {
+  night = report_on(
+    :rice,
+    with_step(cookbook.reliable(:rice), 3, add(0.01, each(:tsp, :g), :salt, :saucepan)),
+  )
+  expect steps_blamed(night, "bland") == List.filled(12, 3)
+}
+
+const took_thickness =
+  "The test kitchen couldn't have saved this. This step took the dish's thickness from"
+
+test "a custard that thickens and then breaks is said to, at the step where it broke" {
+  never_mended = "and no later one made up for it."
+  change = "Changing this step from 30 minutes to 7.5 minutes repaired it in the test kitchen."
+  expect told_of("too thin", stirred_custard(:medium, [:minutes(30)]))
+    == (4, "{took_thickness} 5.9 up to 39 and back down to 9.2, {never_mended} {change}")
+  expect told_of("too thin", stirred_custard(:medium, [:sign(:steaming), :minutes(20)]))
+    == (5, "{took_thickness} 26.1 up to 39 and back down to 8.5, {never_mended}")
+
+  (step, why) = told_of("too thin", stirred_custard(:medium, [:sign(:boiling), :minutes(5)]))
+  expect step == 4
+    and why.starts_with("{took_thickness} 5.9 up to 39 and back down to 25.6, and no")
+}
+
+test "only what goes into the dish counts as its last ingredient" {
+  broken = heat(:saucepan, :medium, :minutes(30), stirring: true)
+  aside = cookbook.custard([broken, add(1, :tbsp, :cream, :bowl)])
+  expect told_of("too thin", report_on(:custard, aside).results[0].failures).1.contains("up to 39")
+
+  late = cookbook.custard([broken, add(1, :tbsp, :cream, :bowl), pour(:bowl, :saucepan)])
+  expect told_of("too thin", report_on(:custard, late).results[0].failures).1
+    .contains("to 9.2, and in")
+}
+
+test "a custard that was never thick enough is said to have fallen short" {
+  (step, why) = told_of("too thin", stirred_custard(:low, [:minutes(15)]))
+  expect step == 4
+  expect why.starts_with("{took_thickness} 5.9 to 13.8, and in the end that wasn't enough.")
+}
+
+test "a dry pan is as hot in an explanation as it is in the diary" {
+  boiled = with_step(cookbook.dry_pan(), 1, add(1, :tbsp, :water, :saucepan))
+  written = method_of(boiled.steps + [rest(:saucepan, :minutes(1))], :saucepan)
+  (_, why) = told_of("too hot (temperature 392.7°C", report_on(:rice, written).results[1].failures)
+  expect why.contains("from 409.1°C to 392.7°C")
+}
+
+test "a reading that was once high enough is traced to its last fall, and never falls short" (
+  dish: Dish,
+  who: u8,
+) {
+  set_time_limit(120s)
+  cook = cooks.dozen[Int(who) % 12]
+  for _ in 0..10 {
+    written = wandering(dish)
+    attempt = cooking.follow(written, cook)
+    food = attempt.served(written.serve) else continue
+
+    // With no trials, a recipe's failure is named where it showed.
+    findings = result_with(dish, plain(written), cook, []).failures
+    for miss in dishes.misses(dishes.targets(dish), food) {
+      finding = finding_for(:missed(miss), food, findings)
+      if miss.is_high or finding.cause is :kitchen { continue }
+
+      fall = fall_model.last_fall(miss.target, written, cook, attempt.stages)
+      fall_model.Fall { step, readings } = fall else {
+        expect not finding.explanation.contains("up to")
+        continue
+      }
+
+      quality = miss.target.quality
+      (first, last) = (shown(readings[0], quality), shown(readings[readings.size - 1], quality))
+      highest = shown(readings.max() else panic("a step has a start"), quality)
+      by_way_of = if readings[0] < miss.target.low { " up to {highest} and back down" } else { "" }
+      expect finding.step == step
+      expect finding.explanation.ends_with(
+        "from {first}{by_way_of} to {last}, and no later one made up for it."
+      )
     }
   }
 }
