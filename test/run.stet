@@ -9,55 +9,21 @@ data Diaries is Json { diaries: Map<Text, List<Entry>> }
 
 // The most work that a method can be: thirty steps, which fill every vessel and then take all
 // night. Every cook fails, so the test kitchen does that night again from each of their steps.
-// With 500 cups, every amount can also be multiplied by every factor, which makes 236 trials.
-fn largest_method(cups: Int) -> Text {
-  ingredients = ["flour", "sugar", "egg", "milk", "butter", "baking_powder"]
-  vessels = ["bowl", "small_bowl", "saucepan", "skillet", "tin"]
-  portions = List.filled_by(
-    30,
-    i => `"amount":` + "{cups}" + `,"unit":"cup","ingredient":` + json.quote(ingredients[i % 6]),
-  )
-  additions =
-    List.filled_by(29, i => `{"action":"add","to":` + "{json.quote(vessels[i % 5])},{portions[i]}}")
-  `{"ingredients":[{`
-    + portions.join("},\{")
-    + `}],"steps":[`
-    + additions.join(",")
-    + `,{"action":"bake","celsius":260,"until":{"minutes":240}}],"serve":"tin"}`
-}
+const largest: Str = embed "recipes/largest.json"
 
 // With a fallback for each tool, the cooks go five different ways, and each way has its own trials.
-fn most_ways() -> Text {
-  portion = `"amount":500,"unit":"cup","ingredient":"flour"`
-  adding = `{"action":"add",` + portion + `,"to":`
-  additions = ["bowl", "small_bowl", "saucepan", "tin"].map(to => "{adding}{json.quote(to)}},")
-  or_add_more = `,"otherwise":[` + adding + `"tin"}]},`
-  warming = `{"action":"heat","vessel":"saucepan","flame":"low","until":`
-  `{"ingredients":[`
-    + List.filled(30, "\{{portion}}").join(",")
-    + `],"steps":[`
-    + List.filled_by(23, i => additions[i % 4]).join("")
-    + adding
-    + `"skillet"`
-    + or_add_more
-    + warming
-    + `{"celsius":20}`
-    + or_add_more
-    + warming
-    + `{"minutes":0.1},"covered":true`
-    + or_add_more
-    + `{"action":"bake","celsius":50,"until":{"sign":"brown"},"at_most":239}],"serve":"tin"}`
-}
+const most_ways: Str = embed "recipes/most_ways.json"
 
 fn main() {
   var server = start(program())
   api = serving.sign_up("ann")
   id = api.post_json<Recipe>("/recipes", `{"title":"Too much cake","dish":"butter_cake"}`).id
-  for cups in [2_000, 500] {
-    _ = api.post_json<Receipt>("/recipes/{id}/revisions", largest_method(cups))
-  }
 
-  _ = api.post_json<Receipt>("/recipes/{id}/revisions", most_ways())
+  // With 500 cups, every amount can also be multiplied by every factor, which makes 236 trials.
+  most_trials = largest.replace("2000", "500")
+  for revision in [largest, most_trials, most_ways] {
+    _ = api.post_json<Receipt>("/recipes/{id}/revisions", revision)
+  }
 
   // The revisions are really on the disk, and then so are their results.
   _ = exec.stop(server, :kill, 0s)

@@ -6,49 +6,11 @@ import settings
 import tasks
 import ./serving { Failure, Receipt, Recipe }
 
-fn portion(grams: Str, ingredient: Str) -> Text {
-  `"amount":` + grams + `,"unit":"g","ingredient":"` + ingredient + `"`
-}
-
-fn add_to_tin(what: Str) -> Text { `{"action":"add","to":"tin",` + what + "}," }
-
-fn bake(celsius: Int, minutes: Str) -> Text {
-  `{"action":"bake","celsius":` + "{celsius}" + `,"until":{"minutes":` + minutes + "}}"
-}
-
-fn or_rest(minutes: Str) -> Text {
-  `,"otherwise":[{"action":"rest","vessel":"bowl","until":{"minutes":` + minutes + "}}]},"
-}
-
 // Baking leaves four vessels with so little water that some processors are slow to do sums on it.
 // The fallbacks then send the cooks five ways, and each way has its own trials.
-fn slow_cake() -> Text {
-  (flour, sugar, pinch) = (portion("0.56", "flour"), portion("100", "sugar"), portion("1", "sugar"))
-  var steps = ""
-  for vessel in ["bowl", "small_bowl", "saucepan", "tin"] {
-    minutes = if vessel == "bowl" { "17.6" } else { "15.6" }
-    steps += "{add_to_tin(flour)}{bake(104, minutes)},{add_to_tin(sugar)}"
-    if vessel != "tin" {
-      steps += `{"action":"pour","from":"tin","to":"` + vessel + `"},`
-    }
-  }
+const slow_cake: Str = embed "recipes/slow_cake.json"
 
-  steps += `{"action":"add","to":"skillet",` + pinch + or_rest("0.5")
-  steps += `{"action":"rest","vessel":"bowl","until":{"celsius":200},"at_most":1` + or_rest("0.6")
-  steps += `{"action":"heat","vessel":"saucepan","flame":"low","covered":true,`
-  steps += `"until":{"minutes":0.1}` + or_rest("0.7")
-  steps += add_to_tin(pinch).repeat(8) + bake(140, "174")
-
-  listed = "\{{portion("2.24", "flour")}},\{{portion("409", "sugar")}}"
-  `{"ingredients":[` + listed + `],"steps":[` + steps + `],"serve":"tin"}`
-}
-
-fn plain_flour() -> Text {
-  flour = portion("100", "flour")
-  steps = add_to_tin(flour) + bake(140, "1")
-  `{"ingredients":[{` + flour + `}],"steps":[` + steps + `],"serve":"tin"}`
-}
-
+const plain_flour: Str = embed "recipes/plain_flour.json"
 const new_cake = `{"title":"Cake","dish":"butter_cake"}`
 
 fn main() {
@@ -62,7 +24,7 @@ fn main() {
   var server = serving.start(slowed)
   (ann, bo) = (serving.sign_up("ann"), serving.sign_up("bo"))
   id = ann.post_json<Recipe>("/recipes", new_cake).id
-  _ = ann.post_json<Receipt>("/recipes/{id}/revisions", slow_cake())
+  _ = ann.post_json<Receipt>("/recipes/{id}/revisions", slow_cake)
 
   results = serving.wait_for_results(ann, id, 1, most: 5m)
   if results.count(own => not own.failures.is_empty()) != 12 { panic("twelve cooks should fail") }
@@ -76,12 +38,12 @@ fn main() {
   _ = exec.stop(server, :kill, 0s)
   server = serving.start(serving.program())
   for _ in 0..20 {
-    _ = ann.post_json<Receipt>("/recipes/{id}/revisions", slow_cake())
+    _ = ann.post_json<Receipt>("/recipes/{id}/revisions", slow_cake)
   }
 
   _ = tasks.sleep(1s)
   own = bo.post_json<Recipe>("/recipes", new_cake).id
-  _ = bo.post_json<Receipt>("/recipes/{own}/revisions", plain_flour())
+  _ = bo.post_json<Receipt>("/recipes/{own}/revisions", plain_flour)
   _ = serving.wait_for_results(bo, own, 1, most: 5s)
   _ = exec.stop(server, :kill, 0s)
 }
