@@ -10,6 +10,7 @@ import server/scenarios {
 }
 import server/two_worlds
 import ./cookbook
+import ./kitchen/ingredients { Amount, Portion }
 import ./kitchen/manuscript
 import ./kitchen/method { Method }
 import ./kitchen/writing
@@ -188,6 +189,52 @@ test "anyone can read about the cooks" with scenarios {
   })
 }
 
+test "recipes are listed in pages of 1 to 200" with scenarios {
+  with_server(() => {
+    ann = sign_up("ann")
+    recipes = List.filled_by(3, _ => start_rice(ann))
+    first = ann.get("/recipes?limit=2")
+    expect first.int_at("recipes.size") == 2
+
+    last = ann.get("/recipes?limit=2&from={first.text_at("next")}")
+    expect last.int_at("recipes.size") == 1 and last.json_at("next") == "null"
+    expect "/recipes/{last.text_at("recipes.0.id")}" == recipes[2]
+
+    for (limit, status) in [(0, 400), (1, 200), (200, 200), (201, 400)] {
+      expect ann.get("/recipes?limit={limit}").status() == status
+    }
+  })
+}
+
+test "a title has 1 to 200 bytes" with scenarios {
+  with_server(() => {
+    ann = sign_up("ann")
+    longest = "é".repeat(100)
+    for (title, status) in [(longest, 201), ("{longest}a", 400), ("", 400)] {
+      body = json.object().put("title", title).put("dish", "rice").finish()
+      expect ann.post("/recipes", body).status() == status
+    }
+  })
+}
+
+fn teaspoons_of_sugar(amount: Amount) -> Portion {
+  Portion { ingredient: :sugar, amount, unit: :tsp }
+}
+
+test "an ingredient that's listed twice is added up" with scenarios {
+  with_server(() => {
+    ann = sign_up("ann")
+    recipe = "/recipes/{ann.post("/recipes", `{"title":"Caramel","dish":"caramel"}`).text_at("id")}"
+    spoonful = writing.method_of([writing.add(1, :tbsp, :sugar, :saucepan)], :saucepan)
+    enough = Method { ..spoonful, ingredients: [teaspoons_of_sugar(1), teaspoons_of_sugar(2)] }
+    expect hand_in(ann, recipe, enough).status() == 201
+
+    scant = Method { ..spoonful, ingredients: [teaspoons_of_sugar(1), teaspoons_of_sugar(1.99)] }
+    refusal = hand_in(ann, recipe, scant)
+    expect refusal.status() == 422 and refusal.text_at("field") == "steps[0]"
+  })
+}
+
 test "revisions are numbered, kept as they were written, and deleted with their recipe"
     with scenarios {
   with_server(() => {
@@ -284,8 +331,10 @@ test "whatever fails in the night, each revision gets its results" with scenario
   })
 }
 
-test "a revision whose job is queued goes on waiting, through a week's outage, until it's cooked"
+// After a week the revision is due to be sent again, but after a second only its job can cook it.
+test "a revision whose job is queued goes on waiting through an outage, and is cooked just after"
     with scenarios {
+  outage = each(1s, day * 7)
   with_short_days(() => {
     ann = sign_up("ann")
     recipe = start_rice(ann)
@@ -300,7 +349,7 @@ test "a revision whose job is queued goes on waiting, through a week's outage, u
     expect stored_rows("waiting").size == 1 and stored_rows("waiting") != booked
     expect stored_rows("reports").is_empty()
 
-    wait(day * 7)
+    wait(outage)
     start([])
     wait(1m)
     expect log_in("ann").get("{recipe}/revisions/1").int_at("results.size") == 12

@@ -41,3 +41,8 @@ test "a revision that's waiting though it has a report isn't sent to the cooks a
   expect not state.waiting.has(first.key())
   expect state.reports.get(first.key()) == earlier
 }
+
+test "a job that an earlier release queued is still in this queue, and can be read" {
+  expect Trials.name == "trials"
+  expect json.decode_saved<Trial>(`{"editor":"ann","recipe":"0","number":1}`) == first
+}

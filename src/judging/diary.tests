@@ -7,7 +7,7 @@ import /src/kitchen/method { Flame, Method, Until }
 import /src/kitchen/proofreading
 import /src/kitchen/writing { add, heat, limited, method_of, stir }
 
-fn diary_of(name: Str, written: Manuscript) -> List<Entry> {
+pub fn diary_of(name: Str, written: Manuscript) -> List<Entry> {
   entries(written, writing.cook_named(name), shows_shortfalls: true, hides_traces: true)
 }
 
@@ -24,6 +24,15 @@ test "a diary says when a limit ended a step, and not when the sign was seen jus
   expect stirring("bruno", 11.3) == (678, none)
   expect stirring("bruno", 11.2) == (672, true)
   expect stirring(each(cooks.dozen).name, 5) == (300, true)
+}
+
+test "off the heat a cook waits for food to cool, so stirring cold food until 60°C takes no time" {
+  written = plain(cookbook.custard([stir(:saucepan, :celsius(60)), cookbook.until_it_coats]))
+  expect diary_of("agnes", written)[3].did
+    == "spent 0 s, leaving the saucepan at 20°C with streaks 100"
+
+  night = report.try_out(:custard, written)
+  expect night.results[0].succeeded and night.tally().score(none).succeeded == 4
 }
 
 test "a diary numbers steps as they're written, and marks those of a fallback" {

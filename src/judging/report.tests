@@ -1,8 +1,8 @@
 import /src/cookbook { until_it_coats }
 import /src/kitchen/manuscript { plain }
 import /src/kitchen/method { Step }
-import /src/kitchen/writing { add, limited, method_of, rest }
-import ./findings { report_on, summary }
+import /src/kitchen/writing { add, heat, limited, method_of, rest }
+import ./findings { report_on, summary, summary_for }
 
 // One cook's result, for a test that has no need of the other eleven or chooses its own trials.
 pub fn result_with(dish: Dish, written: Manuscript, cook: Cook, trials: [Trial]) -> Result {
@@ -15,6 +15,12 @@ test "a cook who stops early serves nothing" {
 
   agnes = report_on(:rice, cookbook.rice([rest(:saucepan, :sign(:golden))])).results[0]
   expect agnes.served is none and agnes.failures[0].cause == :recipe
+}
+
+test "a cook who lacks both a thermometer and a lid is told of the thermometer" {
+  night = report_on(:rice, cookbook.rice([heat(:saucepan, :medium, :celsius(98), covered: true)]))
+  expect summary_for(night, "lowell")
+    == ["lowell: stopped for want of a thermometer at 5 (kitchen)"]
 }
 
 test "whatever the steps, each failure is explained" (

@@ -7,6 +7,7 @@ import /src/kitchen/manuscript { plain }
 import /src/kitchen/method { Minutes, Step, Vessel }
 import /src/kitchen/writing { add, heat, method_of, pour, rest, stir, with_step }
 import ./blame { Failure }
+import ./diary
 import ./drawing { wandering }
 import ./fall_model
 import ./findings {
@@ -222,6 +223,34 @@ test "only what goes into the dish counts as its last ingredient" {
   late = cookbook.custard([broken, add(1, :tbsp, :cream, :bowl), pour(:bowl, :saucepan)])
   expect told_of("too thin", report_on(:custard, late).results[0].failures).1
     .contains("to 9.2, and in")
+}
+
+test "a late spoonful hides an earlier peak, but not from a cook who had none left to add" {
+  broken = heat(:saucepan, :medium, :minutes(30), stirring: true)
+  written = cookbook.custard([broken, add(1, :tsp, :sugar, :saucepan)])
+  spoonful = diary.diary_of("bruno", plain(written))[4]
+  expect spoonful.did.starts_with("added 0 g of sugar") and spoonful.short_by == some(4.2)
+
+  night = report_on(:custard, written)
+  advice = "Changing this step from 30 minutes to 7.5 minutes repaired it in the test kitchen. "
+    + "Still wrong after that: not mixed."
+  expect told_of("too thin", night.results[0].failures)
+    == (4, "{took_thickness} 5.9 to 9.2, and in the end that wasn't enough. {advice}")
+
+  peak = "6.1 up to 38.1 and back down to 16.1"
+  expect told_of("too thin", night.results[1].failures)
+    == (4, "{took_thickness} {peak}, and no later one made up for it. {advice}")
+}
+
+test "a cake that's served too hot wasn't cooled enough, though its batter was once cool" {
+  night = report_on(:butter_cake, with_step(cookbook.cake_by_signs, 13, rest(:tin, :minutes(1))))
+  [finding] = night.results[0].failures else panic("she has one failure")
+  expect finding.problem == "too hot (temperature 91.2°C, wanted 20 to 45°C)"
+  expect finding.step == 13 and finding.cause is :recipe
+  expect finding.explanation.ends_with(
+    "This step took the dish's temperature from 94.3°C to 91.2°C, "
+      + "and in the end that wasn't enough."
+  )
 }
 
 test "a custard that was never thick enough is said to have fallen short" {

@@ -48,6 +48,15 @@ test "an explanation gives the change, after what the step did if the failure sh
   expect recipe_failures(night, "not mixed")[0].explanation.ends_with("wasn't enough. {change}")
 }
 
+test "of a step's best repairs the smallest is given, and one minute isn't plural" {
+  night = report_on(:butter_cake, with_step(cookbook.cake_by_signs, 8, stir(:bowl, :minutes(1))))
+  [finding] = night.results[0].failures else panic("she has one failure")
+  expect finding.problem == "lumpy (lumps 6.1, wanted 0 to 5)" and finding.step == 8
+  expect finding.explanation.ends_with(
+    "Changing this step from 1 minute to 1.5 minutes repaired it in the test kitchen."
+  )
+}
+
 test "a suggested change says what it leaves wrong" {
   (step, why) = told_of("undercooked", stirred_custard(:low, [:minutes(15)]))
   expect step == 1
