@@ -6,11 +6,11 @@ import /src/kitchen/cooks { Cook }
 import /src/kitchen/ingredients { Hundredths }
 import /src/kitchen/manuscript { Manuscript, Place, Way }
 import /src/kitchen/method { Method, Step, Vessel }
-import /src/kitchen/mixture { Quality }
+import /src/kitchen/mixture { Mixture, Quality, rounded }
 import /src/kitchen/proofreading
 import /src/kitchen/running_out
+import ./phrases
 import ./report { Readings }
-import ./wording
 
 // `step` and `fallback` say where the step is written, as a Place does.
 pub data Entry is Json {
@@ -96,11 +96,11 @@ pub fn entries(
     short_by = if shows_shortfalls { shortfall(step, before) } else { none }
     proof running_out.takes_all_that_is_left(way.method, cook, stages, index)
 
-    deed = wording.deed(step, before, after, hides_traces: hides_traces)
+    told = account(step, before, after, hides_traces)
     Entry {
       step: way.places[index].step,
       fallback: way.places[index].fallback,
-      did: if short_by is none { deed } else { "{deed}, which was all that was left" },
+      did: if short_by is none { told } else { "{told}, which was all that was left" },
       short_by,
       seconds_so_far: after.bench.seconds,
       timed_out: if after.finish is :timed_out { true } else { none },
@@ -126,17 +126,25 @@ fn shortfall(step: Step, before: Stage) -> Hundredths? {
   if milligrams < 5 { none } else { Hundredths.units((milligrams + 5) / 10) }
 }
 
-fn mixtures_on(bench: Bench, hides_traces: Bool) -> Map<Text, Readings> {
-  filled = Vessel.all.filter(vessel => {
-    food = bench.contents(vessel)
-    not if hides_traces { food.reads_as_empty() } else { food.is_empty() }
-  })
+fn view_of(food: Mixture, hides_traces: Bool) -> Mixture {
+  if hides_traces { food.as_read() } else { food }
+}
 
-  Map.of(
-    filled,
-    vessel => (
-      copy vessel.name,
-      report.readings(bench.contents(vessel), Quality.all, hides_traces),
-    ),
-  )
+// As in "spent 57 s, leaving the bowl at 20°C with streaks 7".
+fn account(step: Step, before: Stage, after: Stage, hides_traces: Bool) -> Text {
+  deed = phrases.deed(step, before, after)
+  vessel = phrases.tended_in(step) else return deed
+  seen = view_of(after.bench.contents(vessel), hides_traces)
+  "{deed}, leaving {phrases.state(vessel, seen, it => phrases.aims_at(step, it))}"
+}
+
+fn mixtures_on(bench: Bench, hides_traces: Bool) -> Map<Text, Readings> {
+  var mixtures = Map<Text, Readings>()
+  for vessel in Vessel.all {
+    seen = view_of(bench.contents(vessel), hides_traces)
+    if seen.is_empty() { continue }
+    mixtures[vessel.name] = Map.of(Quality.all, it => (copy it.name, rounded(seen.level(it))))
+  }
+
+  mixtures
 }

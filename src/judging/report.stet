@@ -5,7 +5,7 @@ import /src/kitchen/cooking { Attempt }
 import /src/kitchen/cooks { Cook }
 import /src/kitchen/manuscript { Manuscript, Place, Way }
 import /src/kitchen/method { Method }
-import /src/kitchen/mixture { Mixture, Quality, Reading }
+import /src/kitchen/mixture { Mixture, Reading }
 import ./blame { Failure }
 import ./repairing { Trial }
 import ./wording
@@ -38,10 +38,6 @@ pub type Cause = kitchen | recipe
 
 // By the name of each quality.
 pub type Readings = Map<Text, Reading>
-
-pub fn readings(food: Mixture, qualities: [Quality], hides_traces: Bool = true) -> Readings {
-  Map.of(qualities, quality => (copy quality.name, food.reading(quality, hides_traces)))
-}
 
 // It uses no port, so neither the clock nor chance can make two reports on one method differ.
 pub fn try_out(dish: Dish, written: Manuscript) -> Report uses nothing {
@@ -149,7 +145,8 @@ fn result_for(dish: Dish, way: Way, cook: Cook, trials: [Trial]) -> Result {
 }
 
 fn served_readings(dish: Dish, written: Method, attempt: Attempt) -> Readings? {
-  readings(try attempt.served(written.serve), dishes.targets(dish).map(target => target.quality))
+  food = try attempt.served(written.serve)
+  Map.of(dishes.targets(dish), target => (copy target.quality.name, food.reading(target.quality)))
 }
 
 // `gained` has the cooks who succeed now and didn't with the revision before, and `lost` the

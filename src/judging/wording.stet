@@ -1,11 +1,12 @@
-// Puts what happened in a kitchen into an editor's words.
+// Puts a failure into an editor's words. These are saved with the results, so a release may improve
+// them. Diaries use nothing from here.
 import /src/dishes { Miss }
 import /src/kitchen/cooking { Stage }
 import /src/kitchen/cooks { test_kitchen }
-import /src/kitchen/ingredients
 import /src/kitchen/method { Method, Step, Vessel }
-import /src/kitchen/mixture { Mixture, Quality, Reading, rounded }
+import /src/kitchen/mixture { Mixture, Quality }
 import ./blame { Failure, Fault }
+import ./phrases { amount, level, number, weight }
 import ./tracing { Trace }
 
 // What was wrong with `food`, which is what the cook had at the end.
@@ -54,18 +55,34 @@ fn what_happened(failure: Failure, written: Method, stages: [Stage]) -> Text {
           and differ(after.bench.contents(vessel), instead.bench.contents(vessel), quality)
       )
 
-      did = deed(step, before, after, quality, others)
-      would_have = deed(step, before, instead, quality, others)
+      did = account(step, before, after, quality, others)
+      would_have = account(step, before, instead, quality, others)
       "The cook {did}. From the same start, the test kitchen {would_have}, and avoided this."
     }
     :too_long => {
-      did = deed(step, stages[failure.step - 1], stages[failure.step])
+      did = account(step, stages[failure.step - 1], stages[failure.step], none, [])
       "The cook {did}. The test kitchen couldn't finish in a night either."
     }
     :traced(found) => "The test kitchen couldn't have saved this. {mistake(found)}"
     // The night may have ended before the cook reached this step, so it may have no stage.
     :indirect => "The test kitchen couldn't have saved this as it's written."
   }
+}
+
+// The deed, and how it left its own vessel and the `others`, with the `missed` quality of each.
+fn account(step: Step, before: Stage, after: Stage, missed: Quality?, others: [Vessel]) -> Text {
+  var left = List<Text>()
+  if phrases.tended_in(step) is some(vessel) {
+    seen = after.bench.contents(vessel).as_read()
+    left.push(phrases.state(vessel, seen, it => missed == it or phrases.aims_at(step, it)))
+  }
+
+  for vessel in others {
+    left.push(phrases.state(vessel, after.bench.contents(vessel).as_read(), it => missed == it))
+  }
+
+  deed = phrases.deed(step, before, after)
+  if left.is_empty() { deed } else { "{deed}, leaving {left.join(", and ")}" }
 }
 
 // Whether there's food in either, and its temperature or `quality` reads differently in the two.
@@ -106,65 +123,3 @@ fn mistake(found: Trace) -> Text {
     :left_out => "The recipe ends here, and no step has seen to the dish's {quality.name}."
   }
 }
-
-// What a cook did in a step, as in "added 31 g of flour to the bowl". If the step took time, this
-// also says where it left `quality`, and whatever the step was for, and how it left the `others`.
-pub fn deed(
-  step: Step,
-  before: Stage,
-  after: Stage,
-  quality: Quality? = none,
-  others: [Vessel] = [],
-  hides_traces: Bool = true,
-) -> Text {
-  if step is :pour(pour) {
-    return "emptied the {pour.from.name} into the {pour.to.name}"
-  }
-
-  if step is :add(add) and after.added is some(added) {
-    grams = ingredients.grams(added.weight)
-    return "added {weight(grams)} of {added.ingredient.name} to the {add.to.name}"
-  }
-
-  var text = "spent {span(after.bench.seconds - before.bench.seconds)}"
-  if step is :preheat(_) | :bake(_) {
-    text += ", with the oven reaching {after.bench.oven_celsius.round()}°C"
-  }
-
-  var left = others.map(
-    vessel => state(vessel, after.bench.contents(vessel), hides_traces, it => quality == it)
-  )
-  if step.vessel() is some(vessel) {
-    food = after.bench.contents(vessel)
-    left.insert(0, state(vessel, food, hides_traces, it => quality == it or aims_at(step, it)))
-  }
-
-  if left.is_empty() { text } else { "{text}, leaving {left.join(", and ")}" }
-}
-
-// As in "the bowl at 20°C with airiness 19".
-fn state(vessel: Vessel, food: Mixture, hides_traces: Bool, is_shown: fn(Quality) -> Bool) -> Text {
-  text = "the {vessel.name} at {amount(food.reading(:temperature), :temperature)}"
-  shown = Quality.all.filter(quality => quality is not :temperature and is_shown(quality))
-  levels =
-    shown.map(quality => "{quality.name} {amount(food.reading(quality, hides_traces), quality)}")
-  if levels.is_empty() { text } else { "{text} with {levels.join(" and ")}" }
-}
-
-fn aims_at(step: Step, quality: Quality) -> Bool {
-  if step.until() is some(:sign(sign)) and sign.cue is :rises_to(mark) | :falls_to(mark) {
-    return mark.quality == quality
-  }
-
-  (step, quality) is (:stir(_), :streaks) | (:whisk(_), :airiness)
-}
-
-fn span(seconds: Int) -> Text {
-  if seconds < 60 { return "{seconds} s" }
-  if seconds % 60 == 0 { "{seconds / 60} min" } else { "{seconds / 60} min {seconds % 60} s" }
-}
-
-fn weight(grams: F64) -> Text { "{grams.to_fixed(2).without_trailing_zeros()} g" }
-fn level(exact: F64, quality: Quality) -> Text { amount(rounded(exact), quality) }
-fn amount(reading: Reading, quality: Quality) -> Text { "{number(reading)}{quality.unit}" }
-fn number(reading: Reading) -> Text { reading.text().without_trailing_zeros() }

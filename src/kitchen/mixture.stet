@@ -222,10 +222,7 @@ pub fn Mixture.as_read(self) -> Mixture {
   if @reads_as_empty() { Mixture { celsius: @celsius } } else { self }
 }
 
-// Only the diaries of earlier releases show traces.
-pub fn Mixture.reading(self, quality: Quality, hides_traces: Bool = true) -> Reading {
-  rounded(if hides_traces { @as_read().level(quality) } else { @level(quality) })
-}
+pub fn Mixture.reading(self, quality: Quality) -> Reading { rounded(@as_read().level(quality)) }
 
 pub fn rounded(level: F64) -> Reading {
   Reading.from_float(level, :half_up) else panic("a level is finite")
