@@ -167,7 +167,7 @@ pub fn caramel_sweetened_twice() -> Method {
   method_of(steps, :saucepan)
 }
 
-// The lid keeps a trace of water in the pan, long after the rest has boiled away.
+// The lid keeps a speck of water in the pan, long after the rest has boiled away.
 pub fn dry_pan() -> Method {
   boiling = heat(:saucepan, :high, :minutes(20), covered: true)
   method_of([add(1, :cup, :water, :saucepan), boiling], :saucepan)

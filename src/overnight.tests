@@ -33,7 +33,7 @@ test "nothing is filed for a recipe that was deleted meanwhile" {
 // A rollback leaves this, since the earlier release files a report and doesn't touch `waiting`.
 test "a revision that's waiting though it has a report isn't sent to the cooks again" {
   var state = with_rice()
-  earlier = Private("ann", report.Report { results: [] })
+  earlier = Private("ann", report.Report { results: [], edition: :first })
   state.reports.put(first.key(), earlier)
   state.waiting.put(first.key(), Moment.epoch())
 

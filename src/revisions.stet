@@ -8,6 +8,7 @@ import server/verbs { Verbs }
 import ./access { Viewer }
 import ./dishes { Dish }
 import ./judging/diary
+import ./judging/editions { Edition }
 import ./judging/report { Result }
 import ./kitchen/cooks
 import ./kitchen/manuscript { Manuscript }
@@ -74,14 +75,11 @@ pub fn with_results(state: State, viewer: Viewer, id: Str, number: Int) -> Revis
 data Diaries is Json { diaries: Map<Text, List<diary.Entry>> }
 
 // All that a revision's diaries are cooked from.
-pub data Cooked { method: Manuscript, shows_shortfalls: Bool, hides_traces: Bool }
+pub data Cooked { method: Manuscript, edition: Edition }
 
 fn Cooked.diaries(self) -> Diaries {
   Diaries {
-    diaries: Map.of(
-      cooks.dozen,
-      cook => (copy cook.name, diary.entries(@method, cook, @shows_shortfalls, @hides_traces)),
-    ),
+    diaries: Map.of(cooks.dozen, cook => (copy cook.name, diary.entries(@method, cook, @edition))),
   }
 }
 
@@ -96,9 +94,5 @@ pub fn cooked_method(state: State, viewer: Viewer, id: Str, number: Int) -> Cook
   revision = access.revision(state, viewer, id, number)
   filed = access.results(state, viewer, id, number)
     else fail error.conflict("this revision hasn't been cooked yet", code: "not_cooked_yet")
-  Cooked {
-    method: revision.method,
-    shows_shortfalls: filed.shows_shortfalls,
-    hides_traces: filed.hides_traces,
-  }
+  Cooked { method: revision.method, edition: filed.edition }
 }

@@ -22,8 +22,7 @@ test "a revision that an earlier release cooked keeps its diaries, though a cook
   today = report.try_out(:caramel, caramel)
   expect diaries_with(today).diaries["bruno"][3].short_by == some(12.6)
 
-  // An earlier release saved only the results.
-  earlier = diaries_with(Report { results: today.results })
+  earlier = diaries_with(Report { ..today, edition: :first })
   expect earlier.diaries["bruno"][3].did == "added 0 g of sugar to the saucepan"
   expect not ["short_by", "all that was left"].any(words => json.encode(earlier).contains(words))
 }
@@ -33,7 +32,7 @@ test "a revision that an earlier release cooked keeps its diaries, though a pan 
   today = report.try_out(:rice, dry)
   expect diaries_with(today, dry).diaries["bruno"][1].mixtures.is_empty()
 
-  earlier = diaries_with(Report { results: today.results, shows_shortfalls: true }, dry)
+  earlier = diaries_with(Report { ..today, edition: :second }, dry)
   pan = earlier.diaries["bruno"][1].mixtures["saucepan"]
   expect pan["weight"] == 0 and pan["water"] == 100
 }

@@ -31,7 +31,7 @@ fn add_revision(edit state: State, owner: Str, number: Int, dish: Dish = :rice) 
 }
 
 fn add_report(edit state: State, owner: Str, number: Int, results: List<report.Result> = []) {
-  state.reports.put((owner, "0", number), Private(owner, Report { results }))
+  state.reports.put((owner, "0", number), Private(owner, Report { results, edition: :first }))
   state.waiting.remove((owner, "0", number))
 }
 

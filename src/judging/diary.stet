@@ -6,9 +6,10 @@ import /src/kitchen/cooks { Cook }
 import /src/kitchen/ingredients { Hundredths }
 import /src/kitchen/manuscript { Manuscript, Place, Way }
 import /src/kitchen/method { Method, Step, Vessel }
-import /src/kitchen/mixture { Mixture, Quality, rounded }
+import /src/kitchen/mixture { Quality, rounded }
 import /src/kitchen/proofreading
 import /src/kitchen/running_out
+import ./editions { Edition }
 import ./phrases
 import ./report { Readings }
 
@@ -70,16 +71,10 @@ spec fn adds_up(diary: [Entry], written: Method, cook: Cook) -> Bool {
   }
 }
 
-// Has an entry for each step that the cook began. Without `shows_shortfalls` or `hides_traces`,
-// it's word for word as it was in the releases before each of those.
-pub fn entries(
-  written: Manuscript,
-  cook: Cook,
-  shows_shortfalls: Bool,
-  hides_traces: Bool,
-) -> List<Entry> {
+// Has an entry for each step that the cook began.
+pub fn entries(written: Manuscript, cook: Cook, edition: Edition) -> List<Entry> {
   claim tells_of(result, written.way_in(cook.kitchen), cook)
-  claim if shows_shortfalls {
+  claim if edition.shows_shortfalls {
     tells_who_ran_out(result, written.way_in(cook.kitchen).method, cook)
   } else {
     every entry in result { entry.short_by is none }
@@ -93,10 +88,10 @@ pub fn entries(
   stages = cooking.follow(way.method, cook).stages
   List.filled_by(stages.size - 1, index => {
     (step, before, after) = (way.method.steps[index], stages[index], stages[index + 1])
-    short_by = if shows_shortfalls { shortfall(step, before) } else { none }
+    short_by = if edition.shows_shortfalls { shortfall(step, before) } else { none }
     proof running_out.takes_all_that_is_left(way.method, cook, stages, index)
 
-    told = account(step, before, after, hides_traces)
+    told = account(step, before, after, edition)
     Entry {
       step: way.places[index].step,
       fallback: way.places[index].fallback,
@@ -104,7 +99,7 @@ pub fn entries(
       short_by,
       seconds_so_far: after.bench.seconds,
       timed_out: if after.finish is :timed_out { true } else { none },
-      mixtures: mixtures_on(after.bench, hides_traces),
+      mixtures: mixtures_on(after.bench, edition),
     }
   })
 }
@@ -126,22 +121,18 @@ fn shortfall(step: Step, before: Stage) -> Hundredths? {
   if milligrams < 5 { none } else { Hundredths.units((milligrams + 5) / 10) }
 }
 
-fn view_of(food: Mixture, hides_traces: Bool) -> Mixture {
-  if hides_traces { food.as_read() } else { food }
-}
-
 // As in "spent 57 s, leaving the bowl at 20°C with streaks 7".
-fn account(step: Step, before: Stage, after: Stage, hides_traces: Bool) -> Text {
+fn account(step: Step, before: Stage, after: Stage, edition: Edition) -> Text {
   deed = phrases.deed(step, before, after)
   vessel = phrases.tended_in(step) else return deed
-  seen = view_of(after.bench.contents(vessel), hides_traces)
+  seen = edition.view_of(after.bench.contents(vessel))
   "{deed}, leaving {phrases.state(vessel, seen, it => phrases.aims_at(step, it))}"
 }
 
-fn mixtures_on(bench: Bench, hides_traces: Bool) -> Map<Text, Readings> {
+fn mixtures_on(bench: Bench, edition: Edition) -> Map<Text, Readings> {
   var mixtures = Map<Text, Readings>()
   for vessel in Vessel.all {
-    seen = view_of(bench.contents(vessel), hides_traces)
+    seen = edition.view_of(bench.contents(vessel))
     if seen.is_empty() { continue }
     mixtures[vessel.name] = Map.of(Quality.all, it => (copy it.name, rounded(seen.level(it))))
   }

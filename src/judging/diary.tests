@@ -8,7 +8,7 @@ import /src/kitchen/proofreading
 import /src/kitchen/writing { add, heat, limited, method_of, stir }
 
 pub fn diary_of(name: Str, written: Manuscript) -> List<Entry> {
-  entries(written, writing.cook_named(name), shows_shortfalls: true, hides_traces: true)
+  entries(written, writing.cook_named(name), editions.current)
 }
 
 // How long the cook stirs a custard that has this limit, and whether the diary says it timed out.

@@ -10,6 +10,7 @@ import /src/kitchen/method { Method, Minutes }
 import /src/kitchen/writing { heat, limited, rest }
 import ./diary
 import ./drawing { Slips, spoiled }
+import ./editions
 import ./findings { finding_for, recipe_failures, report_on, summary, summary_for }
 import ./repair_model
 import ./repairing
@@ -106,12 +107,12 @@ test "a cook's way goes as it would in a plain revision, but for its numbers and
   (written, places) = folded(way)
   cook = sim.one_of(cooks.dozen.filter(own => not own.kitchen.equipment.has(:thermometer)))
 
-  var renumbered = diary.entries(plain(way), cook, shows_shortfalls: true, hides_traces: true)
+  var renumbered = diary.entries(plain(way), cook, editions.current)
   for index, edit entry in renumbered {
     entry = diary.Entry { ..entry, step: places[index].step, fallback: places[index].fallback }
   }
 
-  expect diary.entries(written, cook, shows_shortfalls: true, hides_traces: true) == renumbered
+  expect diary.entries(written, cook, editions.current) == renumbered
 
   trials = repairing.harmless_trials(dish, way)
   as_plain = result_with(dish, plain(way), cook, trials)

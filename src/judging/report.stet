@@ -1,5 +1,6 @@
 // A night's cooking of one revision by all twelve cooks, each of whom follows their own way.
 import json { Json }
+import server/store
 import /src/dishes { Dish }
 import /src/kitchen/cooking { Attempt }
 import /src/kitchen/cooks { Cook }
@@ -7,17 +8,29 @@ import /src/kitchen/manuscript { Manuscript, Place, Way }
 import /src/kitchen/method { Method }
 import /src/kitchen/mixture { Mixture, Reading }
 import ./blame { Failure }
+import ./editions { Edition }
 import ./repairing { Trial }
 import ./wording
 
-// A revision's diaries never change, though they're cooked again for each request. So its report
-// keeps whether they say when a cook ran out, and whether a trace in a vessel reads as nothing.
-// Earlier releases did neither.
-pub data Report {
-  results: List<Result>,
-  shows_shortfalls: Bool = false,
-  hides_traces: Bool = false,
+// `edition` says how the revision's diaries read.
+pub data Report { results: List<Result>, edition: Edition }
+
+pub Report is store.Row {
+  version = 2
+  fn upgrade(take old: ReportV1) -> Report {
+    edition: Edition = match (old.shows_shortfalls, old.hides_traces) {
+      (false, false) => :first
+      (true, false) => :second
+      (_, true) => :third  // No release set the second flag without the first.
+    }
+
+    Report { results: take old.results, edition }
+  }
 }
+
+// A report as it was saved before there were editions. The earliest have neither flag.
+data ReportV1 { results: List<Result>, shows_shortfalls: Bool = false, hides_traces: Bool = false }
+pub ReportV1 is store.Row
 
 // `served` has the dish's reading for each target, or is none if the cook stopped early.
 pub data Result is Json { cook: Text, succeeded: Bool, served: Readings?, failures: List<Finding> }
@@ -41,7 +54,9 @@ pub type Readings = Map<Text, Reading>
 
 // It uses no port, so neither the clock nor chance can make two reports on one method differ.
 pub fn try_out(dish: Dish, written: Manuscript) -> Report uses nothing {
-  claim result.results.size == 12 and result.shows_shortfalls and result.hides_traces
+  claim result.results.size == 12
+    and result.edition.shows_shortfalls
+    and result.edition.hides_specks
   claim every index, own in result.results {
     cook = cooks.dozen[index]
     is_result_of(own, dish, written.way_in(cook.kitchen), cook)
@@ -70,7 +85,7 @@ pub fn try_out(dish: Dish, written: Manuscript) -> Report uses nothing {
     results.push(result_for(dish, way, cook, trials[way.method]))
   }
 
-  Report { results, shows_shortfalls: true, hides_traces: true }
+  Report { results, edition: editions.current }
 }
 
 pub spec fn Report.is_of(self, dish: Dish, written: Manuscript) -> Bool {

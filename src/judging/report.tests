@@ -50,3 +50,14 @@ test "reaching a limit is no failure in itself, but may be too soon for a slow h
   bruno = report_on(:custard, cookbook.custard([limited(until_it_coats, 11.2)])).results[1]
   expect bruno.succeeded
 }
+
+test "a report that was saved with flags keeps its results, and gets its release's edition" {
+  results = report_on(:rice, cookbook.first_draft(:rice)).results
+  (saved, edition) = each(
+    (ReportV1 { results }, Edition.first),
+    (ReportV1 { results, shows_shortfalls: true }, Edition.second),
+    (ReportV1 { results, shows_shortfalls: true, hides_traces: true }, Edition.third),
+  )
+
+  expect Report.upgrade(saved) == Report { results, edition }
+}

@@ -16,6 +16,7 @@ import /src/kitchen/method { Flame, Method, Sign, Step, Tenths, Until, Vessel }
 import /src/kitchen/proofreading
 import /src/kitchen/writing { add, bake, heat, method_of, pour, preheat, rest, stir, whisk }
 import ./diary
+import ./editions { Edition }
 import ./report
 
 fn first_slips(dish: Dish) -> Text {
@@ -43,12 +44,7 @@ test "the cooks, the physics and the targets are as they were first released" {
     for target in dishes.targets(dish) { targets += "{target.quality} {target.low} {target.high};" }
     for written in [cookbook.first_draft(dish), cookbook.reliable(dish)] {
       for cook in cooks.dozen {
-        for entry in diary.entries(
-          plain(written),
-          cook,
-          shows_shortfalls: true,
-          hides_traces: true,
-        ) {
+        for entry in diary.entries(plain(written), cook, :third) {
           diaries += "{entry.seconds_so_far} {json.encode(entry.mixtures)}"
         }
       }
@@ -94,16 +90,12 @@ const signs: List<Sign> = [
 ]
 
 // Every word and number in the twelve diaries of each method.
-fn diaries_of(
-  methods: [Method],
-  shows_shortfalls: Bool = false,
-  hides_traces: Bool = false,
-) -> Text {
+fn diaries_of(methods: [Method], edition: Edition) -> Text {
   var diaries = ""
   for written in methods {
     expect proofreading.proofread(written) is none
     for cook in cooks.dozen {
-      diaries += json.encode(diary.entries(plain(written), cook, shows_shortfalls, hides_traces))
+      diaries += json.encode(diary.entries(plain(written), cook, edition))
     }
   }
 
@@ -120,7 +112,7 @@ test "every ingredient is measured in every unit as it always was" {
     Method { ..written, ingredients: written.ingredients + written.ingredients }
   })
 
-  expect fingerprint(diaries_of(methods)) == "66fa233d32a8d710"
+  expect fingerprint(diaries_of(methods, :first)) == "66fa233d32a8d710"
 }
 
 fn batter_in(vessel: Vessel) -> List<Step> {
@@ -147,7 +139,7 @@ test "every vessel cools as it always did" {
     method_of(batter_in(pan) + cooling, vessel)
   })
 
-  expect fingerprint(diaries_of(methods)) == "a9a64e986e24b6f9"
+  expect fingerprint(diaries_of(methods, :first)) == "a9a64e986e24b6f9"
 }
 
 test "both pans heat on every flame as they always did, whether stirred, covered or left" {
@@ -166,7 +158,7 @@ test "both pans heat on every flame as they always did, whether stirred, covered
     }
   }
 
-  expect fingerprint(diaries_of(methods)) == "ae1867a5529086a9"
+  expect fingerprint(diaries_of(methods, :first)) == "ae1867a5529086a9"
 }
 
 test "every sign shows when it always did" {
@@ -183,14 +175,14 @@ test "every sign shows when it always did" {
 
   written = method_of(batter_in(:saucepan) + whisking + heating + baking, :tin)
   expect cooking.follow(written, writing.cook_named("emeka")).ending is :served
-  expect fingerprint(diaries_of([written])) == "7d400c95e868d4d0"
+  expect fingerprint(diaries_of([written], :first)) == "7d400c95e868d4d0"
 
   // Cooks disagree by only a degree about boiling, so it takes a slow pan to show that.
   stockpot = [
     add(8, :cup, :water, :saucepan),
     heat(:saucepan, :medium, :sign(:boiling), stirring: true),
   ]
-  expect fingerprint(diaries_of([method_of(stockpot, :saucepan)])) == "14948691ff11177d"
+  expect fingerprint(diaries_of([method_of(stockpot, :saucepan)], :first)) == "14948691ff11177d"
 }
 
 fn one_of<T: Copy>(edit rng: random.Rng, choices: [T]) -> T { choices[rng.below(choices.size)] }
@@ -236,14 +228,14 @@ fn drawn_method(seed: Int) -> Method {
 
 test "a hundred methods that nobody would write go as they always did" {
   set_time_limit(120s)
-  expect fingerprint(diaries_of(List.filled_by(100, seed => drawn_method(seed))))
+  expect fingerprint(diaries_of(List.filled_by(100, seed => drawn_method(seed)), :first))
     == "6a57845aa84e1a62"
 }
 
 test "the same methods' diaries go on saying who ran out as they first did" {
   set_time_limit(120s)
   methods = List.filled_by(100, seed => drawn_method(seed))
-  expect fingerprint(diaries_of(methods, shows_shortfalls: true)) == "4c83bbeaf0304186"
+  expect fingerprint(diaries_of(methods, :second)) == "4c83bbeaf0304186"
 }
 
 // Two drops of water, which are still streaky when they've dried up.
@@ -258,13 +250,11 @@ const streaky_drops = method_of(
 )
 
 test "diaries that showed what was left in a dry pan go on showing it" {
-  expect fingerprint(diaries_of([cookbook.dry_pan(), streaky_drops], shows_shortfalls: true))
-    == "3e5798b8e2495dba"
+  expect fingerprint(diaries_of([cookbook.dry_pan(), streaky_drops], :second)) == "3e5798b8e2495dba"
 }
 
 test "diaries that leave out what's left in a dry pan go on as they first did" {
   set_time_limit(120s)
   methods = List.filled_by(100, seed => drawn_method(seed)) + [cookbook.dry_pan(), streaky_drops]
-  expect fingerprint(diaries_of(methods, shows_shortfalls: true, hides_traces: true))
-    == "5bb457f157254345"
+  expect fingerprint(diaries_of(methods, :third)) == "5bb457f157254345"
 }

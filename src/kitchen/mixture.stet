@@ -214,7 +214,7 @@ pub Quality is Json
 // Dishes are judged by the same rounded numbers that editors are shown.
 pub type Reading = Decimal(1)
 
-// Less than 0.005 g is a trace, which still cooks but reads as nothing. The margin is there because
+// Less than 0.005 g is a speck, which still cooks but reads as nothing. The margin is there because
 // the parts of exactly that much can add up to a hair less.
 pub fn Mixture.reads_as_empty(self) -> Bool { @makeup.weight() < 0.005 - 1e-12 }
 

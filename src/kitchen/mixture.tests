@@ -27,7 +27,7 @@ test "an empty vessel can be read" {
   expect Mixture {}.reading(quality) == if quality is :temperature { 20 } else { 0 }
 }
 
-test "a trace reads as nothing but its temperature, and 0.005 g is no trace" {
+test "a speck reads as nothing but its temperature, and 0.005 g is no speck" {
   (ingredient, quality) = (each(Ingredient.all), each(Quality.all))
   left = Mixture { ..Mixture.of(ingredient, 0.0049), celsius: 409.0, unmixed: 1.0 }
   expect left.reading(quality) == if quality is :temperature { 409 } else { 0 }
