@@ -1,11 +1,13 @@
 // Traces a miss that isn't down to the cook, by looking at how its quality moved at each step.
-import /src/dishes { Miss }
-import /src/kitchen/bench { Bench }
+// A reading that was once high enough is traced to its last fall, and any other by rules of thumb.
+import /src/dishes { Miss, Target }
+import /src/kitchen/bench
 import /src/kitchen/cooking { Stage }
 import /src/kitchen/cooks { Kitchen }
 import /src/kitchen/ingredients
-import /src/kitchen/method { Method, Vessel }
+import /src/kitchen/method { Method }
 import /src/kitchen/mixture { Mixture, Quality, rounded }
+import ./parts
 
 pub type Mistake =
   | went_too_far  // The step took the quality off target, and nothing brought it back.
@@ -28,24 +30,32 @@ pub fn trace_miss(miss: Miss, written: Method, kitchen: Kitchen, stages: [Stage]
   claim 1 <= result.step <= written.steps.size
 
   // Parts that are still in separate vessels haven't been mixed, well or badly.
-  quality = miss.target.quality
-  dish = if quality is :streaks { main_part(written, stages) } else { dish_so_far(written, stages) }
-  if last_fall(miss, written, kitchen, stages, dish) is some(found) { return found }
-
-  (step, mistake) = culprit(miss, written, dish) else (written.steps.size, Mistake.left_out)
-  (before, after) = (dish[step - 1], dish[step])
-  change = if course(quality) is :measured_out and written.steps[step - 1] is :add(_) {
-    Change.grams(as_shown(grams_of(quality, before)), as_shown(grams_of(quality, after)))
+  dish = if miss.target.quality is :streaks {
+    parts.main_part(written, stages)
   } else {
-    Change.level(before.level(quality), after.level(quality))
+    parts.dish_so_far(written, stages)
   }
 
-  Trace { step, mistake, quality, change }
+  by_last_fall(miss, written, kitchen, stages, dish) else by_rules_of_thumb(miss, written, dish)
 }
 
+// The two rules differ on when every ingredient is in. This is the step that put in the dish's last
+// ingredient: the last at which the cook added at least 0.005 g to something that will be served.
+fn last_ingredient(written: Method, stages: [Stage]) -> Int? {
+  step_numbers(written).last_where(
+    n => written.steps[n - 1] is :add(add)
+      and parts.vessels_of_dish(written, n - 1).has(add.to)
+      and stages[n].added is some(added)
+      and as_shown(ingredients.grams(added.weight)) > 0.0
+  )
+}
+
+// The rules of thumb go by this one, which counts even if it added nothing or is never served.
+fn last_add_step(written: Method) -> Int? { add_steps(written).last() }
+
 // For a reading that ends too low, but was high enough at some moment after the dish's last
-// ingredient went in, the step in which it last fell below the target.
-fn last_fall(
+// ingredient went in, names the step in which it last fell below the target.
+fn by_last_fall(
   miss: Miss,
   written: Method,
   kitchen: Kitchen,
@@ -55,78 +65,39 @@ fn last_fall(
   claim if result is some(found) { 1 <= found.step <= written.steps.size }
 
   if miss.is_high { return none }
-  quality = miss.target.quality
-  for index, step in reverse written.steps {
-    vessels = vessels_of_dish(written, index)
-    if step is :add(add) and vessels.has(add.to) and stages[index + 1].added is some(added) {
-      if as_shown(ingredients.grams(added.weight)) > 0.0 { return none }
+  Target { quality, low, .. } = miss.target
+  first = (last_ingredient(written, stages) else 0) + 1
+  for step in reverse first..=written.steps.size {
+    (before, after) = (dish[step - 1].level(quality), dish[step].level(quality))
+    change: Change = if rounded(before) >= low {
+      :level(before, after)
+    } else {
+      highest = highest_in(step, quality, written, kitchen, stages)
+      if rounded(highest) < low { continue }
+      :peaked(before, highest, after)
     }
 
-    (before, after) = (dish[index].level(quality), dish[index + 1].level(quality))
-    found = Trace {
-      step: index + 1,
-      mistake: :went_too_far,
-      quality,
-      change: :level(before, after),
-    }
-
-    if rounded(before) >= miss.target.low { return found }
-
-    highest = stages[index].bench.highest_during(
-      kitchen,
-      step,
-      stages[index + 1].bench.seconds,
-      then => together(then, vessels).level(quality),
-    )
-
-    if rounded(highest) >= miss.target.low {
-      return Trace { ..found, change: :peaked(before, highest, after) }
-    }
+    return Trace { step, mistake: :went_too_far, quality, change }
   }
 
   none
 }
 
-// The vessels whose contents, once this many steps are done, will end up being served.
-pub fn vessels_of_dish(written: Method, done: Int) -> Set<Vessel> {
-  var vessels = Set.of([written.serve])
-  for step in reverse written.steps[done..] {
-    :pour(pour) = step else continue
-    if vessels.has(pour.to) { vessels.add(pour.from) } else { _ = vessels.swap_remove(pour.from) }
-  }
-
-  vessels
-}
-
-fn together(now: Bench, vessels: Set<Vessel>) -> Mixture {
-  var combined = Mixture {}
-  for vessel in vessels {
-    // `plus` would ignore a pan that has boiled dry, but if that's all there is, it's still hot.
-    food = now.contents(vessel)
-    is_hotter_than_nothing = combined.is_empty() and food.celsius > combined.celsius
-    combined = if is_hotter_than_nothing { food } else { combined.plus(food) }
-  }
-
-  combined.as_read()
-}
-
-// For each stage, all that will end up being served, as if it were already in one vessel.
-fn dish_so_far(written: Method, stages: [Stage]) -> List<Mixture> {
-  List.filled_by(stages.size, done => together(stages[done].bench, vessels_of_dish(written, done)))
-}
-
-// For each stage, the part of the dish that the others will be added to or poured into.
-fn main_part(written: Method, stages: [Stage]) -> List<Mixture> {
-  var vessel = written.serve, parts = List<Mixture>()
-  for n, stage in reverse stages {
-    parts.push(stage.bench.contents(vessel).as_read())
-
-    if n > 0 and written.steps[n - 1] is :pour(pour) and pour.to == vessel {
-      if stages[n - 1].bench.contents(vessel).is_empty() { vessel = pour.from }
-    }
-  }
-
-  parts.reversed()
+// Replays the step, to find the dish's highest level at any moment of it.
+fn highest_in(
+  step: Int,
+  quality: Quality,
+  written: Method,
+  kitchen: Kitchen,
+  stages: [Stage],
+) -> F64 {
+  vessels = parts.vessels_of_dish(written, step - 1)
+  stages[step - 1].bench.highest_during(
+    kitchen,
+    written.steps[step - 1],
+    stages[step].bench.seconds,
+    then => parts.together(then, vessels).level(quality),
+  )
 }
 
 type Course =
@@ -141,38 +112,82 @@ table course(quality: Quality) -> Course {
   :airiness or :toughness or :browning or :scorching => :developed
 }
 
-// The rules of thumb, for a miss that has no `last_fall`.
-fn culprit(miss: Miss, written: Method, dish: [Mixture]) -> (Int, Mistake)? {
+fn by_rules_of_thumb(miss: Miss, written: Method, dish: [Mixture]) -> Trace {
+  claim 1 <= result.step <= written.steps.size
+
   quality = miss.target.quality
-  numbers = List.filled_by(written.steps.size, index => index + 1)
-  additions = numbers.filter(n => written.steps[n - 1] is :add(_))
-  timed = numbers.filter(n => written.steps[n - 1].until() is not none)
-  levels = dish.map(food => food.level(quality))
-
-  // The step after which the miss never went away. A level that was still to be diluted says
-  // little, so for most qualities that only counts once every ingredient is in.
-  turn: Int? = numbers.last_where(n => not miss.applies_to(dish[n - 1]))
-  late_turn = if turn is some(n) and additions.all(addition => addition < n) { turn } else { none }
-
-  match (course(quality), miss.is_high) {
-    (:measured_out, _) => {
-      if late_turn is some(n) { return (n, :went_too_far) }
-      grams = dish.map(food => grams_of(quality, food))
-      sources = additions.filter(n => as_shown(grams[n]) > as_shown(grams[n - 1]))
-      largest = try sources.max_by(n => grams[n] - grams[n - 1])
-      (largest, if miss.is_high { :went_too_far } else { :fell_short })
-    }
-    (:passing, true) => {
-      peak = try numbers.last_where(n => levels[n] - levels[n - 1] > noticeable)
-      remedy = most(timed.filter(n => n > peak), n => levels[n - 1] - levels[n])
-      if remedy is some(n) { (n, :fell_short) } else { (peak, :went_too_far) }
-    }
-    (:developed, true) => (try turn, :went_too_far)
-    (kind, false) => {
-      if kind is :passing and turn is some(n) { return (n, :went_too_far) }
-      (try most(timed, n => levels[n] - levels[n - 1]), :fell_short)
-    }
+  culprit = match course(quality) {
+    :measured_out => measured_out_culprit(miss, written, dish)
+    :passing => passing_culprit(miss, written, dish)
+    :developed => developed_culprit(miss, written, dish)
   }
+
+  (step, mistake) = culprit else (written.steps.size, Mistake.left_out)
+  (before, after) = (dish[step - 1], dish[step])
+  change = if course(quality) is :measured_out and written.steps[step - 1] is :add(_) {
+    Change.grams(as_shown(grams_of(quality, before)), as_shown(grams_of(quality, after)))
+  } else {
+    Change.level(before.level(quality), after.level(quality))
+  }
+
+  Trace { step, mistake, quality, change }
+}
+
+// A step, which counts from 1, and what it did wrong.
+type Culprit = (Int, Mistake)
+
+// Blames the cooking if that changed a share that was right, and otherwise the largest source.
+fn measured_out_culprit(miss: Miss, written: Method, dish: [Mixture]) -> Culprit? {
+  // A level that was still to be diluted says little.
+  if turn(miss, written, dish) is some(n) and n > (last_add_step(written) else 0) {
+    return (n, :went_too_far)
+  }
+
+  grams = dish.map(food => grams_of(miss.target.quality, food))
+  sources = add_steps(written).filter(n => as_shown(grams[n]) > as_shown(grams[n - 1]))
+  largest = try sources.max_by(n => grams[n] - grams[n - 1])
+  (largest, if miss.is_high { :went_too_far } else { :fell_short })
+}
+
+// If it ends too high, blames the step that did most to bring it down, or else its last rise.
+fn passing_culprit(miss: Miss, written: Method, dish: [Mixture]) -> Culprit? {
+  levels = dish.map(food => food.level(miss.target.quality))
+  if not miss.is_high {
+    if turn(miss, written, dish) is some(n) { return (n, :went_too_far) }
+    return (try largest_rise(written, levels), :fell_short)
+  }
+
+  peak = try step_numbers(written).last_where(n => levels[n] - levels[n - 1] > noticeable)
+  remedy = most(timed_steps(written).filter(n => n > peak), n => levels[n - 1] - levels[n])
+  if remedy is some(n) { (n, :fell_short) } else { (peak, :went_too_far) }
+}
+
+// Blames the step that overshot, or else the one that did most to build it up.
+fn developed_culprit(miss: Miss, written: Method, dish: [Mixture]) -> Culprit? {
+  if miss.is_high { return (try turn(miss, written, dish), :went_too_far) }
+  levels = dish.map(food => food.level(miss.target.quality))
+  (try largest_rise(written, levels), :fell_short)
+}
+
+// The step after which the miss never went away.
+fn turn(miss: Miss, written: Method, dish: [Mixture]) -> Int? {
+  step_numbers(written).last_where(n => not miss.applies_to(dish[n - 1]))
+}
+
+fn largest_rise(written: Method, levels: [F64]) -> Int? {
+  most(timed_steps(written), n => levels[n] - levels[n - 1])
+}
+
+fn step_numbers(written: Method) -> List<Int> {
+  List.filled_by(written.steps.size, index => index + 1)
+}
+
+fn add_steps(written: Method) -> List<Int> {
+  step_numbers(written).filter(n => written.steps[n - 1] is :add(_))
+}
+
+fn timed_steps(written: Method) -> List<Int> {
+  step_numbers(written).filter(n => written.steps[n - 1].until() is not none)
 }
 
 fn grams_of(quality: Quality, food: Mixture) -> F64 {

@@ -6,6 +6,7 @@ import /src/kitchen/cooks { test_kitchen }
 import /src/kitchen/method { Method, Step, Vessel }
 import /src/kitchen/mixture { Mixture, Quality }
 import ./blame { Failure, Fault }
+import ./parts
 import ./phrases { amount, level, number, weight }
 import ./tracing { Trace }
 
@@ -48,10 +49,10 @@ fn what_happened(failure: Failure, written: Method, stages: [Stage]) -> Text {
     :quirk => {
       (before, after) = (stages[failure.step - 1], stages[failure.step])
       instead = cooking.perform(step, test_kitchen, before)
-      parts = tracing.vessels_of_dish(written, failure.step)
+      in_dish = parts.vessels_of_dish(written, failure.step)
       others = Vessel.all.filter(
         vessel => step.vessel() != vessel
-          and parts.has(vessel)
+          and in_dish.has(vessel)
           and differ(after.bench.contents(vessel), instead.bench.contents(vessel), quality)
       )
 
