@@ -12,17 +12,27 @@ import /src/kitchen/cooking { Attempt, Stage }
 import /src/kitchen/cooks { Cook, Equipment, Kitchen, test_kitchen }
 import /src/kitchen/manuscript { Way }
 import /src/kitchen/method { Method }
-import /src/kitchen/mixture { Mixture }
+import /src/kitchen/mixture { Mixture, Quality }
+import ./comparing { Contrast }
 import ./repairing { Trial }
 import ./tracing { Trace }
 
 pub type Fault = missed(Miss) | lacked(Equipment) | out_of_time
 
+// The quality that was missed, if the dish was served.
+pub fn Fault.quality(self) -> Quality? {
+  if self is :missed(miss) { miss.target.quality } else { none }
+}
+
 pub type Reason =
-  | quirk          // The test kitchen could have done the step, and the rest, without this fault.
-  | traced(Trace)  // The method misses this target, whoever finishes it.
-  | too_long       // The method outlasts the night, whoever finishes it.
-  | indirect       // The method's fault showed at another step, but this one has a better repair.
+  | unequipped(Equipment)  // The step needs this, and the kitchen has none.
+  | quirk(Contrast)        // The test kitchen, taking over at this step, avoids the fault.
+  | traced(Trace)          // The method misses this target, whoever finishes it.
+  | too_long               // The method outlasts the night, whoever finishes it.
+  | indirect               // The fault showed at another step, but this one has a better repair.
+
+// Whether the cook or their kitchen is blamed, and not the method.
+pub fn Reason.blames_kitchen(self) -> Bool { self is :unequipped(_) | :quirk(_) }
 
 // `step` counts from 1. `repair` is a trial that repaired the fault by changing that step.
 pub data Failure { fault: Fault, step: Int, reason: Reason, repair: Trial? = none }
@@ -60,7 +70,7 @@ spec fn can_be_saved(fault: Fault, written: Method, stages: [Stage], done: Int) 
 // never could. The method is blamed only if it couldn't be saved at any step that the cook began.
 pub spec fn is_fair(failure: Failure, written: Method, stages: [Stage]) -> Bool {
   begun = stages.size - 1
-  if failure.reason is :quirk {
+  if failure.reason.blames_kitchen() {
     1 <= failure.step <= begun
       and can_be_saved(failure.fault, written, stages, failure.step - 1)
       and every done in failure.step..begun {
@@ -117,7 +127,7 @@ pub fn failures(
   }
 
   claim every failure in result {
-    failure.reason is :quirk or names_best_repair(failure, trials)
+    failure.reason.blames_kitchen() or names_best_repair(failure, trials)
   }
 
   claim every failure in result {
@@ -134,17 +144,19 @@ pub fn failures(
 
   // Missing equipment is blamed on the kitchen, at the step where the cook stopped.
   claim every failure in result {
-    if failure.fault is :lacked(_) {
-      failure.step == attempt.stages.size and failure.reason is :quirk
+    if failure.fault is :lacked(piece) {
+      failure.step == attempt.stages.size and failure.reason == :unequipped(piece)
     }
   }
 
   written = way.method
   begun = attempt.stages.size - 1
   match attempt.ending {
-    :lacked(piece) => [Failure { fault: :lacked(piece), step: begun + 1, reason: :quirk }]
+    :lacked(piece) => [
+      Failure { fault: :lacked(piece), step: begun + 1, reason: :unequipped(piece) },
+    ]
     :out_of_time => match last_chance(takeovers(written, attempt.stages), :out_of_time) {
-      some(step) => [Failure { fault: :out_of_time, step, reason: :quirk }]
+      some(step) => [blame_cook(:out_of_time, step, written, attempt.stages)]
       none => [
         blame_method(Failure { fault: :out_of_time, step: begun, reason: :too_long }, way, trials),
       ]
@@ -163,7 +175,9 @@ pub proof fn working_method_is_not_blamed(dish: Dish, way: Way, cook: Cook) {
   claim if cooking.follow(way.method, cook) returns attempt
       and cooking.follow(way.method, test_kitchen) returns _
       and repairing.misses_as_written(dish, way.method) is some([]) {
-    every failure in failures(dish, way, cook.kitchen, attempt, []) { failure.reason is :quirk }
+    every failure in failures(dish, way, cook.kitchen, attempt, []) {
+      failure.reason.blames_kitchen()
+    }
   }
 
   written = way.method
@@ -193,12 +207,23 @@ fn blame_miss(
   claim 1 <= result.step <= max(way.method.steps.size, outcomes.size)
     or any trial in trials { trial.step == result.step }
   claim result.fault == :missed(miss)
-  claim result.reason is :quirk or names_best_repair(result, trials)
+  claim result.reason is :quirk(_) or names_best_repair(result, trials)
 
   fault = Fault.missed(miss)
-  if last_chance(outcomes, fault) is some(step) { return Failure { fault, step, reason: :quirk } }
+  if last_chance(outcomes, fault) is some(step) {
+    return blame_cook(fault, step, way.method, stages)
+  }
+
   found = tracing.trace_miss(miss, way.method, kitchen, stages)
   blame_method(Failure { fault, step: found.step, reason: :traced(found) }, way, trials)
+}
+
+fn blame_cook(fault: Fault, step: Int, written: Method, stages: [Stage]) -> Failure {
+  Failure {
+    fault,
+    step,
+    reason: :quirk(comparing.contrast(step, fault.quality(), written, stages)),
+  }
 }
 
 // `seen` names the step where the failure showed.

@@ -8,7 +8,8 @@ fn blamed(dish: Dish, written: Method, cook: Cook) -> List<Text> {
   way = manuscript.plain(written).way_in(cook.kitchen)
   failures(dish, way, cook.kitchen, cooking.follow(written, cook), trials).map(failure => {
     fault = if failure.fault is :missed(miss) { "{miss.target.quality}" } else { "{failure.fault}" }
-    "{fault} at {failure.step}, by the {if failure.reason is :quirk { "cook" } else { "method" }}"
+    culprit = if failure.reason.blames_kitchen() { "cook" } else { "method" }
+    "{fault} at {failure.step}, by the {culprit}"
   })
 }
 

@@ -1,10 +1,7 @@
 import /src/cookbook
 import /src/dishes { Dish }
-import /src/kitchen/cooking
-import /src/kitchen/cooks
 import /src/kitchen/manuscript { plain }
-import /src/kitchen/method { Step, Vessel }
-import /src/kitchen/mixture { Mixture, Quality }
+import /src/kitchen/method { Step }
 import /src/kitchen/writing { add, method_of, pour, preheat, stir, whisk }
 import ./blame
 import ./drawing { wandering }
@@ -61,7 +58,7 @@ test "both halves of a kitchen's explanation give each other part of the dish th
     for cook in cooks.dozen {
       attempt = cooking.follow(written, cook)
       for failure in blame.failures(dish, way, cook.kitchen, attempt, []) {
-        if failure.reason is not :quirk or failure.fault is :lacked(_) { continue }
+        if failure.reason is not :quirk(_) { continue }
         quality = if failure.fault is :missed(miss) {
           miss.target.quality
         } else {

@@ -133,7 +133,7 @@ spec fn passes_on_blame(own: Result, dish: Dish, way: Way, cook: Cook, trials: [
 spec fn tells_of(finding: Finding, failure: Failure, way: Way, food: Mixture) -> Bool {
   finding.problem == wording.problem(failure.fault, food)
     and way.places.get(failure.step - 1) == finding.place()
-    and (finding.cause is :kitchen) == (failure.reason is :quirk)
+    and (finding.cause is :kitchen) == (failure.reason is :unequipped(_) | :quirk(_))
 }
 
 fn result_for(dish: Dish, way: Way, cook: Cook, trials: [Trial]) -> Result {
@@ -147,7 +147,7 @@ fn result_for(dish: Dish, way: Way, cook: Cook, trials: [Trial]) -> Result {
     problem: wording.problem(failure.fault, food),
     step: way.places[failure.step - 1].step,
     fallback: way.places[failure.step - 1].fallback,
-    cause: if failure.reason is :quirk { :kitchen } else { :recipe },
+    cause: if failure.reason.blames_kitchen() { :kitchen } else { :recipe },
     explanation: wording.explanation(failure, written, attempt.stages),
   })
 

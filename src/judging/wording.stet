@@ -2,11 +2,9 @@
 // them. Diaries use nothing from here.
 import /src/dishes { Miss }
 import /src/kitchen/cooking { Stage }
-import /src/kitchen/cooks { test_kitchen }
 import /src/kitchen/method { Method, Step, Vessel }
 import /src/kitchen/mixture { Mixture, Quality }
 import ./blame { Failure, Fault }
-import ./parts
 import ./phrases { amount, level, number, weight }
 import ./tracing { Trace }
 
@@ -39,25 +37,13 @@ pub fn explanation(failure: Failure, written: Method, stages: [Stage]) -> Text {
 }
 
 fn what_happened(failure: Failure, written: Method, stages: [Stage]) -> Text {
-  if failure.fault is :lacked(piece) {
-    return "The step needs a {piece.name}, and this kitchen has none."
-  }
-
-  quality: Quality? = if failure.fault is :missed(miss) { miss.target.quality } else { none }
   step = written.steps[failure.step - 1]
   match failure.reason {
-    :quirk => {
-      (before, after) = (stages[failure.step - 1], stages[failure.step])
-      instead = cooking.perform(step, test_kitchen, before)
-      in_dish = parts.vessels_of_dish(written, failure.step)
-      others = Vessel.all.filter(
-        vessel => step.vessel() != vessel
-          and in_dish.has(vessel)
-          and differ(after.bench.contents(vessel), instead.bench.contents(vessel), quality)
-      )
-
-      did = account(step, before, after, quality, others)
-      would_have = account(step, before, instead, quality, others)
+    :unequipped(piece) => "The step needs a {piece.name}, and this kitchen has none."
+    :quirk(contrast) => {
+      (before, missed) = (stages[failure.step - 1], failure.fault.quality())
+      did = account(step, before, stages[failure.step], missed, contrast.others)
+      would_have = account(step, before, contrast.instead, missed, contrast.others)
       "The cook {did}. From the same start, the test kitchen {would_have}, and avoided this."
     }
     :too_long => {
@@ -84,13 +70,6 @@ fn account(step: Step, before: Stage, after: Stage, missed: Quality?, others: [V
 
   deed = phrases.deed(step, before, after)
   if left.is_empty() { deed } else { "{deed}, leaving {left.join(", and ")}" }
-}
-
-// Whether there's food in either, and its temperature or `quality` reads differently in the two.
-fn differ(one: Mixture, other: Mixture, quality: Quality?) -> Bool {
-  if one.reads_as_empty() and other.reads_as_empty() { return false }
-  one.reading(:temperature) != other.reading(:temperature)
-    or (quality is some(missed) and one.reading(missed) != other.reading(missed))
 }
 
 // A step's amount, set time or limit, as in "2 tsp" or "1.6 minutes".
