@@ -58,6 +58,6 @@ pub fn dish_and_method(state: State, viewer: Viewer, key: RevisionKey) -> (Dish,
 }
 
 // Returns none until the revision has been cooked.
-pub fn results(state: State, viewer: Viewer, id: Str, number: Int) -> Report? {
+pub fn filed_report(state: State, viewer: Viewer, id: Str, number: Int) -> Report? {
   open(viewer, try state.reports.get((viewer.editor(), id, number)))
 }

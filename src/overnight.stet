@@ -16,16 +16,16 @@ import ./state { database, RevisionKey, State }
 // it does after three days of failures, the revision is sent again.
 const resend_after = 96h
 
-data Trial { editor: Text, recipe: Text, number: Int }
-Trial is Json { is_saved = true }
+data CookingJob { editor: Text, recipe: Text, number: Int }
+CookingJob is Json { is_saved = true }
 
-fn Trial.key(self) -> RevisionKey { (@editor, @recipe, @number) }
+fn CookingJob.key(self) -> RevisionKey { (@editor, @recipe, @number) }
 
-data Trials {}
+data CookingJobs {}
 
-Trials is jobs.Queue {
-  name = "trials"
-  Value = Trial
+CookingJobs is jobs.Queue {
+  name = "trials"  // Saved jobs are found by this name, so a new one would strand them.
+  Value = CookingJob
 }
 
 // The limits on a revision already bound the work of cooking it, so a try takes as long as this
@@ -44,21 +44,22 @@ pub fn add_work(edit router: http.Router<Text>) {
       (state, tx, key) => {
         tx.act_for(operator, key.0)
         _ = state.waiting.update(key, due => { due = tx.now + resend_after })
-        Trials {}.add(edit tx, key.0, Trial { editor: key.0, recipe: key.1, number: key.2 })
+        job = CookingJob { editor: key.0, recipe: key.1, number: key.2 }
+        CookingJobs {}.add(edit tx, key.0, job)
       },
     ),
   )
 
   database.background(
     edit router,
-    operator => Trials {}.run(
+    operator => CookingJobs {}.run(
       database,
       :one_peer,
-      job => cook(operator, job.value),
-      (state, tx, trial, outcome) => {
+      queued => cook(operator, queued.value),
+      (state, tx, job, outcome) => {
         tested = outcome else return
-        tx.act_for(operator, trial.editor)
-        file(edit state, tx, trial, tested)
+        tx.act_for(operator, job.editor)
+        file(edit state, tx, job, tested)
       },
       unhurried,
     ),
@@ -66,8 +67,8 @@ pub fn add_work(edit router: http.Router<Text>) {
 }
 
 // Returns none if the recipe has been deleted.
-fn cook(operator: Operator, trial: Trial) -> Tested? {
-  (dish, written) = try access.for_the_cooks(operator, database.state(), trial.key())
+fn cook(operator: Operator, job: CookingJob) -> Tested? {
+  (dish, written) = try access.for_the_cooks(operator, database.state(), job.key())
   tested =
     cores.compute(() => Tested(dish, written)) else fail error.unavailable("the kitchens are busy")
   tested
@@ -76,20 +77,20 @@ fn cook(operator: Operator, trial: Trial) -> Tested? {
 // The recipe may have been deleted while it was being cooked, or a second job for the revision may
 // have finished first. A job that an earlier release queued has no row in `waiting`, and one that
 // it finished may have left its row there.
-fn file(edit state: State, tx: Tx, trial: Trial, tested: Tested) {
+fn file(edit state: State, tx: Tx, job: CookingJob, tested: Tested) {
   // Whatever was saved before, a revision that's still there is never sent again after this.
-  claim if access.dish_and_method(old state, access.writer_for(tx), trial.key()) is not none {
-    state.reports.has(trial.key()) and not state.waiting.has(trial.key())
+  claim if access.dish_and_method(old state, access.writer_for(tx), job.key()) is not none {
+    state.reports.has(job.key()) and not state.waiting.has(job.key())
   }
 
-  (dish, written) = access.dish_and_method(state, access.writer_for(tx), trial.key()) else return
-  if not state.reports.has(trial.key()) {
+  (dish, written) = access.dish_and_method(state, access.writer_for(tx), job.key()) else return
+  if not state.reports.has(job.key()) {
     if dish != tested.dish or written != tested.method { panic("a revision never changes") }
 
     // The store's rule on reports needs this, and a fresh search doesn't find it.
     prove tested.report.is_of(dish, written)
-    state.reports.insert(trial.key(), Private(trial.editor, tested.report))
+    state.reports.insert(job.key(), Private(job.editor, tested.report))
   }
 
-  state.waiting.remove(trial.key())
+  state.waiting.remove(job.key())
 }

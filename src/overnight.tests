@@ -2,7 +2,7 @@ import ./cookbook
 import ./kitchen/manuscript
 import ./state { Recipe, Revision }
 
-const first = Trial { editor: "ann", recipe: "0", number: 1 }
+const first = CookingJob { editor: "ann", recipe: "0", number: 1 }
 const rice = manuscript.plain(cookbook.reliable(:rice))
 
 // As an earlier release left a revision whose job was queued, with no row in `waiting`.
@@ -43,6 +43,6 @@ test "a revision that's waiting though it has a report isn't sent to the cooks a
 }
 
 test "a job that an earlier release queued is still in this queue, and can be read" {
-  expect Trials.name == "trials"
-  expect json.decode_saved<Trial>(`{"editor":"ann","recipe":"0","number":1}`) == first
+  expect CookingJobs.name == "trials"
+  expect json.decode_saved<CookingJob>(`{"editor":"ann","recipe":"0","number":1}`) == first
 }

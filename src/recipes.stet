@@ -65,7 +65,7 @@ pub fn history(state: State, viewer: Viewer, id: Str) -> History {
   rows = numbers_up_to(count).map(
     number => (
       access.revision(state, viewer, id, number).night,
-      access.results(state, viewer, id, number)?.tally(),
+      access.filed_report(state, viewer, id, number)?.tally(),
     )
   )
 

@@ -68,7 +68,7 @@ fn show(caller: SignedIn<Text>, request: Request, id: Str, number: Int) -> Revis
 // these two.
 pub fn with_results(state: State, viewer: Viewer, id: Str, number: Int) -> RevisionView {
   revision = access.revision(state, viewer, id, number)
-  results = access.results(state, viewer, id, number)?.results
+  results = access.filed_report(state, viewer, id, number)?.results
   RevisionView { number, night: revision.night, results, method: revision.method }
 }
 
@@ -92,7 +92,7 @@ fn show_diaries(caller: SignedIn<Text>, request: Request, id: Str, number: Int) 
 
 pub fn cooked_method(state: State, viewer: Viewer, id: Str, number: Int) -> Cooked {
   revision = access.revision(state, viewer, id, number)
-  filed = access.results(state, viewer, id, number)
+  filed = access.filed_report(state, viewer, id, number)
     else fail error.conflict("this revision hasn't been cooked yet", code: "not_cooked_yet")
   Cooked { method: revision.method, edition: filed.edition }
 }

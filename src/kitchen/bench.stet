@@ -220,12 +220,12 @@ fn Bench.conditions(self, step: Step, kitchen: Kitchen) -> Conditions {
     :stir(_) => Conditions { beating: 1.0 }
     :whisk(_) => Conditions { beating: if kitchen.equipment.has(:mixer) { 4.0 } else { 2.0 } }
     :heat(heat) => Conditions {
-      place: :hob(heat.flame.power * F64(kitchen.hob_watts)),
+      station: :hob(heat.flame.power * F64(kitchen.hob_watts)),
       beating: if heat.stirring { 1.0 } else { 0.0 },
       is_covered: heat.covered,
     }
     :bake(_) => Conditions {
-      place: :oven(@oven_celsius + if kitchen.has_fan_oven { fan_feels_hotter_by } else { 0.0 }),
+      station: :oven(@oven_celsius + if kitchen.has_fan_oven { fan_feels_hotter_by } else { 0.0 }),
     }
   }
 }

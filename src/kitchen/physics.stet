@@ -7,8 +7,8 @@ pub const tick_seconds = 3
 const tick = F64(tick_seconds)
 const joules_to_boil_a_gram = 2_260.0
 
-// A hob's number is its watts, and an oven's is its temperature.
-pub type Place = counter | hob(F64) | oven(F64)
+// Where a vessel stands. A hob's number is its watts, and an oven's is its temperature.
+pub type Station = counter | hob(F64) | oven(F64)
 
 pub data Cookware {
   area: F64,  // of its base, in square meters
@@ -20,7 +20,7 @@ pub data Cookware {
 pub spec fn Cookware.is_real(self) -> Bool { not (@area < 0.0 or @heat_capacity < 0.0) }
 
 pub data Conditions {
-  place: Place = :counter,
+  station: Station = :counter,
   beating: F64 = 0.0,  // A spoon is 1, and only more than that beats in air.
   is_covered: Bool = false,
 }
@@ -40,7 +40,7 @@ pub fn advance(edit food: Mixture, cookware: Cookware, conditions: Conditions) {
   cook_starch(edit food)
   cook_egg(edit food)
   rise(edit food)
-  brown(edit food, cookware, conditions.place)
+  brown(edit food, cookware, conditions.station)
   scorch(edit food, cookware, conditions)
   exchange_heat(edit food, cookware, conditions)
   evaporate(edit food, cookware, conditions.is_covered)
@@ -59,7 +59,7 @@ fn exchange_heat(edit food: Mixture, cookware: Cookware, conditions: Conditions)
   exposure = if conditions.is_covered { 18.0 } else { 26.0 }
   radiation = (above_room / 150.0).powi(2)
   lost = exposure * cookware.area * above_room * (1.0 + radiation)
-  watts = match conditions.place {
+  watts = match conditions.station {
     :counter => -lost
     :hob(power) => power - lost
     :oven(celsius) => 24.0 * cookware.area * cookware.absorbs * (celsius - food.celsius)
@@ -167,13 +167,13 @@ fn rise(edit food: Mixture) {
     * progress((1.0 - food.doneness()) * (1.0 - food.thickness()) / 1_200.0)
 }
 
-fn brown(edit food: Mixture, cookware: Cookware, place: Place) {
+fn brown(edit food: Mixture, cookware: Cookware, station: Station) {
   claim if not (old food.crust < 0.0 or old food.crust > 1.5) {
     not (food.crust < 0.0 or food.crust > 1.5)
   }
 
   var surface = food.celsius
-  if place is :oven(celsius) {
+  if station is :oven(celsius) {
     food.crust += (1.0 - food.crust) * progress(cookware.absorbs * (celsius - 100.0) / 56_000.0)
     surface += 0.72 * food.crust * (celsius - food.celsius)
   }
@@ -186,7 +186,7 @@ fn brown(edit food: Mixture, cookware: Cookware, place: Place) {
 
 // The bottom of a pan is hotter than the food, the more so if the food is thick and left alone.
 fn scorch(edit food: Mixture, cookware: Cookware, conditions: Conditions) {
-  :hob(watts) = conditions.place else return
+  :hob(watts) = conditions.station else return
   stillness = if conditions.beating > 0.0 { 0.35 } else { 1.0 }
   flux = watts / cookware.area / 1_000.0 * cookware.hot_spots
   bottom = food.celsius + flux * stillness * (0.6 + 3.0 * food.thickness())

@@ -2,8 +2,8 @@ import ./ingredients { Ingredient }
 import ./mixture { Quality }
 
 const pan = Cookware { area: 0.025, heat_capacity: 450.0 }
-const unstirred = Conditions { place: :hob(480.0) }
-const stirred = Conditions { place: :hob(480.0), beating: 1.0 }
+const unstirred = Conditions { station: :hob(480.0) }
+const stirred = Conditions { station: :hob(480.0), beating: 1.0 }
 
 fn after(minutes: Int, conditions: Conditions, start: Mixture) -> Mixture {
   var food = start
@@ -66,10 +66,10 @@ type Spell = Int where 0 <= it <= 60
 const extremes: List<Conditions> = [
   Conditions {},
   Conditions { beating: 4.0 },
-  Conditions { place: :hob(1_700.0) },
-  Conditions { place: :hob(1_700.0), is_covered: true },
-  Conditions { place: :hob(110.0), beating: 1.0 },
-  Conditions { place: :oven(300.0) },
+  Conditions { station: :hob(1_700.0) },
+  Conditions { station: :hob(1_700.0), is_covered: true },
+  Conditions { station: :hob(110.0), beating: 1.0 },
+  Conditions { station: :oven(300.0) },
 ]
 
 test "cooking takes away only water, and every level stays on its scale" (
