@@ -48,13 +48,13 @@ pub fn revision(state: State, viewer: Viewer, id: Str, number: Int) -> Revision 
 
 // What the cooks are sent of anyone's revision. No route has an Operator to call this with.
 pub fn for_the_cooks(_operator: Operator, state: State, key: RevisionKey) -> (Dish, Manuscript)? {
-  dish_and_method(state, Viewer { reader: private_rows.read_as(key.0) }, key)
+  dish_and_manuscript(state, Viewer { reader: private_rows.read_as(key.0) }, key)
 }
 
 // Returns none if the revision isn't there, or is someone else's.
-pub fn dish_and_method(state: State, viewer: Viewer, key: RevisionKey) -> (Dish, Manuscript)? {
+pub fn dish_and_manuscript(state: State, viewer: Viewer, key: RevisionKey) -> (Dish, Manuscript)? {
   dish = (try open(viewer, try state.recipes.get((key.0, key.1)))).dish
-  (dish, (try open(viewer, try state.revisions.get(key))).method)
+  (dish, (try open(viewer, try state.revisions.get(key))).manuscript)
 }
 
 // Returns none until the revision has been cooked.

@@ -148,9 +148,10 @@ pub fn caramel_with_no_skillet(
     limited(rest(:bowl, :sign(:cool)), 20),
   ]
 
-  var written = with_fallback(plain(method_of(steps, :bowl)), 1, [add(1, :cup, :sugar, :saucepan)])
-  if browning is some(step) { written = with_fallback(written, 2, [step]) }
-  with_fallback(written, 3, [pour(:saucepan, :bowl)])
+  var manuscript =
+    with_fallback(plain(method_of(steps, :bowl)), 1, [add(1, :cup, :sugar, :saucepan)])
+  if browning is some(step) { manuscript = with_fallback(manuscript, 2, [step]) }
+  with_fallback(manuscript, 3, [pour(:saucepan, :bowl)])
 }
 
 // The list has no sugar to spare for step 4.

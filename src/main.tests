@@ -11,7 +11,7 @@ import server/scenarios {
 import server/two_worlds
 import ./cookbook
 import ./kitchen/ingredients { Amount, Portion }
-import ./kitchen/manuscript
+import ./kitchen/manuscript { plain }
 import ./kitchen/method { Method }
 import ./kitchen/writing
 
@@ -89,8 +89,8 @@ test "whatever fails, an acknowledged recipe is kept and a retry doesn't save it
 // vary.
 fn glanced_rice() -> Text {
   glance = writing.limited(writing.rest(:bowl, :celsius(30)), 0.1)
-  written = manuscript.plain(Method { ..dry_rice, steps: dry_rice.steps + [glance] })
-  json.encode(writing.with_fallback(written, 2, [
+  manuscript = plain(Method { ..dry_rice, steps: dry_rice.steps + [glance] })
+  json.encode(writing.with_fallback(manuscript, 2, [
     writing.pour(:bowl, :tin),
     writing.pour(:tin, :bowl),
   ]))
@@ -457,14 +457,14 @@ test "a revision with fallbacks and a limit reads back, and its results and diar
     ann = sign_up("ann")
     id = ann.post("/recipes", `{"title":"Caramel","dish":"caramel"}`).text_at("id")
     brief = writing.heat(:saucepan, :medium, :minutes(4), stirring: true)
-    written = json.encode(cookbook.caramel_with_no_skillet(brief))
-    expect ann.post("/recipes/{id}/revisions", written).status() == 201
+    sent = json.encode(cookbook.caramel_with_no_skillet(brief))
+    expect ann.post("/recipes/{id}/revisions", sent).status() == 201
 
     wait(day)
     kill()
     start([])
     morning = ann.get("/recipes/{id}/revisions/1")
-    expect morning.json_at("method") == written
+    expect morning.json_at("method") == sent
     expect morning.text_at("method.steps.0.otherwise.0.to") == "saucepan"
     expect morning.json_at("method.steps.5.at_most") == "20.0"
     expect morning.json_at("results.2.failures.0").contains(`"step":2,"fallback":1,"cause"`)

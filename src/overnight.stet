@@ -68,9 +68,9 @@ pub fn add_work(edit router: http.Router<Text>) {
 
 // Returns none if the recipe has been deleted.
 fn cook(operator: Operator, job: CookingJob) -> Tested? {
-  (dish, written) = try access.for_the_cooks(operator, database.state(), job.key())
-  tested =
-    cores.compute(() => Tested(dish, written)) else fail error.unavailable("the kitchens are busy")
+  (dish, manuscript) = try access.for_the_cooks(operator, database.state(), job.key())
+  tested = cores.compute(() => Tested(dish, manuscript))
+    else fail error.unavailable("the kitchens are busy")
   tested
 }
 
@@ -79,16 +79,17 @@ fn cook(operator: Operator, job: CookingJob) -> Tested? {
 // it finished may have left its row there.
 fn file(edit state: State, tx: Tx, job: CookingJob, tested: Tested) {
   // Whatever was saved before, a revision that's still there is never sent again after this.
-  claim if access.dish_and_method(old state, access.writer_for(tx), job.key()) is not none {
+  claim if access.dish_and_manuscript(old state, access.writer_for(tx), job.key()) is not none {
     state.reports.has(job.key()) and not state.waiting.has(job.key())
   }
 
-  (dish, written) = access.dish_and_method(state, access.writer_for(tx), job.key()) else return
+  (dish, manuscript) =
+    access.dish_and_manuscript(state, access.writer_for(tx), job.key()) else return
   if not state.reports.has(job.key()) {
-    if dish != tested.dish or written != tested.method { panic("a revision never changes") }
+    if dish != tested.dish or manuscript != tested.manuscript { panic("a revision never changes") }
 
     // The store's rule on reports needs this, and a fresh search doesn't find it.
-    prove tested.report.is_of(dish, written)
+    prove tested.report.is_of(dish, manuscript)
     state.reports.insert(job.key(), Private(job.editor, tested.report))
   }
 

@@ -9,7 +9,10 @@ const rice = manuscript.plain(cookbook.reliable(:rice))
 fn with_rice() -> State {
   var state = State {}
   state.recipes.put(("ann", "0"), Private("ann", Recipe { title: "Rice", dish: :rice }))
-  state.revisions.put(first.key(), Private("ann", Revision { method: rice, night: Moment.epoch() }))
+  state.revisions.put(
+    first.key(),
+    Private("ann", Revision { manuscript: rice, night: Moment.epoch() }),
+  )
   state
 }
 

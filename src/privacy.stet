@@ -92,5 +92,5 @@ pub fn diaries_hide_others(
 ) -> ProofOnly<Bool> fails nothing {
   claim result
 
-  is_unmoved(edit state, viewer, change, now => revisions.cooked_method(now, viewer, id, number))
+  is_unmoved(edit state, viewer, change, now => revisions.cooked_revision(now, viewer, id, number))
 }

@@ -7,15 +7,15 @@ import ./state { Recipe }
 const caramel = manuscript.plain(cookbook.caramel_sweetened_twice())
 
 // Ann's diaries of a revision, if this is the report that's saved for it.
-fn diaries_with(filed: Report, written: Manuscript = caramel) -> Diaries {
+fn diaries_with(filed: Report, manuscript: Manuscript = caramel) -> Diaries {
   var state = State {}
-  revision = Revision { method: written, night: Moment.epoch() }
+  revision = Revision { manuscript, night: Moment.epoch() }
   state.recipes.put(("ann", "0"), Private("ann", Recipe { title: "Caramel", dish: :caramel }))
   state.revisions.put(("ann", "0", 1), Private("ann", revision))
   state.reports.put(("ann", "0", 1), Private("ann", filed))
 
   ann = access.writer_for(saved_state.fake_tx("ann", Moment.epoch()))
-  cooked_method(state, ann, "0", 1).diaries()
+  cooked_revision(state, ann, "0", 1).diaries()
 }
 
 test "a revision that an earlier release cooked keeps its diaries, though a cook ran out" {

@@ -20,13 +20,16 @@ pub data Recipe { title: Title, dish: Dish }
 pub type RecipeKey = (Text, Text)
 
 // One version of a recipe, and when it goes to the cooks.
-pub data Revision { method: Manuscript, night: Moment }
+pub data Revision { manuscript: Manuscript, night: Moment }
 
 pub Revision is store.Row {
   version = 2
+
   fn upgrade(take old: RevisionV1) -> Revision {
-    Revision { method: manuscript.plain(old.method), night: old.night }
+    Revision { manuscript: manuscript.plain(old.method), night: old.night }
   }
+
+  manuscript as "method"
 }
 
 // A revision as it was saved before there were fallbacks.
@@ -82,10 +85,10 @@ spec fn is_true_report(
   recipe: Private<Recipe>?,
   revision: Private<Revision>?,
 ) -> Bool {
-  inside(saved) is some(results)
+  inside(saved) is some(filed)
     and inside(recipe) is some(aim)
-    and inside(revision) is some(written)
-    and results.is_of(aim.dish, written.method)
+    and inside(revision) is some(handed_in)
+    and filed.is_of(aim.dish, handed_in.manuscript)
 }
 
 pub State is saved_state.Stored {
@@ -143,7 +146,7 @@ pub State is saved_state.Stored {
 
     // These two are proved and never run, since they'd have to open rows and cook a whole night.
     if not tx.skips_proof {
-      // A new report is what the cooks make of that revision's method, for its recipe's dish.
+      // A new report is what the cooks make of that revision's manuscript, for its recipe's dish.
       proved require every key: RevisionKey {
         if reports.row(key) is not none and before.reports.row(key) is none {
           is_true_report(reports.row(key), recipes.row((key.0, key.1)), revisions.row(key))

@@ -22,7 +22,7 @@ fn add_recipe(edit state: State, owner: Str, id: Int) {
 
 fn add_revision(edit state: State, owner: Str, number: Int, dish: Dish = :rice) {
   revision = Revision {
-    method: manuscript.plain(cookbook.first_draft(dish)),
+    manuscript: manuscript.plain(cookbook.first_draft(dish)),
     night: Moment.epoch(),
   }
 
@@ -118,6 +118,6 @@ test "a removed editor's rows are deleted, and nobody else's are" {
 
 test "a revision that was saved before there were fallbacks reads as it did" (saved: RevisionV1) {
   revision = Revision.upgrade(saved)
-  expect json.encode(revision.method) == json.encode(saved.method)
+  expect json.encode(revision.manuscript) == json.encode(saved.method)
   expect revision.night == saved.night
 }

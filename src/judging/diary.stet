@@ -72,19 +72,19 @@ spec fn adds_up(diary: [Entry], written: Method, cook: Cook) -> Bool {
 }
 
 // Has an entry for each step that the cook began.
-pub fn entries(written: Manuscript, cook: Cook, edition: Edition) -> List<Entry> {
-  claim tells_of(result, written.way_in(cook.kitchen), cook)
+pub fn entries(manuscript: Manuscript, cook: Cook, edition: Edition) -> List<Entry> {
+  claim tells_of(result, manuscript.way_in(cook.kitchen), cook)
   claim if edition.shows_shortfalls {
-    tells_who_ran_out(result, written.way_in(cook.kitchen).method, cook)
+    tells_who_ran_out(result, manuscript.way_in(cook.kitchen).method, cook)
   } else {
     every entry in result { entry.short_by is none }
   }
 
-  claim if proofreading.can_be_followed(written.way_in(cook.kitchen).method) {
-    adds_up(result, written.way_in(cook.kitchen).method, cook)
+  claim if proofreading.can_be_followed(manuscript.way_in(cook.kitchen).method) {
+    adds_up(result, manuscript.way_in(cook.kitchen).method, cook)
   }
 
-  way = written.way_in(cook.kitchen)
+  way = manuscript.way_in(cook.kitchen)
   stages = cooking.follow(way.method, cook).stages
   List.filled_by(stages.size - 1, index => {
     (step, before, after) = (way.method.steps[index], stages[index], stages[index + 1])

@@ -7,8 +7,8 @@ import /src/kitchen/method { Flame, Method, Until }
 import /src/kitchen/proofreading
 import /src/kitchen/writing { add, heat, limited, method_of, stir }
 
-pub fn diary_of(name: Str, written: Manuscript) -> List<Entry> {
-  entries(written, writing.cook_named(name), editions.current)
+pub fn diary_of(name: Str, manuscript: Manuscript) -> List<Entry> {
+  entries(manuscript, writing.cook_named(name), editions.current)
 }
 
 // How long the cook stirs a custard that has this limit, and whether the diary says it timed out.
@@ -27,11 +27,11 @@ test "a diary says when a limit ended a step, and not when the sign was seen jus
 }
 
 test "off the heat a cook waits for food to cool, so stirring cold food until 60°C takes no time" {
-  written = plain(cookbook.custard([stir(:saucepan, :celsius(60)), cookbook.until_it_coats]))
-  expect diary_of("agnes", written)[3].did
+  manuscript = plain(cookbook.custard([stir(:saucepan, :celsius(60)), cookbook.until_it_coats]))
+  expect diary_of("agnes", manuscript)[3].did
     == "spent 0 s, leaving the saucepan at 20°C with streaks 100"
 
-  night = report.try_out(:custard, written)
+  night = report.try_out(:custard, manuscript)
   expect night.results[0].succeeded and night.tally().score(none).succeeded == 4
 }
 
@@ -59,13 +59,13 @@ test "caramel is cooled for twenty minutes exactly, unless it's seen to be cool 
 }
 
 // Every entry that has `short_by`, in the diaries of a revision that works for all twelve cooks.
-fn shortfalls(dish: Dish, written: Manuscript) -> List<Text> {
-  expect proofreading.proofread_every_way(written) is none
-  expect report.try_out(dish, written).results.all(own => own.succeeded)
+fn shortfalls(dish: Dish, manuscript: Manuscript) -> List<Text> {
+  expect proofreading.proofread_every_way(manuscript) is none
+  expect report.try_out(dish, manuscript).results.all(own => own.succeeded)
 
   var found = List<Text>()
   for cook in cooks.dozen {
-    for entry in diary_of(cook.name, written) {
+    for entry in diary_of(cook.name, manuscript) {
       expect entry.did.ends_with(", which was all that was left") == (entry.short_by is not none)
       grams = entry.short_by else continue
       fallback = if entry.fallback is some(n) { ", fallback {n}" } else { "" }
@@ -175,9 +175,10 @@ test "what a diary says was added and lacking comes to what the step asks for" (
     ingredient: if portion.ingredient.form is :dry { :sugar } else { :egg },
   })
 
-  written = plain(method_of(portions.map(it => add(it.amount, it.unit, it.ingredient, :tin)), :tin))
+  manuscript =
+    plain(method_of(portions.map(it => add(it.amount, it.unit, it.ingredient, :tin)), :tin))
   for cook in cooks.dozen {
-    for index, entry in diary_of(cook.name, written) {
+    for index, entry in diary_of(cook.name, manuscript) {
       grams = entry.short_by else continue
       expect (milligrams_in(entry.did) + 10 * grams.units - portions[index].weight()).abs() <= 10
     }

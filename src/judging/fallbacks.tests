@@ -17,13 +17,13 @@ import ./repairing
 import ./report { result_with, try_out }
 
 test "good fallbacks bring all twelve cooks round" {
-  (dish, written) = each(
+  (dish, manuscript) = each(
     (Dish.rice, cookbook.rice_with_no_lid()),
     (Dish.custard, cookbook.custard_with_no_thermometer([until_it_coats])),
     (Dish.caramel, cookbook.caramel_with_no_skillet()),
   )
 
-  expect try_out(dish, written).results.count(own => own.succeeded) == 12
+  expect try_out(dish, manuscript).results.count(own => own.succeeded) == 12
 }
 
 const poor_custard = cookbook.custard_with_no_thermometer([
@@ -61,8 +61,8 @@ test "a fallback's step is named before an earlier one that repairs the failure 
   )
 
   // In a plain revision, the eggs come first.
-  her_way = poor_custard.way_in(writing.cook_named("dolores").kitchen).method
-  expect summary_for(report_on(:custard, her_way), "dolores")
+  her_method = poor_custard.way_in(writing.cook_named("dolores").kitchen).method
+  expect summary_for(report_on(:custard, her_method), "dolores")
     == ["dolores: too thin at 1 (recipe)", "dolores: undercooked at 1 (recipe)"]
 }
 
@@ -79,11 +79,11 @@ fn hurried(written: Method) -> Method {
 
 // Folds up to two runs of the method's steps into fallbacks, each of a step that only reads a
 // thermometer. So the method is the way of a cook who has none, and these are its places.
-fn folded(way: Method) -> (Manuscript, List<Place>) {
-  glance = format.Flat(rest(way.serve, :celsius(260)))
+fn folded(method: Method) -> (Manuscript, List<Place>) {
+  glance = format.Flat(rest(method.serve, :celsius(260)))
   var steps = List<Instruction>(), places = List<Place>(), folds = 0
-  while places.size < way.steps.size {
-    left = way.steps[places.size..]
+  while places.size < method.steps.size {
+    left = method.steps[places.size..]
     if folds < 2 and Sim.below(3) == 0 {
       run = copy left.first_items(1 + Sim.below(4))
       steps.push(Instruction { step: glance, otherwise: run })
@@ -95,7 +95,7 @@ fn folded(way: Method) -> (Manuscript, List<Place>) {
     }
   }
 
-  (Manuscript { ingredients: way.ingredients, steps, serve: way.serve }, places)
+  (Manuscript { ingredients: method.ingredients, steps, serve: method.serve }, places)
 }
 
 test "a cook's way goes as it would in a plain revision, but for its numbers and the one tie" (
@@ -103,33 +103,33 @@ test "a cook's way goes as it would in a plain revision, but for its numbers and
   slips: Slips,
 ) {
   set_time_limit(120s)
-  way = hurried(spoiled(cookbook.reliable(dish), slips))
-  (written, places) = folded(way)
+  method = hurried(spoiled(cookbook.reliable(dish), slips))
+  (manuscript, places) = folded(method)
   cook = sim.one_of(cooks.dozen.filter(own => not own.kitchen.equipment.has(:thermometer)))
 
-  var renumbered = diary.entries(plain(way), cook, editions.current)
+  var renumbered = diary.entries(plain(method), cook, editions.current)
   for index, edit entry in renumbered {
     entry = diary.Entry { ..entry, step: places[index].step, fallback: places[index].fallback }
   }
 
-  expect diary.entries(written, cook, editions.current) == renumbered
+  expect diary.entries(manuscript, cook, editions.current) == renumbered
 
-  trials = repairing.harmless_trials(dish, way)
-  as_plain = result_with(dish, plain(way), cook, trials)
-  own = result_with(dish, written, cook, trials)
+  trials = repairing.harmless_trials(dish, method)
+  as_plain = result_with(dish, plain(method), cook, trials)
+  own = result_with(dish, manuscript, cook, trials)
   expect own.served == as_plain.served and own.failures.size == as_plain.failures.size
   expect own.failures.map(finding => (finding.step, finding.fallback else 0)).is_sorted()
 
-  attempt = cooking.follow(way, cook)
+  attempt = cooking.follow(method, cook)
   fallbacks =
     List.filled_by(places.size, i => i + 1).filter(n => places[n - 1].fallback is not none)
-  for fault in repair_model.faults(dish, way, attempt) {
-    food = attempt.last_bench().contents(way.serve)
+  for fault in repair_model.faults(dish, method, attempt) {
+    food = attempt.last_bench().contents(method.serve)
     finding = finding_for(fault, food, own.failures)
     twin = finding_for(fault, food, as_plain.failures)
     step = match twin.cause {
       :kitchen => twin.step
-      :recipe => repair_model.step_to_name(dish, way, cook.kitchen, attempt, fault, fallbacks)
+      :recipe => repair_model.step_to_name(dish, method, cook.kitchen, attempt, fault, fallbacks)
     }
 
     expect finding.cause == twin.cause and finding.place() == places[step - 1]

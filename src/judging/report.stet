@@ -52,19 +52,19 @@ pub type Cause = kitchen | recipe
 // By the name of each quality.
 pub type Readings = Map<Text, Reading>
 
-// It uses no port, so neither the clock nor chance can make two reports on one method differ.
-pub fn try_out(dish: Dish, written: Manuscript) -> Report uses nothing {
+// It uses no port, so neither the clock nor chance can make two reports on one revision differ.
+pub fn try_out(dish: Dish, manuscript: Manuscript) -> Report uses nothing {
   claim result.results.size == 12
     and result.edition.shows_shortfalls
     and result.edition.hides_specks
   claim every index, own in result.results {
     cook = cooks.dozen[index]
-    is_result_of(own, dish, written.way_in(cook.kitchen), cook)
+    is_result_of(own, dish, manuscript.way_in(cook.kitchen), cook)
   }
 
   claim every index, own in result.results {
     cook = cooks.dozen[index]
-    way = written.way_in(cook.kitchen)
+    way = manuscript.way_in(cook.kitchen)
     passes_on_blame(own, dish, way, cook, repairing.harmless_trials(dish, way.method))
   }
 
@@ -77,7 +77,7 @@ pub fn try_out(dish: Dish, written: Manuscript) -> Report uses nothing {
 
     invariant results.size == done
 
-    way = written.way_in(cook.kitchen)
+    way = manuscript.way_in(cook.kitchen)
     if not trials.has(way.method) {
       trials[way.method] = repairing.harmless_trials(dish, way.method)
     }
@@ -88,23 +88,23 @@ pub fn try_out(dish: Dish, written: Manuscript) -> Report uses nothing {
   Report { results, edition: editions.current }
 }
 
-pub spec fn Report.is_of(self, dish: Dish, written: Manuscript) -> Bool {
-  finished_report(dish, written) is some(own) and identical(own, self)
+pub spec fn Report.is_of(self, dish: Dish, manuscript: Manuscript) -> Bool {
+  finished_report(dish, manuscript) is some(own) and identical(own, self)
 }
 
 // To a proof, this is none if the cooking panics. A store's rule can't call what might.
-fn finished_report(dish: Dish, written: Manuscript) -> Report? { try_out(dish, written) }
+fn finished_report(dish: Dish, manuscript: Manuscript) -> Report? { try_out(dish, manuscript) }
 
 // A report, with what it's a report of.
 pub type Tested {
   pub readonly dish: Dish,
-  pub readonly method: Manuscript,
+  pub readonly manuscript: Manuscript,
   pub readonly report: Report,
 }
-  claim @report.is_of(@dish, @method)
+  claim @report.is_of(@dish, @manuscript)
 
-pub fn Tested.new(dish: Dish, written: Manuscript) -> Tested {
-  Tested { dish, method: written, report: try_out(dish, written) }
+pub fn Tested.new(dish: Dish, manuscript: Manuscript) -> Tested {
+  Tested { dish, manuscript, report: try_out(dish, manuscript) }
 }
 
 // A result says truly whether the dish was on target, and if not, it names steps of the way.

@@ -5,8 +5,8 @@ import /src/kitchen/writing { add, heat, limited, method_of, rest }
 import ./findings { report_on, summary, summary_for }
 
 // One cook's result, for a test that has no need of the other eleven or chooses its own trials.
-pub fn result_with(dish: Dish, written: Manuscript, cook: Cook, trials: [Trial]) -> Result {
-  result_for(dish, written.way_in(cook.kitchen), cook, trials)
+pub fn result_with(dish: Dish, manuscript: Manuscript, cook: Cook, trials: [Trial]) -> Result {
+  result_for(dish, manuscript.way_in(cook.kitchen), cook, trials)
 }
 
 test "a cook who stops early serves nothing" {

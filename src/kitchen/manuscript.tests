@@ -2,9 +2,9 @@ import /src/cookbook
 import ./cooks { dozen, test_kitchen }
 import ./writing { add, cook_named, heat, method_of, with_fallback }
 
-fn cooks_who_fall_back(written: Manuscript) -> List<Text> {
+fn cooks_who_fall_back(manuscript: Manuscript) -> List<Text> {
   dozen
-    .filter(cook => written.way_in(cook.kitchen).places.any(place => place.fallback is not none))
+    .filter(cook => manuscript.way_in(cook.kitchen).places.any(place => place.fallback is not none))
     .map(cook => "{cook.name}")
 }
 
@@ -18,15 +18,15 @@ test "only a cook who lacks what a step needs takes its fallback" {
 
 test "lacking any one thing that the step needs is enough" {
   covered = heat(:skillet, :low, :minutes(1), covered: true)
-  written = with_fallback(plain(method_of([salt, covered], :bowl)), 2, [salt])
-  expect cooks_who_fall_back(written) == ["chidi", "hana", "lowell"]
+  manuscript = with_fallback(plain(method_of([salt, covered], :bowl)), 2, [salt])
+  expect cooks_who_fall_back(manuscript) == ["chidi", "hana", "lowell"]
 }
 
 const salt = add(1, :g, :salt, :bowl)
 
 test "a way has the fallback in its step's place, then goes on, and has the whole list" {
-  written = cookbook.rice_with_no_lid()
-  way = written.way_in(cook_named("chidi").kitchen)
+  manuscript = cookbook.rice_with_no_lid()
+  way = manuscript.way_in(cook_named("chidi").kitchen)
   expect way.places[4..] == [
     Place { step: 5 },
     Place { step: 6, fallback: 1 },
@@ -35,8 +35,8 @@ test "a way has the fallback in its step's place, then goes on, and has the whol
   ]
 
   expect way.method.steps[5] == add(0.25, :cup, :water, :saucepan)
-  expect way.method.steps[7] == written.steps[6].step.value
-  expect written.way_in(test_kitchen.kitchen).method.ingredients == written.ingredients
+  expect way.method.steps[7] == manuscript.steps[6].step.value
+  expect manuscript.way_in(test_kitchen.kitchen).method.ingredients == manuscript.ingredients
 }
 
 test "with no fallbacks, every way is the method, and the JSON is the same" (written: Method) {
@@ -52,20 +52,20 @@ fn or_else(step: Str, fallback: Str) -> Text {
 }
 
 test "a fallback reads back as it was written" {
-  written = or_else(stirring, "[{stirring},{stirring}]")
-  read_back = json.encode(json.decode_strict<Instruction>(written))
-  expect json.normalize(read_back) == json.normalize(written)
+  sent = or_else(stirring, "[{stirring},{stirring}]")
+  read_back = json.encode(json.decode_strict<Instruction>(sent))
+  expect json.normalize(read_back) == json.normalize(sent)
 }
 
 test "a fallback can't be empty, inside another, or on a step that anyone can do" {
-  written = each(
+  sent = each(
     or_else(stirring, "[]"),
     or_else(stirring, "null"),
     or_else(stirring, "[{or_else(stirring, "[{whisking}]")}]"),
     or_else(whisking, "[{stirring}]"),
   )
 
-  expect json.decode_strict<Instruction>(written) fails json.Error { .. }
+  expect json.decode_strict<Instruction>(sent) fails json.Error { .. }
 }
 
 // One of the steps has a fallback of two more.

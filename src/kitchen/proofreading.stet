@@ -93,8 +93,8 @@ pub spec fn can_be_followed(written: Method) -> Bool {
     and is_filled(written.serve, written.steps, written.steps.size)
 }
 
-pub spec fn suits_every_cook(written: Manuscript) -> Bool {
-  every cook in cooks.dozen { can_be_followed(written.way_in(cook.kitchen).method) }
+pub spec fn suits_every_cook(manuscript: Manuscript) -> Bool {
+  every cook in cooks.dozen { can_be_followed(manuscript.way_in(cook.kitchen).method) }
 }
 
 // In these two, a `place` of none is the vessel that's served, which comes after every step.
@@ -115,29 +115,31 @@ spec fn is_sound_before(place: Place?, way: Way) -> Bool {
 }
 
 // Returns the first slip that's written on any cook's way, if there is one.
-pub fn proofread_every_way(written: Manuscript) -> Correction? {
-  claim (result is none) == suits_every_cook(written)
+pub fn proofread_every_way(manuscript: Manuscript) -> Correction? {
+  claim (result is none) == suits_every_cook(manuscript)
 
   // No way has a slip that's written before the one that's given.
   claim if result is some(given) {
-    every cook in cooks.dozen { is_sound_before(given.place, written.way_in(cook.kitchen)) }
+    every cook in cooks.dozen {
+      is_sound_before(given.place, manuscript.way_in(cook.kitchen))
+    }
   }
 
   // The cook who's named has that slip on their way. If none is named, they all do.
   claim if result is some(given) {
     if given.cook is some(name) {
       any cook in cooks.dozen {
-        cook.name == name and has_slip_at(given.place, given.slip, written.way_in(cook.kitchen))
+        cook.name == name and has_slip_at(given.place, given.slip, manuscript.way_in(cook.kitchen))
       }
     } else {
       every cook in cooks.dozen {
-        has_slip_at(given.place, given.slip, written.way_in(cook.kitchen))
+        has_slip_at(given.place, given.slip, manuscript.way_in(cook.kitchen))
       }
     }
   }
 
-  found = cooks.dozen.map(cook => correction_of(written.way_in(cook.kitchen)))
-  after_every_step = Place { step: written.steps.size + 1 }
+  found = cooks.dozen.map(cook => correction_of(manuscript.way_in(cook.kitchen)))
+  after_every_step = Place { step: manuscript.steps.size + 1 }
   first = try found.filter_map(own => own).min_by(own => (own.place else after_every_step).order())
   if found.all(own => own == first) { return first }
 

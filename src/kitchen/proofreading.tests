@@ -13,8 +13,8 @@ fn slip_after_sugar(steps: List<Step>, serve: Vessel = :saucepan) -> Text {
   verdict(plain(written))
 }
 
-fn verdict(written: Manuscript) -> Text {
-  correction = proofread_every_way(written) else return "fine"
+fn verdict(manuscript: Manuscript) -> Text {
+  correction = proofread_every_way(manuscript) else return "fine"
   slip = "{correction.field()} {correction.slip.name}"
   if correction.cook is some(name) { "{slip} for {name}" } else { slip }
 }

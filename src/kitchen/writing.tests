@@ -20,10 +20,10 @@ pub fn with_step(written: Method, number: Int, step: Step) -> Method {
 }
 
 // Gives a step a fallback, counting from 1, and leaves the list as it is.
-pub fn with_fallback(written: Manuscript, number: Int, otherwise: List<Step>) -> Manuscript {
-  var steps: List<Instruction> = written.steps
+pub fn with_fallback(manuscript: Manuscript, number: Int, otherwise: List<Step>) -> Manuscript {
+  var steps: List<Instruction> = manuscript.steps
   steps[number - 1] = Instruction { step: steps[number - 1].step, otherwise }
-  Manuscript { ..written, steps }
+  Manuscript { ..manuscript, steps }
 }
 
 pub fn add(amount: Amount, unit: Unit, ingredient: Ingredient, to: Vessel) -> Step {
