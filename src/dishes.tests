@@ -4,25 +4,25 @@ import ./kitchen/cooks { Cook, dozen, test_kitchen }
 import ./kitchen/method { Method }
 import ./kitchen/proofreading
 
-fn works(dish: Dish, written: Method, cook: Cook) -> Bool {
-  attempt = cooking.follow(written, cook)
+fn works(dish: Dish, method: Method, cook: Cook) -> Bool {
+  attempt = cooking.follow(method, cook)
   attempt.ending is :served
-    and misses(targets(dish), attempt.last_bench().contents(written.serve)).is_empty()
+    and misses(targets(dish), attempt.last_bench().contents(method.serve)).is_empty()
 }
 
 test "every dish has a method that works for all twelve cooks" {
   dish = each(Dish.all)
-  written = cookbook.reliable(dish)
-  expect proofreading.proofread(written) is none
-  expect written.ingredients.all(portion => allowed(dish).has(portion.ingredient))
-  expect dozen.all(cook => works(dish, written, cook))
+  method = cookbook.reliable(dish)
+  expect proofreading.proofread(method) is none
+  expect method.ingredients.all(portion => allowed(dish).has(portion.ingredient))
+  expect dozen.all(cook => works(dish, method, cook))
 }
 
 test "a method that's timed in the test kitchen works for some cooks and not for others" {
   dish = each(Dish.all)
-  written = cookbook.first_draft(dish)
-  expect works(dish, written, test_kitchen)
-  expect 1 <= dozen.count(cook => works(dish, written, cook)) <= 9
+  method = cookbook.first_draft(dish)
+  expect works(dish, method, test_kitchen)
+  expect 1 <= dozen.count(cook => works(dish, method, cook)) <= 9
 }
 
 test "a target includes both of its ends" {

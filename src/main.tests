@@ -42,8 +42,8 @@ fn start_rice(editor: TestClient) -> Text {
   "/recipes/{editor.post("/recipes", new_rice).text_at("id")}"
 }
 
-fn hand_in(editor: TestClient, recipe: Str, written: Method) -> Reply {
-  editor.post("{recipe}/revisions", json.encode(written))
+fn hand_in(editor: TestClient, recipe: Str, method: Method) -> Reply {
+  editor.post("{recipe}/revisions", json.encode(method))
 }
 
 test "a recipe is saved once for each idempotency key, and survives a crash" with scenarios {
@@ -379,8 +379,8 @@ test "a recipe's history shows which cooks each revision gained and lost" with s
   with_server(() => {
     ann = sign_up("ann")
     recipe = start_rice(ann)
-    for written in [timed_rice, cookbook.reliable(:rice), timed_rice] {
-      _ = hand_in(ann, recipe, written)
+    for method in [timed_rice, cookbook.reliable(:rice), timed_rice] {
+      _ = hand_in(ann, recipe, method)
     }
 
     expect ann.get(recipe).json_at("revisions.0.score") == "null"

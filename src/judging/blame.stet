@@ -37,20 +37,18 @@ pub fn Reason.blames_kitchen(self) -> Bool { self is :unequipped(_) | :quirk(_) 
 // `step` counts from 1. `repair` is a trial that repaired the fault by changing that step.
 pub data Failure { fault: Fault, step: Int, reason: Reason, repair: Trial? = none }
 
-pub spec fn is_success(dish: Dish, written: Method, attempt: Attempt) -> Bool {
+pub spec fn is_success(dish: Dish, method: Method, attempt: Attempt) -> Bool {
   attempt.ending is :served and every target in dishes.targets(dish) {
-    target.low
-      <= attempt.last_bench().contents(written.serve).reading(target.quality)
-      <= target.high
+    target.low <= attempt.last_bench().contents(method.serve).reading(target.quality) <= target.high
   }
 }
 
 // Whether this really went wrong in the attempt.
-pub spec fn has_fault(dish: Dish, written: Method, attempt: Attempt, fault: Fault) -> Bool {
+pub spec fn has_fault(dish: Dish, method: Method, attempt: Attempt, fault: Fault) -> Bool {
   match fault {
     :missed(miss) => attempt.ending is :served
       and dishes.targets(dish).has(miss.target)
-      and miss.is_true_of(attempt.last_bench().contents(written.serve))
+      and miss.is_true_of(attempt.last_bench().contents(method.serve))
     :lacked(piece) => attempt.ending == :lacked(piece)
     :out_of_time => attempt.ending is :out_of_time
   }
@@ -58,26 +56,25 @@ pub spec fn has_fault(dish: Dish, written: Method, attempt: Attempt, fault: Faul
 
 // Whether the test kitchen, taking over after `done` steps, serves the dish without the fault. This
 // doesn't call `takeovers` or `avoids`, so that a slip in either is caught.
-spec fn can_be_saved(fault: Fault, written: Method, stages: [Stage], done: Int) -> Bool {
-  if done < 0 or done >= min(stages.size, written.steps.size) { return false }
-  rest =
-    cooking.resume(written.steps[done..], test_kitchen, stages[done].pantry, stages[done].bench)
+spec fn can_be_saved(fault: Fault, method: Method, stages: [Stage], done: Int) -> Bool {
+  if done < 0 or done >= min(stages.size, method.steps.size) { return false }
+  rest = cooking.resume(method.steps[done..], test_kitchen, stages[done].pantry, stages[done].bench)
   rest.ending is :served
-    and not (fault is :missed(miss) and miss.is_true_of(rest.last_bench().contents(written.serve)))
+    and not (fault is :missed(miss) and miss.is_true_of(rest.last_bench().contents(method.serve)))
 }
 
 // A cook is blamed only at a step before which the dish could still be saved, and after which it
 // never could. The method is blamed only if it couldn't be saved at any step that the cook began.
-pub spec fn is_fair(failure: Failure, written: Method, stages: [Stage]) -> Bool {
+pub spec fn is_fair(failure: Failure, method: Method, stages: [Stage]) -> Bool {
   begun = stages.size - 1
   if failure.reason.blames_kitchen() {
     1 <= failure.step <= begun
-      and can_be_saved(failure.fault, written, stages, failure.step - 1)
+      and can_be_saved(failure.fault, method, stages, failure.step - 1)
       and every done in failure.step..begun {
-        not can_be_saved(failure.fault, written, stages, done)
+        not can_be_saved(failure.fault, method, stages, done)
       }
   } else {
-    every done in 0..begun { not can_be_saved(failure.fault, written, stages, done) }
+    every done in 0..begun { not can_be_saved(failure.fault, method, stages, done) }
   }
 }
 
@@ -149,22 +146,22 @@ pub fn failures(
     }
   }
 
-  written = way.method
+  method = way.method
   begun = attempt.stages.size - 1
   match attempt.ending {
     :lacked(piece) => [
       Failure { fault: :lacked(piece), step: begun + 1, reason: :unequipped(piece) },
     ]
-    :out_of_time => match last_chance(takeovers(written, attempt.stages), :out_of_time) {
-      some(step) => [blame_cook(:out_of_time, step, written, attempt.stages)]
+    :out_of_time => match last_chance(takeovers(method, attempt.stages), :out_of_time) {
+      some(step) => [blame_cook(:out_of_time, step, method, attempt.stages)]
       none => [
         blame_method(Failure { fault: :out_of_time, step: begun, reason: :too_long }, way, trials),
       ]
     }
     :served => {
-      misses = dishes.misses(dishes.targets(dish), attempt.last_bench().contents(written.serve))
+      misses = dishes.misses(dishes.targets(dish), attempt.last_bench().contents(method.serve))
       if misses.is_empty() { return [] }
-      outcomes = takeovers(written, attempt.stages)
+      outcomes = takeovers(method, attempt.stages)
       misses.map(miss => blame_miss(miss, way, kitchen, attempt.stages, outcomes, trials))
     }
   }
@@ -180,17 +177,15 @@ pub proof fn working_method_is_not_blamed(dish: Dish, way: Way, cook: Cook) {
     }
   }
 
-  written = way.method
-  if cooking.follow(written, cook) returns attempt
-      and cooking.follow(written, test_kitchen) returns own {
+  method = way.method
+  if cooking.follow(method, cook) returns attempt
+      and cooking.follow(method, test_kitchen) returns own {
     prove identical(attempt.stages[0], own.stages[0])
-    prove if repairing.misses_as_written(dish, written) is some([]) {
-      is_success(dish, written, own)
-    }
+    prove if repairing.misses_as_written(dish, method) is some([]) { is_success(dish, method, own) }
 
     prove every fault: Fault {
-      if is_success(dish, written, own) and has_fault(dish, written, attempt, fault) {
-        can_be_saved(fault, written, attempt.stages, 0)
+      if is_success(dish, method, own) and has_fault(dish, method, attempt, fault) {
+        can_be_saved(fault, method, attempt.stages, 0)
       }
     }
   }
@@ -218,12 +213,8 @@ fn blame_miss(
   blame_method(Failure { fault, step: found.step, reason: :traced(found) }, way, trials)
 }
 
-fn blame_cook(fault: Fault, step: Int, written: Method, stages: [Stage]) -> Failure {
-  Failure {
-    fault,
-    step,
-    reason: :quirk(comparing.contrast(step, fault.quality(), written, stages)),
-  }
+fn blame_cook(fault: Fault, step: Int, method: Method, stages: [Stage]) -> Failure {
+  Failure { fault, step, reason: :quirk(comparing.contrast(step, fault.quality(), method, stages)) }
 }
 
 // `seen` names the step where the failure showed.
@@ -263,20 +254,20 @@ fn repairs(trial: Trial, fault: Fault) -> Bool {
 }
 
 // For each step that the cook began, what the test kitchen serves if it takes over just before it.
-fn takeovers(written: Method, stages: [Stage]) -> List<Mixture?> {
+fn takeovers(method: Method, stages: [Stage]) -> List<Mixture?> {
   claim result.size == stages.size - 1
-  claim result.size <= written.steps.size + 1 and every done, outcome in result {
+  claim result.size <= method.steps.size + 1 and every done, outcome in result {
     identical(
       outcome,
-      cooking.resume(written.steps[done..], test_kitchen, stages[done].pantry, stages[done].bench)
-        .served(written.serve),
+      cooking.resume(method.steps[done..], test_kitchen, stages[done].pantry, stages[done].bench)
+        .served(method.serve),
     )
   }
 
   List.filled_by(stages.size - 1, done => {
     rest =
-      cooking.resume(written.steps[done..], test_kitchen, stages[done].pantry, stages[done].bench)
-    rest.served(written.serve)
+      cooking.resume(method.steps[done..], test_kitchen, stages[done].pantry, stages[done].bench)
+    rest.served(method.serve)
   })
 }
 

@@ -3,10 +3,10 @@ import /src/kitchen/cooks { Cook, Habits, Kitchen }
 import /src/kitchen/manuscript
 import /src/kitchen/writing { add, bake, cook_named, heat, preheat, rest }
 
-fn blamed(dish: Dish, written: Method, cook: Cook) -> List<Text> {
-  trials = repairing.harmless_trials(dish, written)
-  way = manuscript.plain(written).way_in(cook.kitchen)
-  failures(dish, way, cook.kitchen, cooking.follow(written, cook), trials).map(failure => {
+fn blamed(dish: Dish, method: Method, cook: Cook) -> List<Text> {
+  trials = repairing.harmless_trials(dish, method)
+  way = manuscript.plain(method).way_in(cook.kitchen)
+  failures(dish, way, cook.kitchen, cooking.follow(method, cook), trials).map(failure => {
     fault = if failure.fault is :missed(miss) { "{miss.target.quality}" } else { "{failure.fault}" }
     culprit = if failure.reason.blames_kitchen() { "cook" } else { "method" }
     "{fault} at {failure.step}, by the {culprit}"
@@ -37,12 +37,12 @@ test "a thin sauce is blamed on the scant flour, though it only shows on the hea
 }
 
 test "so is a sauce that's still not thick in the morning" {
-  written = cookbook.white_sauce([
+  method = cookbook.white_sauce([
     heat(:saucepan, :medium, :sign(:cooked_through), stirring: true),
     rest(:saucepan, :sign(:thick)),
   ])
 
-  expect blamed(:white_sauce, written, skimper) == ["out_of_time at 3, by the cook"]
+  expect blamed(:white_sauce, method, skimper) == ["out_of_time at 3, by the cook"]
 }
 
 test "a hot oven goes astray in the baking, and a slow one in the preheating" {

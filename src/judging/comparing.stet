@@ -10,10 +10,10 @@ import ./parts
 pub data Contrast { instead: Stage, others: List<Vessel> }
 
 // `number` is that of a step which the cook began, counting from 1.
-pub fn contrast(number: Int, missed: Quality?, written: Method, stages: [Stage]) -> Contrast {
-  step = written.steps[number - 1]
+pub fn contrast(number: Int, missed: Quality?, method: Method, stages: [Stage]) -> Contrast {
+  step = method.steps[number - 1]
   instead = cooking.perform(step, test_kitchen, stages[number - 1])
-  in_dish = parts.vessels_of_dish(written, number)
+  in_dish = parts.vessels_of_dish(method, number)
   others = Vessel.all.filter(
     vessel => step.vessel() != vessel
       and in_dish.has(vessel)

@@ -53,10 +53,10 @@ test "both halves of a kitchen's explanation give each other part of the dish th
 ) {
   set_time_limit(120s)
   for _ in 0..5 {
-    written = wandering(dish)
-    way = plain(written).way_in(cooks.test_kitchen.kitchen)
+    method = wandering(dish)
+    way = plain(method).way_in(cooks.test_kitchen.kitchen)
     for cook in cooks.dozen {
-      attempt = cooking.follow(written, cook)
+      attempt = cooking.follow(method, cook)
       for failure in blame.failures(dish, way, cook.kitchen, attempt, []) {
         if failure.reason is not :quirk(_) { continue }
         quality = if failure.fault is :missed(miss) {
@@ -65,17 +65,17 @@ test "both halves of a kitchen's explanation give each other part of the dish th
           Quality.temperature
         }
 
-        why = wording.explanation(failure, written, attempt.stages)
+        why = wording.explanation(failure, method, attempt.stages)
         (first, second) = why.cut_text("From the same start")
 
-        step = written.steps[failure.step - 1]
+        step = method.steps[failure.step - 1]
         own = attempt.stages[failure.step].bench
         other = cooking.perform(step, cooks.test_kitchen, attempt.stages[failure.step - 1]).bench
         for vessel in Vessel.all {
           if step.vessel() == vessel { continue }
           (left, would_leave) = (own.contents(vessel), other.contents(vessel))
           halves = (mention(vessel, left, quality), mention(vessel, would_leave, quality))
-          is_part = fall_model.gets_served(vessel, written.steps[failure.step..], written.serve)
+          is_part = fall_model.gets_served(vessel, method.steps[failure.step..], method.serve)
             and max(left.makeup.weight(), would_leave.makeup.weight()) >= 0.005
           if is_part and halves.0 != halves.1 {
             expect first.contains(halves.0) and second?.contains(halves.1) == true

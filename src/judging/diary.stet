@@ -35,12 +35,12 @@ spec fn tells_of(diary: [Entry], way: Way, cook: Cook) -> Bool {
 }
 
 // The milligrams that a step asks for, less what the earlier ones left of the list.
-spec fn lacked_at(index: Int, written: Method, stages: [Stage]) -> Int {
+spec fn lacked_at(index: Int, method: Method, stages: [Stage]) -> Int {
   require 0 <= index < stages.size
 
-  some(:add(add)) = written.steps.get(index) else return 0
+  some(:add(add)) = method.steps.get(index) else return 0
   portion = add.portion.value
-  listed = written.ingredients.sum(line => line.weight_of(portion.ingredient))
+  listed = method.ingredients.sum(line => line.weight_of(portion.ingredient))
   portion.weight() - (listed - cooking.used(stages[..index + 1], portion.ingredient))
 }
 
@@ -50,20 +50,20 @@ spec fn is_rounding_of(short_by: Hundredths?, milligrams: Int) -> Bool {
   milligrams >= 5 and 10 * grams.units - 5 <= milligrams < 10 * grams.units + 5
 }
 
-spec fn tells_who_ran_out(diary: [Entry], written: Method, cook: Cook) -> Bool {
-  stages = cooking.follow(written, cook).stages
+spec fn tells_who_ran_out(diary: [Entry], method: Method, cook: Cook) -> Bool {
+  stages = cooking.follow(method, cook).stages
   diary.size < stages.size and every index, entry in diary {
-    is_rounding_of(entry.short_by, lacked_at(index, written, stages))
+    is_rounding_of(entry.short_by, lacked_at(index, method, stages))
   }
 }
 
 // A cook who's said to have run out added all that was left. With `short_by`, that comes to what
 // the step asks for, to within 5 mg.
-spec fn adds_up(diary: [Entry], written: Method, cook: Cook) -> Bool {
-  stages = cooking.follow(written, cook).stages
+spec fn adds_up(diary: [Entry], method: Method, cook: Cook) -> Bool {
+  stages = cooking.follow(method, cook).stages
   diary.size < stages.size and every index, entry in diary {
     if entry.short_by is some(grams) {
-      written.steps.get(index) is some(:add(add))
+      method.steps.get(index) is some(:add(add))
         and stages[index + 1].added is some(added)
         and added.weight == stages[index].pantry.stock(add.portion.value.ingredient)
         and (added.weight + 10 * grams.units - add.portion.value.weight()).abs() <= 5

@@ -209,15 +209,15 @@ test "less than 0.005 g reads as nothing but its heat, in a diary, a result and 
   who: u8,
 ) {
   cook = cooks.dozen[Int(who) % 12]
-  written = drying()
-  stages = cooking.follow(written, cook).stages
+  method = drying()
+  stages = cooking.follow(method, cook).stages
   is_dry = stages.map(stage => stage.bench.contents(:saucepan).makeup.weight() < 0.005)
-  for entry in diary_of(cook.name, plain(written)) {
+  for entry in diary_of(cook.name, plain(method)) {
     expect entry.mixtures.is_empty() == is_dry[entry.step]
     if is_dry[entry.step] and entry.did.contains("streaks") { expect entry.did.ends_with(" 0") }
   }
 
-  own = report.try_out(:rice, plain(written)).results[Int(who) % 12]
+  own = report.try_out(:rice, plain(method)).results[Int(who) % 12]
   for finding in own.failures {
     if finding.explanation.contains("took the dish's temperature") {
       celsius = stages[finding.step].bench.contents(:saucepan).reading(:temperature)
@@ -225,7 +225,7 @@ test "less than 0.005 g reads as nothing but its heat, in a diary, a result and 
     }
   }
 
-  if own.served is some(served) and is_dry[written.steps.size] {
+  if own.served is some(served) and is_dry[method.steps.size] {
     expect served.all((quality, reading) => (reading == 0) == (quality != "temperature"))
     for finding in own.failures {
       if finding.problem.starts_with("too dry") and finding.explanation.contains("dish's water") {

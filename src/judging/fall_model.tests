@@ -27,14 +27,13 @@ fn one_tick_on(earlier: Bench, cook: Cook, step: Step) -> Bench {
 }
 
 // The dish at every moment of a step, which counts from 1, from its start to its end.
-fn moments(number: Int, written: Method, cook: Cook, stages: [Stage]) -> List<Mixture> {
+fn moments(number: Int, method: Method, cook: Cook, stages: [Stage]) -> List<Mixture> {
   var benches: List<Bench> = [stages[number - 1].bench]
   while benches[benches.size - 1].seconds < stages[number].bench.seconds {
-    benches.push(one_tick_on(benches[benches.size - 1], cook, written.steps[number - 1]))
+    benches.push(one_tick_on(benches[benches.size - 1], cook, method.steps[number - 1]))
   }
 
-  parts =
-    Vessel.all.filter(vessel => gets_served(vessel, written.steps[number - 1..], written.serve))
+  parts = Vessel.all.filter(vessel => gets_served(vessel, method.steps[number - 1..], method.serve))
   benches.map(then => {
     var dish = Mixture {}
     for vessel in parts { dish = dish.plus(then.contents(vessel)) }
@@ -48,14 +47,14 @@ pub data Fall { step: Int, readings: List<Reading> }
 
 // For a reading that ends too low. Returns none unless it was high enough at some moment after the
 // dish's last ingredient went in.
-pub fn last_fall(target: Target, written: Method, cook: Cook, stages: [Stage]) -> Fall? {
+pub fn last_fall(target: Target, method: Method, cook: Cook, stages: [Stage]) -> Fall? {
   var last: Fall? = none
-  for index, step in written.steps {
-    readings = moments(index + 1, written, cook, stages).map(dish => dish.reading(target.quality))
+  for index, step in method.steps {
+    readings = moments(index + 1, method, cook, stages).map(dish => dish.reading(target.quality))
     if readings.any(reading => reading >= target.low) { last = Fall { step: index + 1, readings } }
 
     if step is :add(add)
-        and gets_served(add.to, written.steps[index + 1..], written.serve)
+        and gets_served(add.to, method.steps[index + 1..], method.serve)
         and (stages[index + 1].added?.weight else 0) >= 5 {
       last = none
     }

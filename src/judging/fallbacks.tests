@@ -67,14 +67,14 @@ test "a fallback's step is named before an earlier one that repairs the failure 
 }
 
 // Gives some of the steps that wait a limit.
-fn hurried(written: Method) -> Method {
-  steps = written.steps.map(step => if step.until() is some(:sign(_)) and Sim.below(3) == 0 {
+fn hurried(method: Method) -> Method {
+  steps = method.steps.map(step => if step.until() is some(:sign(_)) and Sim.below(3) == 0 {
     limited(step, sim.one_of<Minutes>([0.5, 3, 8, 30]))
   } else {
     step
   })
 
-  Method { ..written, steps }
+  Method { ..method, steps }
 }
 
 // Folds up to two runs of the method's steps into fallbacks, each of a step that only reads a

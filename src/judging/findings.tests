@@ -9,7 +9,7 @@ import ./blame { Fault }
 import ./report { Finding, Report }
 import ./wording
 
-pub fn report_on(dish: Dish, written: Method) -> Report { report.try_out(dish, plain(written)) }
+pub fn report_on(dish: Dish, method: Method) -> Report { report.try_out(dish, plain(method)) }
 
 // How this fault is reported, for a cook who ended with `food`.
 pub fn finding_for(fault: Fault, food: Mixture, findings: [Finding]) -> Finding {

@@ -28,29 +28,29 @@ pub fn in_twelfths(step: Step, twelfths: Int) -> Step {
   if 1 <= tenths <= 2_400 { lasting(step, Tenths.units(tenths)) } else { step }
 }
 
-pub fn faults(dish: Dish, written: Method, attempt: Attempt) -> List<Fault> {
+pub fn faults(dish: Dish, method: Method, attempt: Attempt) -> List<Fault> {
   if attempt.ending is :lacked(piece) { return [:lacked(piece)] }
-  served = attempt.served(written.serve) else return [:out_of_time]
+  served = attempt.served(method.serve) else return [:out_of_time]
   dishes.misses(dishes.targets(dish), served).map(miss => Fault.missed(miss))
 }
 
-// `written` is the cook's way, and has to list all that its steps add. `fallbacks` are the numbers
+// `method` is the cook's way, and has to list all that its steps add. `fallbacks` are the numbers
 // of its steps that come from one.
 pub fn step_to_name(
   dish: Dish,
-  written: Method,
+  method: Method,
   kitchen: Kitchen,
   attempt: Attempt,
   fault: Fault,
   fallbacks: List<Int> = [],
 ) -> Int {
-  had = faults(dish, written, cooking.follow(written, test_kitchen))
+  had = faults(dish, method, cooking.follow(method, test_kitchen))
   var fewest = Int.max_value(), best_steps = List<Int>()
-  for index, step in written.steps {
+  for index, step in method.steps {
     for twelfths in [3, 4, 6, 8, 18, 24, 36, 48] {
       changed = in_twelfths(step, twelfths)
       if changed == step { continue }
-      trial = with_step(written, index + 1, changed)
+      trial = with_step(method, index + 1, changed)
       left = faults(dish, trial, cooking.follow(trial, test_kitchen))
       if left.has(:out_of_time) or left.has(fault) or left.any(own => not had.has(own)) { continue }
       if left.size < fewest {
@@ -63,7 +63,7 @@ pub fn step_to_name(
   }
 
   showed_at = if fault is :missed(miss) {
-    tracing.trace_miss(miss, written, kitchen, attempt.stages).step
+    tracing.trace_miss(miss, method, kitchen, attempt.stages).step
   } else {
     attempt.stages.size - 1
   }

@@ -73,64 +73,64 @@ spec fn is_harmless(trial: Trial, had: List<Miss>?) -> Bool {
 
 // Every trial that's served with no miss that the method didn't already have. These are the same
 // for all the cooks on one way, and may take 240 nights' cooking.
-pub fn harmless_trials(dish: Dish, written: Method) -> List<Trial> {
+pub fn harmless_trials(dish: Dish, method: Method) -> List<Trial> {
   claim every trial in result {
-    1 <= trial.step <= written.steps.size
-      and is_harmless(trial, misses_as_written(dish, written))
-      and any factor in Factor.all { run_trial(dish, written, trial.step, factor) == trial }
+    1 <= trial.step <= method.steps.size
+      and is_harmless(trial, misses_as_written(dish, method))
+      and any factor in Factor.all { run_trial(dish, method, trial.step, factor) == trial }
   }
 
-  claim misses_as_written(dish, written) is some([]) or every index in 0..written.steps.size {
+  claim misses_as_written(dish, method) is some([]) or every index in 0..method.steps.size {
     every factor in Factor.all {
-      if run_trial(dish, written, index + 1, factor) is some(trial)
-          and is_harmless(trial, misses_as_written(dish, written)) {
+      if run_trial(dish, method, index + 1, factor) is some(trial)
+          and is_harmless(trial, misses_as_written(dish, method)) {
         result.has(trial)
       }
     }
   }
 
-  had = misses_as_written(dish, written)
+  had = misses_as_written(dish, method)
   if had is some([]) { return [] }  // There's nothing to repair.
 
   var trials = List<Trial>()
-  for index in 0..written.steps.size {
+  for index in 0..method.steps.size {
     invariant every trial in trials {
       1 <= trial.step <= index
-        and any factor in Factor.all { run_trial(dish, written, trial.step, factor) == trial }
+        and any factor in Factor.all { run_trial(dish, method, trial.step, factor) == trial }
     }
 
     invariant every earlier in 0..index {
       every factor in Factor.all {
-        if run_trial(dish, written, earlier + 1, factor) is some(trial) { trials.has(trial) }
+        if run_trial(dish, method, earlier + 1, factor) is some(trial) { trials.has(trial) }
       }
     }
 
-    trials += Factor.all.filter_map(factor => run_trial(dish, written, index + 1, factor))
+    trials += Factor.all.filter_map(factor => run_trial(dish, method, index + 1, factor))
   }
 
   trials.filter(trial => trial.misses.all(miss => had is some(misses) and misses.has(miss)))
 }
 
 // Returns none if the step can't be changed by this factor, or the trial outlasts the night.
-fn run_trial(dish: Dish, written: Method, step: Int, factor: Factor) -> Trial? {
+fn run_trial(dish: Dish, method: Method, step: Int, factor: Factor) -> Trial? {
   claim if result is some(trial) { trial.step == step }
 
   // Whenever the step can be changed and the test kitchen then serves a dish, that's a trial.
-  claim if scaled(written.steps[step - 1], factor) is some(other) {
-    stock = restocked(written.ingredients, written.steps[step - 1], other)
+  claim if scaled(method.steps[step - 1], factor) is some(other) {
+    stock = restocked(method.ingredients, method.steps[step - 1], other)
     attempt =
-      cooking.resume(written.steps.with_item_at(step - 1, other), test_kitchen, stock, Bench {})
-    is_verdict_on(attempt, dish, written.serve, result?.misses)
+      cooking.resume(method.steps.with_item_at(step - 1, other), test_kitchen, stock, Bench {})
+    is_verdict_on(attempt, dish, method.serve, result?.misses)
       and if result is some(trial) { trial.changed == other }
   } else {
     result is none
   }
 
-  changed = try scaled(written.steps[step - 1], factor)
-  var steps: List<Step> = written.steps
+  changed = try scaled(method.steps[step - 1], factor)
+  var steps: List<Step> = method.steps
   steps[step - 1] = changed
-  pantry = restocked(written.ingredients, written.steps[step - 1], changed)
-  served = cooking.resume(steps, test_kitchen, pantry, Bench {}).served(written.serve)
+  pantry = restocked(method.ingredients, method.steps[step - 1], changed)
+  served = cooking.resume(steps, test_kitchen, pantry, Bench {}).served(method.serve)
   Trial { step, changed, misses: try misses_of(dish, served) }
 }
 
@@ -144,10 +144,10 @@ spec fn is_verdict_on(attempt: Attempt, dish: Dish, vessel: Vessel, misses: List
   }
 }
 
-pub fn misses_as_written(dish: Dish, written: Method) -> List<Miss>? {
-  claim is_verdict_on(cooking.follow(written, test_kitchen), dish, written.serve, result)
+pub fn misses_as_written(dish: Dish, method: Method) -> List<Miss>? {
+  claim is_verdict_on(cooking.follow(method, test_kitchen), dish, method.serve, result)
 
-  misses_of(dish, cooking.follow(written, test_kitchen).served(written.serve))
+  misses_of(dish, cooking.follow(method, test_kitchen).served(method.serve))
 }
 
 fn misses_of(dish: Dish, served: Mixture?) -> List<Miss>? {

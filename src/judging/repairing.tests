@@ -45,8 +45,8 @@ const cake = cookbook.stirred_cake
 const sauce = cookbook.reliable(:white_sauce)
 const rice = cookbook.reliable(:rice)
 
-fn harmless_changes(written: Method, step: Int) -> List<Step> {
-  harmless_trials(:rice, written).filter(trial => trial.step == step).map(trial => trial.changed)
+fn harmless_changes(method: Method, step: Int) -> List<Step> {
+  harmless_trials(:rice, method).filter(trial => trial.step == step).map(trial => trial.changed)
 }
 
 test "a method that works in the test kitchen gets no trials" {
@@ -77,8 +77,8 @@ test "a trial gets all that it calls for, though the list is full and in other u
 }
 
 test "the cake, the sauce and the rice work until they're spoiled" {
-  (dish, written) = each((Dish.butter_cake, cake), (Dish.white_sauce, sauce), (Dish.rice, rice))
-  expect report_on(dish, written).results.all(own => own.succeeded)
+  (dish, method) = each((Dish.butter_cake, cake), (Dish.white_sauce, sauce), (Dish.rice, rice))
+  expect report_on(dish, method).results.all(own => own.succeeded)
 }
 
 test "a dense cake is blamed on too little baking powder, and not on the whisking" {
@@ -139,9 +139,9 @@ test "a wait that no trial repairs is blamed where the night ended" {
 
 test "a repair may be at a step that the cook never reached" {
   slow = with_step(cake, 12, bake(140, :sign(:golden)))
-  written = with_step(slow, 13, rest(:tin, :minutes(240)))
-  expect cooking.follow(written, writing.cook_named("dolores")).stages.size - 1 == 12
-  expect steps_blamed(report_on(:butter_cake, written), "still cooking") == List.filled(12, 13)
+  method = with_step(slow, 13, rest(:tin, :minutes(240)))
+  expect cooking.follow(method, writing.cook_named("dolores")).stages.size - 1 == 12
+  expect steps_blamed(report_on(:butter_cake, method), "still cooking") == List.filled(12, 13)
 }
 
 test "a repair may only make up for a mistake that no trial varies" {
@@ -157,15 +157,15 @@ test "whichever numbers are wrong, a recipe's failure names a step with one of t
   who: u8,
 ) {
   set_time_limit(120s)
-  written =
+  method =
     spoiled(if is_timed { cookbook.first_draft(dish) } else { cookbook.reliable(dish) }, slips)
-  findings = report_on(dish, written).results[Int(who) % 12].failures
+  findings = report_on(dish, method).results[Int(who) % 12].failures
   cook = cooks.dozen[Int(who) % 12]
-  attempt = cooking.follow(written, cook)
-  for fault in repair_model.faults(dish, written, attempt) {
-    finding = finding_for(fault, attempt.last_bench().contents(written.serve), findings)
+  attempt = cooking.follow(method, cook)
+  for fault in repair_model.faults(dish, method, attempt) {
+    finding = finding_for(fault, attempt.last_bench().contents(method.serve), findings)
     if finding.cause is :recipe {
-      expect finding.step == repair_model.step_to_name(dish, written, cook.kitchen, attempt, fault)
+      expect finding.step == repair_model.step_to_name(dish, method, cook.kitchen, attempt, fault)
     }
   }
 }
@@ -176,14 +176,14 @@ test "an editor who makes the suggested change is rid of the failure, and gets n
   who: u8,
 ) {
   set_time_limit(120s)
-  written = spoiled(cookbook.reliable(dish), slips)
-  had = repair_model.faults(dish, written, cooking.follow(written, cooks.test_kitchen))
+  method = spoiled(cookbook.reliable(dish), slips)
+  had = repair_model.faults(dish, method, cooking.follow(method, cooks.test_kitchen))
   cook = cooks.dozen[Int(who) % 12]
-  attempt = cooking.follow(written, cook)
-  way = plain(written).way_in(cooks.test_kitchen.kitchen)
-  trials = harmless_trials(dish, written)
+  attempt = cooking.follow(method, cook)
+  way = plain(method).way_in(cooks.test_kitchen.kitchen)
+  trials = harmless_trials(dish, method)
   for failure in blame.failures(dish, way, cook.kitchen, attempt, trials) {
-    revised = with_step(written, failure.step, failure.repair?.changed else continue)
+    revised = with_step(method, failure.step, failure.repair?.changed else continue)
     retest = cooking.follow(revised, cooks.test_kitchen)
     expect retest.ending is :served
     expect repair_model.faults(dish, revised, retest)

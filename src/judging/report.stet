@@ -140,27 +140,27 @@ fn result_for(dish: Dish, way: Way, cook: Cook, trials: [Trial]) -> Result {
   claim is_result_of(result, dish, way, cook)
   claim passes_on_blame(result, dish, way, cook, trials)
 
-  written = way.method
-  attempt = cooking.follow(written, cook)
-  food = attempt.last_bench().contents(written.serve)
+  method = way.method
+  attempt = cooking.follow(method, cook)
+  food = attempt.last_bench().contents(method.serve)
   findings = blame.failures(dish, way, cook.kitchen, attempt, trials).map(failure => Finding {
     problem: wording.problem(failure.fault, food),
     step: way.places[failure.step - 1].step,
     fallback: way.places[failure.step - 1].fallback,
     cause: if failure.reason.blames_kitchen() { :kitchen } else { :recipe },
-    explanation: wording.explanation(failure, written, attempt.stages),
+    explanation: wording.explanation(failure, method, attempt.stages),
   })
 
   Result {
     cook: cook.name,
     succeeded: findings.is_empty(),
-    served: served_readings(dish, written, attempt),
+    served: served_readings(dish, method, attempt),
     failures: findings.sorted_by(finding => finding.place().order()),
   }
 }
 
-fn served_readings(dish: Dish, written: Method, attempt: Attempt) -> Readings? {
-  food = try attempt.served(written.serve)
+fn served_readings(dish: Dish, method: Method, attempt: Attempt) -> Readings? {
+  food = try attempt.served(method.serve)
   Map.of(dishes.targets(dish), target => (copy target.quality.name, food.reading(target.quality)))
 }
 

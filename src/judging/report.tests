@@ -30,10 +30,10 @@ test "whatever the steps, each failure is explained" (
   who: u8,
 ) {
   set_time_limit(120s)
-  written = method_of([add(1, :cup, :milk, serve)] + steps.first_items(9), serve)
-  trials = repairing.harmless_trials(dish, written)
+  method = method_of([add(1, :cup, :milk, serve)] + steps.first_items(9), serve)
+  trials = repairing.harmless_trials(dish, method)
   cook = cooks.dozen[Int(who) % 12]
-  own = result_with(dish, plain(written), cook, trials)
+  own = result_with(dish, plain(method), cook, trials)
   expect own.failures.all(
     finding => not finding.problem.is_empty() and finding.explanation.ends_with(".")
   )

@@ -42,9 +42,9 @@ test "the cooks, the physics and the targets are as they were first released" {
   var targets = "", diaries = ""
   for dish in [Dish.white_sauce, :custard, :rice, :caramel, :butter_cake] {
     for target in dishes.targets(dish) { targets += "{target.quality} {target.low} {target.high};" }
-    for written in [cookbook.first_draft(dish), cookbook.reliable(dish)] {
+    for method in [cookbook.first_draft(dish), cookbook.reliable(dish)] {
       for cook in cooks.dozen {
-        for entry in diary.entries(plain(written), cook, :third) {
+        for entry in diary.entries(plain(method), cook, :third) {
           diaries += "{entry.seconds_so_far} {json.encode(entry.mixtures)}"
         }
       }
@@ -92,10 +92,10 @@ const signs: List<Sign> = [
 // Every word and number in the twelve diaries of each method.
 fn diaries_of(methods: [Method], edition: Edition) -> Text {
   var diaries = ""
-  for written in methods {
-    expect proofreading.proofread(written) is none
+  for method in methods {
+    expect proofreading.proofread(method) is none
     for cook in cooks.dozen {
-      diaries += json.encode(diary.entries(plain(written), cook, edition))
+      diaries += json.encode(diary.entries(plain(method), cook, edition))
     }
   }
 
@@ -108,8 +108,8 @@ test "every ingredient is measured in every unit as it always was" {
     if ingredient is :egg { steps.push(add(3, :whole, :egg, :small_bowl)) }
 
     // Twice as much is listed, so that a heavy hand shows in the last step too.
-    written = method_of(steps, :small_bowl)
-    Method { ..written, ingredients: written.ingredients + written.ingredients }
+    method = method_of(steps, :small_bowl)
+    Method { ..method, ingredients: method.ingredients + method.ingredients }
   })
 
   expect fingerprint(diaries_of(methods, :first)) == "66fa233d32a8d710"
@@ -173,9 +173,9 @@ test "every sign shows when it always did" {
     rest(:tin, :sign(:cool)),
   ]
 
-  written = method_of(batter_in(:saucepan) + whisking + heating + baking, :tin)
-  expect cooking.follow(written, writing.cook_named("emeka")).ending is :served
-  expect fingerprint(diaries_of([written], :first)) == "7d400c95e868d4d0"
+  method = method_of(batter_in(:saucepan) + whisking + heating + baking, :tin)
+  expect cooking.follow(method, writing.cook_named("emeka")).ending is :served
+  expect fingerprint(diaries_of([method], :first)) == "7d400c95e868d4d0"
 
   // Cooks disagree by only a degree about boiling, so it takes a slow pan to show that.
   stockpot = [

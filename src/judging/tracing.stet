@@ -25,54 +25,54 @@ pub type Change =
   | peaked(before: F64, highest: F64, after: F64)  // It was high enough only in mid-step.
 
 // `stages` are those of an attempt that was served in this kitchen.
-pub fn trace_miss(miss: Miss, written: Method, kitchen: Kitchen, stages: [Stage]) -> Trace {
-  require stages.size == written.steps.size + 1
-  claim 1 <= result.step <= written.steps.size
+pub fn trace_miss(miss: Miss, method: Method, kitchen: Kitchen, stages: [Stage]) -> Trace {
+  require stages.size == method.steps.size + 1
+  claim 1 <= result.step <= method.steps.size
 
   // Parts that are still in separate vessels haven't been mixed, well or badly.
   dish = if miss.target.quality is :streaks {
-    parts.main_part(written, stages)
+    parts.main_part(method, stages)
   } else {
-    parts.dish_so_far(written, stages)
+    parts.dish_so_far(method, stages)
   }
 
-  by_last_fall(miss, written, kitchen, stages, dish) else by_rules_of_thumb(miss, written, dish)
+  by_last_fall(miss, method, kitchen, stages, dish) else by_rules_of_thumb(miss, method, dish)
 }
 
 // The two rules differ on when every ingredient is in. This is the step that put in the dish's last
 // ingredient: the last at which the cook added at least 0.005 g to something that will be served.
-fn last_ingredient(written: Method, stages: [Stage]) -> Int? {
-  step_numbers(written).last_where(
-    n => written.steps[n - 1] is :add(add)
-      and parts.vessels_of_dish(written, n - 1).has(add.to)
+fn last_ingredient(method: Method, stages: [Stage]) -> Int? {
+  step_numbers(method).last_where(
+    n => method.steps[n - 1] is :add(add)
+      and parts.vessels_of_dish(method, n - 1).has(add.to)
       and stages[n].added is some(added)
       and as_shown(ingredients.grams(added.weight)) > 0.0
   )
 }
 
 // The rules of thumb go by this one, which counts even if it added nothing or is never served.
-fn last_add_step(written: Method) -> Int? { add_steps(written).last() }
+fn last_add_step(method: Method) -> Int? { add_steps(method).last() }
 
 // For a reading that ends too low, but was high enough at some moment after the dish's last
 // ingredient went in, names the step in which it last fell below the target.
 fn by_last_fall(
   miss: Miss,
-  written: Method,
+  method: Method,
   kitchen: Kitchen,
   stages: [Stage],
   dish: [Mixture],
 ) -> Trace? {
-  claim if result is some(found) { 1 <= found.step <= written.steps.size }
+  claim if result is some(found) { 1 <= found.step <= method.steps.size }
 
   if miss.is_high { return none }
   Target { quality, low, .. } = miss.target
-  first = (last_ingredient(written, stages) else 0) + 1
-  for step in reverse first..=written.steps.size {
+  first = (last_ingredient(method, stages) else 0) + 1
+  for step in reverse first..=method.steps.size {
     (before, after) = (dish[step - 1].level(quality), dish[step].level(quality))
     change: Change = if rounded(before) >= low {
       :level(before, after)
     } else {
-      highest = highest_in(step, quality, written, kitchen, stages)
+      highest = highest_in(step, quality, method, kitchen, stages)
       if rounded(highest) < low { continue }
       :peaked(before, highest, after)
     }
@@ -87,14 +87,14 @@ fn by_last_fall(
 fn highest_in(
   step: Int,
   quality: Quality,
-  written: Method,
+  method: Method,
   kitchen: Kitchen,
   stages: [Stage],
 ) -> F64 {
-  vessels = parts.vessels_of_dish(written, step - 1)
+  vessels = parts.vessels_of_dish(method, step - 1)
   stages[step - 1].bench.highest_during(
     kitchen,
-    written.steps[step - 1],
+    method.steps[step - 1],
     stages[step].bench.seconds,
     then => parts.together(then, vessels).level(quality),
   )
@@ -112,19 +112,19 @@ table course(quality: Quality) -> Course {
   :airiness or :toughness or :browning or :scorching => :developed
 }
 
-fn by_rules_of_thumb(miss: Miss, written: Method, dish: [Mixture]) -> Trace {
-  claim 1 <= result.step <= written.steps.size
+fn by_rules_of_thumb(miss: Miss, method: Method, dish: [Mixture]) -> Trace {
+  claim 1 <= result.step <= method.steps.size
 
   quality = miss.target.quality
   culprit = match course(quality) {
-    :measured_out => measured_out_culprit(miss, written, dish)
-    :passing => passing_culprit(miss, written, dish)
-    :developed => developed_culprit(miss, written, dish)
+    :measured_out => measured_out_culprit(miss, method, dish)
+    :passing => passing_culprit(miss, method, dish)
+    :developed => developed_culprit(miss, method, dish)
   }
 
-  (step, mistake) = culprit else (written.steps.size, Mistake.left_out)
+  (step, mistake) = culprit else (method.steps.size, Mistake.left_out)
   (before, after) = (dish[step - 1], dish[step])
-  change = if course(quality) is :measured_out and written.steps[step - 1] is :add(_) {
+  change = if course(quality) is :measured_out and method.steps[step - 1] is :add(_) {
     Change.grams(as_shown(grams_of(quality, before)), as_shown(grams_of(quality, after)))
   } else {
     Change.level(before.level(quality), after.level(quality))
@@ -137,57 +137,57 @@ fn by_rules_of_thumb(miss: Miss, written: Method, dish: [Mixture]) -> Trace {
 type Culprit = (Int, Mistake)
 
 // Blames the cooking if that changed a share that was right, and otherwise the largest source.
-fn measured_out_culprit(miss: Miss, written: Method, dish: [Mixture]) -> Culprit? {
+fn measured_out_culprit(miss: Miss, method: Method, dish: [Mixture]) -> Culprit? {
   // A level that was still to be diluted says little.
-  if turn(miss, written, dish) is some(n) and n > (last_add_step(written) else 0) {
+  if turn(miss, method, dish) is some(n) and n > (last_add_step(method) else 0) {
     return (n, :went_too_far)
   }
 
   grams = dish.map(food => grams_of(miss.target.quality, food))
-  sources = add_steps(written).filter(n => as_shown(grams[n]) > as_shown(grams[n - 1]))
+  sources = add_steps(method).filter(n => as_shown(grams[n]) > as_shown(grams[n - 1]))
   largest = try sources.max_by(n => grams[n] - grams[n - 1])
   (largest, if miss.is_high { :went_too_far } else { :fell_short })
 }
 
 // If it ends too high, blames the step that did most to bring it down, or else its last rise.
-fn passing_culprit(miss: Miss, written: Method, dish: [Mixture]) -> Culprit? {
+fn passing_culprit(miss: Miss, method: Method, dish: [Mixture]) -> Culprit? {
   levels = dish.map(food => food.level(miss.target.quality))
   if not miss.is_high {
-    if turn(miss, written, dish) is some(n) { return (n, :went_too_far) }
-    return (try largest_rise(written, levels), :fell_short)
+    if turn(miss, method, dish) is some(n) { return (n, :went_too_far) }
+    return (try largest_rise(method, levels), :fell_short)
   }
 
-  peak = try step_numbers(written).last_where(n => levels[n] - levels[n - 1] > noticeable)
-  remedy = most(timed_steps(written).filter(n => n > peak), n => levels[n - 1] - levels[n])
+  peak = try step_numbers(method).last_where(n => levels[n] - levels[n - 1] > noticeable)
+  remedy = most(timed_steps(method).filter(n => n > peak), n => levels[n - 1] - levels[n])
   if remedy is some(n) { (n, :fell_short) } else { (peak, :went_too_far) }
 }
 
 // Blames the step that overshot, or else the one that did most to build it up.
-fn developed_culprit(miss: Miss, written: Method, dish: [Mixture]) -> Culprit? {
-  if miss.is_high { return (try turn(miss, written, dish), :went_too_far) }
+fn developed_culprit(miss: Miss, method: Method, dish: [Mixture]) -> Culprit? {
+  if miss.is_high { return (try turn(miss, method, dish), :went_too_far) }
   levels = dish.map(food => food.level(miss.target.quality))
-  (try largest_rise(written, levels), :fell_short)
+  (try largest_rise(method, levels), :fell_short)
 }
 
 // The step after which the miss never went away.
-fn turn(miss: Miss, written: Method, dish: [Mixture]) -> Int? {
-  step_numbers(written).last_where(n => not miss.applies_to(dish[n - 1]))
+fn turn(miss: Miss, method: Method, dish: [Mixture]) -> Int? {
+  step_numbers(method).last_where(n => not miss.applies_to(dish[n - 1]))
 }
 
-fn largest_rise(written: Method, levels: [F64]) -> Int? {
-  most(timed_steps(written), n => levels[n] - levels[n - 1])
+fn largest_rise(method: Method, levels: [F64]) -> Int? {
+  most(timed_steps(method), n => levels[n] - levels[n - 1])
 }
 
-fn step_numbers(written: Method) -> List<Int> {
-  List.filled_by(written.steps.size, index => index + 1)
+fn step_numbers(method: Method) -> List<Int> {
+  List.filled_by(method.steps.size, index => index + 1)
 }
 
-fn add_steps(written: Method) -> List<Int> {
-  step_numbers(written).filter(n => written.steps[n - 1] is :add(_))
+fn add_steps(method: Method) -> List<Int> {
+  step_numbers(method).filter(n => method.steps[n - 1] is :add(_))
 }
 
-fn timed_steps(written: Method) -> List<Int> {
-  step_numbers(written).filter(n => written.steps[n - 1].until() is not none)
+fn timed_steps(method: Method) -> List<Int> {
+  step_numbers(method).filter(n => method.steps[n - 1].until() is not none)
 }
 
 fn grams_of(quality: Quality, food: Mixture) -> F64 {

@@ -17,11 +17,11 @@ import ./report { result_with }
 import ./wording
 
 // The step and the mistake behind the test kitchen's miss of `quality`.
-fn traced(dish: Dish, quality: Quality, written: Method) -> (Int, Mistake) {
-  attempt = cooking.follow(written, test_kitchen)
-  misses = dishes.misses(dishes.targets(dish), attempt.last_bench().contents(written.serve))
+fn traced(dish: Dish, quality: Quality, method: Method) -> (Int, Mistake) {
+  attempt = cooking.follow(method, test_kitchen)
+  misses = dishes.misses(dishes.targets(dish), attempt.last_bench().contents(method.serve))
   miss = misses.first_where(miss => miss.target.quality == quality) else panic("it's on target")
-  found = trace_miss(miss, written, test_kitchen.kitchen, attempt.stages)
+  found = trace_miss(miss, method, test_kitchen.kitchen, attempt.stages)
   (found.step, found.mistake)
 }
 
@@ -64,7 +64,7 @@ test "too much heat is traced to the rest that was too short, or else to the hea
 }
 
 test "a miss is followed through pours, and not into a pan that's never served" {
-  written = method_of(
+  method = method_of(
     [
       add(1, :cup, :sugar, :skillet),
       heat(:skillet, :high, :minutes(20)),
@@ -77,7 +77,7 @@ test "a miss is followed through pours, and not into a pan that's never served" 
     :skillet,
   )
 
-  expect traced(:caramel, :browning, written) == (5, :went_too_far)
+  expect traced(:caramel, :browning, method) == (5, :went_too_far)
 }
 
 test "what no step works on is put down to the last" {
@@ -108,12 +108,12 @@ fn drawn_method(dish: Dish) -> Method {
 
 test "streaks are traced to a step that made or stirred them, as the diary shows" (dish: Dish) {
   for _ in 0..10 {
-    written = drawn_method(dish)
-    attempt = cooking.follow(written, test_kitchen)
+    method = drawn_method(dish)
+    attempt = cooking.follow(method, test_kitchen)
     stages = attempt.stages
-    for miss in dishes.misses(dishes.targets(dish), attempt.last_bench().contents(written.serve)) {
+    for miss in dishes.misses(dishes.targets(dish), attempt.last_bench().contents(method.serve)) {
       if miss.target.quality is not :streaks { continue }
-      found = trace_miss(miss, written, test_kitchen.kitchen, stages)
+      found = trace_miss(miss, method, test_kitchen.kitchen, stages)
       (before, after) = (stages[found.step - 1].bench, stages[found.step].bench)
       expect found.mistake is not :left_out
       expect vessels.any(
@@ -139,11 +139,11 @@ fn quoted_change(explanation: Str) -> (F64, F64) {
 
 test "an explanation's numbers bear it out, and it overlooks nothing that was added" (dish: Dish) {
   for _ in 0..10 {
-    written = drawn_method(dish)
-    attempt = cooking.follow(written, test_kitchen)
-    served = attempt.last_bench().contents(written.serve)
+    method = drawn_method(dish)
+    attempt = cooking.follow(method, test_kitchen)
+    served = attempt.last_bench().contents(method.serve)
     for miss in dishes.misses(dishes.targets(dish), served) {
-      found = trace_miss(miss, written, test_kitchen.kitchen, attempt.stages)
+      found = trace_miss(miss, method, test_kitchen.kitchen, attempt.stages)
       if found.mistake is :left_out {
         makeup = served.makeup
         expect 0.01 > match miss.target.quality {
@@ -159,7 +159,7 @@ test "an explanation's numbers bear it out, and it overlooks nothing that was ad
       }
 
       failure = Failure { fault: :missed(miss), step: found.step, reason: :traced(found) }
-      (before, after) = quoted_change(wording.explanation(failure, written, attempt.stages))
+      (before, after) = quoted_change(wording.explanation(failure, method, attempt.stages))
       should_rise = miss.is_high == (found.mistake is :went_too_far)
       expect if should_rise { before < after } else { before > after }
     }
@@ -167,7 +167,7 @@ test "an explanation's numbers bear it out, and it overlooks nothing that was ad
 }
 
 test "a dish that isn't stirred after a pour is blamed on the pour, and not on measuring ahead" {
-  written = method_of(
+  method = method_of(
     [
       add(0.8, :cup, :cream, :small_bowl),
       add(1, :cup, :sugar, :saucepan),
@@ -178,7 +178,7 @@ test "a dish that isn't stirred after a pour is blamed on the pour, and not on m
     :saucepan,
   )
 
-  expect steps_blamed(report_on(:caramel, written), "not mixed") == List.filled(12, 4)
+  expect steps_blamed(report_on(:caramel, method), "not mixed") == List.filled(12, 4)
 }
 
 test "a step that's named for what it added is explained by how much that was" {
@@ -227,11 +227,11 @@ test "only what goes into the dish counts as its last ingredient" {
 
 test "a late spoonful hides an earlier peak, but not from a cook who had none left to add" {
   broken = heat(:saucepan, :medium, :minutes(30), stirring: true)
-  written = cookbook.custard([broken, add(1, :tsp, :sugar, :saucepan)])
-  spoonful = diary.diary_of("bruno", plain(written))[4]
+  method = cookbook.custard([broken, add(1, :tsp, :sugar, :saucepan)])
+  spoonful = diary.diary_of("bruno", plain(method))[4]
   expect spoonful.did.starts_with("added 0 g of sugar") and spoonful.short_by == some(4.2)
 
-  night = report_on(:custard, written)
+  night = report_on(:custard, method)
   advice = "Changing this step from 30 minutes to 7.5 minutes repaired it in the test kitchen. "
     + "Still wrong after that: not mixed."
   expect told_of("too thin", night.results[0].failures)
@@ -261,8 +261,8 @@ test "a custard that was never thick enough is said to have fallen short" {
 
 test "a dry pan is as hot in an explanation as it is in the diary" {
   boiled = with_step(cookbook.dry_pan(), 1, add(1, :tbsp, :water, :saucepan))
-  written = method_of(boiled.steps + [rest(:saucepan, :minutes(1))], :saucepan)
-  (_, why) = told_of("too hot (temperature 392.7°C", report_on(:rice, written).results[1].failures)
+  method = method_of(boiled.steps + [rest(:saucepan, :minutes(1))], :saucepan)
+  (_, why) = told_of("too hot (temperature 392.7°C", report_on(:rice, method).results[1].failures)
   expect why.contains("from 409.1°C to 392.7°C")
 }
 
@@ -273,17 +273,17 @@ test "a reading that was once high enough is traced to its last fall, and never 
   set_time_limit(120s)
   cook = cooks.dozen[Int(who) % 12]
   for _ in 0..10 {
-    written = wandering(dish)
-    attempt = cooking.follow(written, cook)
-    food = attempt.served(written.serve) else continue
+    method = wandering(dish)
+    attempt = cooking.follow(method, cook)
+    food = attempt.served(method.serve) else continue
 
     // With no trials, a recipe's failure is named where it showed.
-    findings = result_with(dish, plain(written), cook, []).failures
+    findings = result_with(dish, plain(method), cook, []).failures
     for miss in dishes.misses(dishes.targets(dish), food) {
       finding = finding_for(:missed(miss), food, findings)
       if miss.is_high or finding.cause is :kitchen { continue }
 
-      fall = fall_model.last_fall(miss.target, written, cook, attempt.stages)
+      fall = fall_model.last_fall(miss.target, method, cook, attempt.stages)
       fall_model.Fall { step, readings } = fall else {
         expect not finding.explanation.contains("up to")
         continue

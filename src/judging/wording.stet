@@ -26,18 +26,18 @@ fn verdict(miss: Miss) -> Str {
 }
 
 // Why the failure's step is the one to look at.
-pub fn explanation(failure: Failure, written: Method, stages: [Stage]) -> Text {
-  why = what_happened(failure, written, stages)
+pub fn explanation(failure: Failure, method: Method, stages: [Stage]) -> Text {
+  why = what_happened(failure, method, stages)
   repair = failure.repair else return why
-  (was, now) = (quantity(written.steps[failure.step - 1]), quantity(repair.changed))
+  (was, now) = (quantity(method.steps[failure.step - 1]), quantity(repair.changed))
   what = if repair.changed.at_most() is none { "this step" } else { "this step's time limit" }
   advice = "{why} Changing {what} from {was} to {now} repaired it in the test kitchen."
   if repair.misses.is_empty() { return advice }
   "{advice} Still wrong after that: {repair.misses.map(miss => verdict(miss)).join(", ")}."
 }
 
-fn what_happened(failure: Failure, written: Method, stages: [Stage]) -> Text {
-  step = written.steps[failure.step - 1]
+fn what_happened(failure: Failure, method: Method, stages: [Stage]) -> Text {
+  step = method.steps[failure.step - 1]
   match failure.reason {
     :unequipped(piece) => "The step needs a {piece.name}, and this kitchen has none."
     :quirk(contrast) => {

@@ -79,19 +79,19 @@ test "an editor who makes the suggested change has been told all that will still
   who: u8,
 ) {
   set_time_limit(120s)
-  written = spoiled(cookbook.first_draft(dish), slips)
-  for finding in report_on(dish, written).results[Int(who) % 12].failures {
+  method = spoiled(cookbook.first_draft(dish), slips)
+  for finding in report_on(dish, method).results[Int(who) % 12].failures {
     (_, advice) = finding.explanation.cut_text("Changing this step from ")
     (change, ending) = (advice else continue).cut_text(" repaired it in the test kitchen.")
 
     // The editor has only the words to go by, as in "4 whole to 1 whole".
     number = Hundredths.read(change.words().get(3) else "") else panic("that's no number")
-    step = match written.steps[finding.step - 1] {
+    step = match method.steps[finding.step - 1] {
       :add(was) => add(number, was.portion.value.unit, was.portion.value.ingredient, was.to)
       timed => writing.lasting(timed, Tenths.units(number.units / 10))
     }
 
-    revised = with_step(written, finding.step, step)
+    revised = with_step(method, finding.step, step)
     retest = cooking.follow(revised, cooks.test_kitchen)
     food = retest.last_bench().contents(revised.serve)
     names = repair_model.faults(dish, revised, retest)

@@ -68,25 +68,25 @@ pub spec fn is_equipped(kitchen: Kitchen, step: Step) -> Bool {
   }
 }
 
-pub fn follow(written: Method, cook: Cook) -> Attempt uses nothing {
-  claim identical(result, resume(written.steps, cook, Pantry(written.ingredients), Bench {}))
-  claim result.fits(written.steps)
+pub fn follow(method: Method, cook: Cook) -> Attempt uses nothing {
+  claim identical(result, resume(method.steps, cook, Pantry(method.ingredients), Bench {}))
+  claim result.fits(method.steps)
 
   // No ingredient is used beyond the amount listed, even by a method that wasn't proofread.
   claim every ingredient: Ingredient {
-    used(result.stages, ingredient) <= ingredients.total(written.ingredients, ingredient)
+    used(result.stages, ingredient) <= ingredients.total(method.ingredients, ingredient)
   }
 
   // What's left after each step is the list, less all that has been taken.
   claim every ingredient: Ingredient {
-    listed = written.ingredients.sum(line => line.weight_of(ingredient))
+    listed = method.ingredients.sum(line => line.weight_of(ingredient))
     every n, stage in result.stages {
       stage.pantry.stock(ingredient) == listed - used(result.stages[..n + 1], ingredient)
     }
   }
 
   claim every n in 1..result.stages.size {
-    draws_for(written.steps[n - 1], cook, result.stages[n - 1], result.stages[n])
+    draws_for(method.steps[n - 1], cook, result.stages[n - 1], result.stages[n])
   }
 
   // After each step, the vessels hold the solids that have left the pantry, to a milligram.
@@ -99,13 +99,13 @@ pub fn follow(written: Method, cook: Cook) -> Attempt uses nothing {
   // Every bench meets the condition of `perform`'s claims about the vessels.
   claim every stage in result.stages { is_real(stage.bench) }
 
-  attempt = resume(written.steps, cook, Pantry(written.ingredients), Bench {})
+  attempt = resume(method.steps, cook, Pantry(method.ingredients), Bench {})
   prove every solid: Solid {
     every n, stage in attempt.stages {
       (held(stage.bench, solid) - taken_by(n, attempt.stages, solid)).abs() <= 0.001
     }
   } by {
-    stocktaking.stock_adds_up(written.steps, attempt.stages, n, solid)
+    stocktaking.stock_adds_up(method.steps, attempt.stages, n, solid)
   }
 
   attempt

@@ -8,13 +8,13 @@ fn weights_added(attempt: Attempt) -> List<Int> {
 }
 
 test "a cook who heaps the first cup runs short of the second" {
-  written = method_of([add(1, :cup, :sugar, :bowl), add(1, :cup, :sugar, :tin)], :bowl)
-  expect weights_added(follow(written, test_kitchen)) == [201_600, 201_600]
-  expect weights_added(follow(written, cook_named("bruno"))) == [231_840, 171_360]
+  method = method_of([add(1, :cup, :sugar, :bowl), add(1, :cup, :sugar, :tin)], :bowl)
+  expect weights_added(follow(method, test_kitchen)) == [201_600, 201_600]
+  expect weights_added(follow(method, cook_named("bruno"))) == [231_840, 171_360]
 }
 
 test "what's listed but never called for stays in the pantry" {
-  written = Method {
+  method = Method {
     ingredients: [
       Portion { ingredient: :salt, amount: 5, unit: :g },
       Portion { ingredient: :milk, amount: 500, unit: :g },
@@ -23,7 +23,7 @@ test "what's listed but never called for stays in the pantry" {
     serve: :tin,
   }
 
-  bench = follow(written, test_kitchen).last_bench()
+  bench = follow(method, test_kitchen).last_bench()
   expect bench.contents(:tin) == Mixture.of(:milk, 100.0) and bench.contents(:bowl).is_empty()
 }
 
@@ -34,10 +34,10 @@ test "a cook stops at a step that their kitchen isn't equipped for" {
     (pour(:saucepan, :skillet), Equipment.skillet),
   )
 
-  written = method_of([add(1, :cup, :milk, :saucepan), step, add(1, :g, :salt, :bowl)], :bowl)
-  attempt = follow(written, cook_named("chidi"))
+  method = method_of([add(1, :cup, :milk, :saucepan), step, add(1, :g, :salt, :bowl)], :bowl)
+  attempt = follow(method, cook_named("chidi"))
   expect attempt.ending == :lacked(piece) and attempt.stages.size == 2
-  expect follow(written, cook_named("emeka")).ending == :served
+  expect follow(method, cook_named("emeka")).ending == :served
 }
 
 test "a cook who is still waiting when the night ends does no more steps" {
@@ -57,9 +57,9 @@ test "the vessels hold just what left the pantry, less the water that has gone" 
   steps: List<Step>,
   who: u8,
 ) {
-  written = method_of([add(1, :cup, :milk, :saucepan)] + steps.first_items(29), :saucepan)
+  method = method_of([add(1, :cup, :milk, :saucepan)] + steps.first_items(29), :saucepan)
   var drawn = Mixture {}
-  for stage in follow(written, dozen[Int(who) % 12]).stages {
+  for stage in follow(method, dozen[Int(who) % 12]).stages {
     if stage.added is some(added) {
       drawn = drawn.plus(Mixture.of(added.ingredient, F64(added.weight) / 1000.0))
     }

@@ -20,14 +20,14 @@ pub data Manuscript is Json { ingredients: Portions, steps: Instructions, serve:
     "has more than 30 steps, counting those in fallbacks"
 
 // The method as a revision with no fallbacks.
-pub fn plain(written: Method) -> Manuscript {
-  claim result.ingredients == written.ingredients and result.serve == written.serve
-  claim result.steps.size == written.steps.size and every index, line in result.steps {
-    line.step.value == written.steps[index] and line.otherwise is none
+pub fn plain(method: Method) -> Manuscript {
+  claim result.ingredients == method.ingredients and result.serve == method.serve
+  claim result.steps.size == method.steps.size and every index, line in result.steps {
+    line.step.value == method.steps[index] and line.otherwise is none
   }
 
-  steps = written.steps.map(step => Instruction { step: format.Flat(step) })
-  Manuscript { ingredients: written.ingredients, steps, serve: written.serve }
+  steps = method.steps.map(step => Instruction { step: format.Flat(step) })
+  Manuscript { ingredients: method.ingredients, steps, serve: method.serve }
 }
 
 // Where a step is written. `fallback` is its place in that step's `otherwise`. Both count from 1.
@@ -98,6 +98,6 @@ pub fn Manuscript.way_in(self, kitchen: Kitchen) -> Way {
 
 // A cook only ever follows their way's method. So if that's handed in as a plain revision, they
 // follow the same one, and make the same dish.
-pub proof fn plain_revision_is_its_own_way(written: Method, kitchen: Kitchen) {
-  claim plain(written).way_in(kitchen).method == written
+pub proof fn plain_revision_is_its_own_way(method: Method, kitchen: Kitchen) {
+  claim plain(method).way_in(kitchen).method == method
 }

@@ -39,9 +39,9 @@ test "a way has the fallback in its step's place, then goes on, and has the whol
   expect manuscript.way_in(test_kitchen.kitchen).method.ingredients == manuscript.ingredients
 }
 
-test "with no fallbacks, every way is the method, and the JSON is the same" (written: Method) {
-  for cook in dozen { expect plain(written).way_in(cook.kitchen).method == written }
-  expect json.encode(plain(written)) == json.encode(written)
+test "with no fallbacks, every way is the method, and the JSON is the same" (method: Method) {
+  for cook in dozen { expect plain(method).way_in(cook.kitchen).method == method }
+  expect json.encode(plain(method)) == json.encode(method)
 }
 
 const stirring = `{"action":"stir","vessel":"skillet","until":{"sign":"cool"},"at_most":2.5}`

@@ -52,19 +52,19 @@ spec fn is_filled(vessel: Vessel, steps: [Step], done: Int) -> Bool {
 }
 
 // What each slip is. A step may have several.
-pub spec fn has_slip(written: Method, index: Int, slip: Slip) -> Bool {
-  step = written.steps.get(index) else return false
+pub spec fn has_slip(method: Method, index: Int, slip: Slip) -> Bool {
+  step = method.steps.get(index) else return false
   match (slip, step) {
-    (:not_listed, :add(add)) => every line in written.ingredients {
+    (:not_listed, :add(add)) => every line in method.ingredients {
       line.ingredient != add.portion.value.ingredient
     }
     (:more_than_listed, :add(add)) =>
-      not is_within_list(written, index + 1, add.portion.value.ingredient)
-    (:empty_vessel, :pour(pour)) => not is_filled(pour.from, written.steps, index)
+      not is_within_list(method, index + 1, add.portion.value.ingredient)
+    (:empty_vessel, :pour(pour)) => not is_filled(pour.from, method.steps, index)
     (:empty_vessel, :stir(tend) | :whisk(tend) | :rest(tend)) =>
-      not is_filled(tend.vessel, written.steps, index)
-    (:empty_vessel, :heat(heat)) => not is_filled(heat.vessel, written.steps, index)
-    (:empty_vessel, :bake(_)) => not is_filled(:tin, written.steps, index)
+      not is_filled(tend.vessel, method.steps, index)
+    (:empty_vessel, :heat(heat)) => not is_filled(heat.vessel, method.steps, index)
+    (:empty_vessel, :bake(_)) => not is_filled(:tin, method.steps, index)
     (:same_vessel, :pour(pour)) => pour.from == pour.to
     (:not_a_pan, :heat(heat)) => heat.vessel is :bowl | :small_bowl | :tin
     (:stirred_under_lid, :heat(heat)) => heat.stirring and heat.covered
@@ -75,22 +75,22 @@ pub spec fn has_slip(written: Method, index: Int, slip: Slip) -> Bool {
 }
 
 // Whether the first `done` steps call for no more of the ingredient than is listed.
-spec fn is_within_list(written: Method, done: Int, ingredient: Ingredient) -> Bool {
-  require 0 <= done <= written.steps.size
+spec fn is_within_list(method: Method, done: Int, ingredient: Ingredient) -> Bool {
+  require 0 <= done <= method.steps.size
 
-  written.steps[..done].sum(step => step.calls_for(ingredient))
-    <= written.ingredients.sum(line => line.weight_of(ingredient))
+  method.steps[..done].sum(step => step.calls_for(ingredient))
+    <= method.ingredients.sum(line => line.weight_of(ingredient))
 }
 
-spec fn is_sound_until(written: Method, done: Int) -> Bool {
+spec fn is_sound_until(method: Method, done: Int) -> Bool {
   every index in 0..done {
-    every slip: Slip { not has_slip(written, index, slip) }
+    every slip: Slip { not has_slip(method, index, slip) }
   }
 }
 
-pub spec fn can_be_followed(written: Method) -> Bool {
-  is_sound_until(written, written.steps.size)
-    and is_filled(written.serve, written.steps, written.steps.size)
+pub spec fn can_be_followed(method: Method) -> Bool {
+  is_sound_until(method, method.steps.size)
+    and is_filled(method.serve, method.steps, method.steps.size)
 }
 
 pub spec fn suits_every_cook(manuscript: Manuscript) -> Bool {
@@ -153,39 +153,37 @@ fn correction_of(way: Way) -> Correction? {
 }
 
 // Returns the first slip, if there is one.
-pub fn proofread(written: Method) -> Misprint? {
-  claim (result is none) == can_be_followed(written)
+pub fn proofread(method: Method) -> Misprint? {
+  claim (result is none) == can_be_followed(method)
 
   // A refusal names the first place that has a slip, and one that it really has.
   claim if result is some(found) {
     if found.index is some(index) {
-      has_slip(written, index, found.slip) and is_sound_until(written, index)
+      has_slip(method, index, found.slip) and is_sound_until(method, index)
     } else {
-      is_sound_until(written, written.steps.size) and found.slip is :empty_vessel
+      is_sound_until(method, method.steps.size) and found.slip is :empty_vessel
     }
   }
 
   // A method that's accepted lists enough of everything for all of its steps.
   claim if result is none {
-    every ingredient: Ingredient { is_within_list(written, written.steps.size, ingredient) }
+    every ingredient: Ingredient { is_within_list(method, method.steps.size, ingredient) }
   }
 
   var added = List<Portion>(), filled = Set<Vessel>()
-  for index, step in written.steps {
-    invariant is_sound_until(written, index)
-    invariant every vessel: Vessel {
-      filled.has(vessel) == is_filled(vessel, written.steps, index)
-    }
+  for index, step in method.steps {
+    invariant is_sound_until(method, index)
+    invariant every vessel: Vessel { filled.has(vessel) == is_filled(vessel, method.steps, index) }
 
     invariant every ingredient: Ingredient {
       added.sum(line => line.weight_of(ingredient))
-        == written.steps[..index].sum(earlier => earlier.calls_for(ingredient))
+        == method.steps[..index].sum(earlier => earlier.calls_for(ingredient))
     }
 
-    invariant every ingredient: Ingredient { is_within_list(written, index, ingredient) }
+    invariant every ingredient: Ingredient { is_within_list(method, index, ingredient) }
 
     if step is :add(add) { added.push(add.portion.value) }
-    if slip_in(step, filled, added, written.ingredients) is some(slip) {
+    if slip_in(step, filled, added, method.ingredients) is some(slip) {
       return Misprint { index, slip }
     }
 
@@ -193,7 +191,7 @@ pub fn proofread(written: Method) -> Misprint? {
     if step.vessel() is some(vessel) { filled.add(vessel) }
   }
 
-  if filled.has(written.serve) { none } else { Misprint { index: none, slip: :empty_vessel } }
+  if filled.has(method.serve) { none } else { Misprint { index: none, slip: :empty_vessel } }
 }
 
 // `added` includes what this step adds.

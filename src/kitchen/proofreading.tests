@@ -4,13 +4,13 @@ import ./writing { add, bake, heat, method_of, pour, preheat, stir, with_fallbac
 
 // Proofreads the steps as they'd follow one that puts two of three listed teaspoons in a saucepan.
 fn slip_after_sugar(steps: List<Step>, serve: Vessel = :saucepan) -> Text {
-  written = Method {
+  method = Method {
     ingredients: [Portion { ingredient: :sugar, amount: 1, unit: :tbsp }],
     steps: [add(2, :tsp, :sugar, :saucepan)] + steps,
     serve,
   }
 
-  verdict(plain(written))
+  verdict(plain(method))
 }
 
 fn verdict(manuscript: Manuscript) -> Text {

@@ -15,32 +15,32 @@ spec fn is_light_with(cook: Cook, ingredient: Ingredient) -> Bool {
 
 // A cook errs the same way whenever they measure an ingredient. The list covers the steps, so one
 // who errs low always has enough, and any other measures out at least what the step asks for.
-pub proof fn takes_all_that_is_left(written: Method, cook: Cook, stages: [Stage], index: Int) {
-  require 0 <= index < stages.size - 1 <= written.steps.size, stages[0].added is none
+pub proof fn takes_all_that_is_left(method: Method, cook: Cook, stages: [Stage], index: Int) {
+  require 0 <= index < stages.size - 1 <= method.steps.size, stages[0].added is none
   require every n in 1..stages.size {
-    cooking.draws_for(written.steps[n - 1], cook, stages[n - 1], stages[n])
+    cooking.draws_for(method.steps[n - 1], cook, stages[n - 1], stages[n])
   }
 
   require every ingredient: Ingredient {
     stages[index].pantry.stock(ingredient)
-      == written.ingredients.sum(line => line.weight_of(ingredient))
+      == method.ingredients.sum(line => line.weight_of(ingredient))
         - cooking.used(stages[..index + 1], ingredient)
   }
 
-  claim if proofreading.can_be_followed(written) and written.steps[index] is :add(add) {
+  claim if proofreading.can_be_followed(method) and method.steps[index] is :add(add) {
     portion = add.portion.value
     left = stages[index].pantry.stock(portion.ingredient)
     left >= portion.weight() or (stages[index + 1].added is some(added) and added.weight == left)
   }
 
-  :add(add) = written.steps[index] else return
+  :add(add) = method.steps[index] else return
   ingredient = add.portion.value.ingredient
-  if not proofreading.can_be_followed(written) { return }
+  if not proofreading.can_be_followed(method) { return }
   if is_light_with(cook, ingredient) {
-    prove not proofreading.has_slip(written, index, :more_than_listed)
-    light_hand_takes_no_more(written.steps, cook, stages, index, ingredient)
-    prove written.steps[..index + 1].sum(step => step.calls_for(ingredient))
-      == written.steps[..index].sum(step => step.calls_for(ingredient)) + add.portion.value.weight()
+    prove not proofreading.has_slip(method, index, :more_than_listed)
+    light_hand_takes_no_more(method.steps, cook, stages, index, ingredient)
+    prove method.steps[..index + 1].sum(step => step.calls_for(ingredient))
+      == method.steps[..index].sum(step => step.calls_for(ingredient)) + add.portion.value.weight()
 
     // The prover can find this one, but it's why a light hand never runs out.
     prove stages[index].pantry.stock(ingredient) >= add.portion.value.weight()

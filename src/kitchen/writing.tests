@@ -13,10 +13,10 @@ pub fn method_of(steps: List<Step>, serve: Vessel) -> Method {
 }
 
 // Replaces a step, counting from 1, and lists exactly what the steps then add.
-pub fn with_step(written: Method, number: Int, step: Step) -> Method {
-  var steps: List<Step> = written.steps
+pub fn with_step(method: Method, number: Int, step: Step) -> Method {
+  var steps: List<Step> = method.steps
   steps[number - 1] = step
-  method_of(steps, written.serve)
+  method_of(steps, method.serve)
 }
 
 // Gives a step a fallback, counting from 1, and leaves the list as it is.
