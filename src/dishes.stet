@@ -95,9 +95,6 @@ pub spec fn Miss.is_true_of(self, food: Mixture) -> Bool {
 }
 
 pub fn misses(aims: [Target], served: Mixture) -> List<Miss> {
-  claim result.is_empty()
-    == every target in aims { target.low <= served.reading(target.quality) <= target.high }
-
   // Each target that's missed has a miss, on the side that the reading is, and there are no others.
   claim every miss: Miss {
     result.has(miss) == (aims.has(miss.target) and miss.is_true_of(served))

@@ -127,10 +127,6 @@ pub fn failures(
     failure.reason.blames_kitchen() or names_best_repair(failure, trials)
   }
 
-  claim every failure in result {
-    if failure.fault is :missed(miss) { dishes.targets(dish).has(miss.target) }
-  }
-
   // Whatever went wrong has a failure, and nothing else does.
   claim every failure in result { has_fault(dish, way.method, attempt, failure.fault) }
   claim every fault: Fault {

@@ -2,9 +2,9 @@
 import math { pi }
 import ./cooks { Cook, Eye, Kitchen }
 import ./method { Dial, Minutes, Sign, Step, Until, Vessel }
-import ./mixture { Mixture, Solid, room_celsius }
+import ./mixture { Mixture, room_celsius }
 import ./physics { Conditions, Cookware, tick_seconds }
-import ./stocktaking { gains_no_water, grams_in, has_same_solids, is_real }
+import ./stocktaking { gains_no_water, has_same_solids, is_real }
 import ./watching
 
 pub const night_seconds = 60 * method.night_minutes

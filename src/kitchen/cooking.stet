@@ -72,7 +72,8 @@ pub fn follow(method: Method, cook: Cook) -> Attempt uses nothing {
   claim identical(result, resume(method.steps, cook, Pantry(method.ingredients), Bench {}))
   claim result.fits(method.steps)
 
-  // No ingredient is used beyond the amount listed, even by a method that wasn't proofread.
+  // No ingredient is used beyond the amount listed, even by a method that wasn't proofread. The
+  // next claim implies this one, which is here because it states the owner's rule outright.
   claim every ingredient: Ingredient {
     used(result.stages, ingredient) <= ingredients.total(method.ingredients, ingredient)
   }
@@ -135,7 +136,11 @@ pub fn resume(steps: [Step], cook: Cook, pantry: Pantry, bench: Bench) -> Attemp
     (stage.finish is :cut_short) == (result.ending is :out_of_time and n == result.stages.size - 1)
   }
 
+  // No cook uses more than there was. The next claim implies this, but the prover needs it said for
+  // the owner's rule in `follow`.
   claim every ingredient: Ingredient { used(result.stages, ingredient) <= pantry.left(ingredient) }
+
+  // What's left after each step is what there was, less all that has been taken.
   claim every ingredient: Ingredient {
     every n, stage in result.stages {
       stage.pantry.stock(ingredient)
@@ -180,20 +185,10 @@ pub fn lacking(kitchen: Kitchen, step: Step) -> Equipment? {
 }
 
 pub fn perform(step: Step, cook: Cook, before: Stage) -> Stage {
-  // Nothing leaves the pantry but the ingredient that the step names.
-  claim if result.added is some(added) {
-    step is :add(add) and add.portion.value.ingredient == added.ingredient
-  }
-
+  // The cook takes what they measure out or all that's left, and nothing else leaves the pantry.
+  claim draws_for(step, cook, before, result)
   claim every ingredient: Ingredient {
     result.pantry.left(ingredient) == before.pantry.left(ingredient) - used([result], ingredient)
-  }
-
-  // The cook takes what they measure out, or all that's left if that's less.
-  claim if step is :add(add) {
-    portion = add.portion.value
-    result.added is some(added)
-      and added.weight == min(cook.measure(portion), before.pantry.left(portion.ingredient))
   }
 
   // What leaves the pantry goes into the step's vessel, and only a pour moves it again.

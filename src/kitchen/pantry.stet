@@ -6,10 +6,6 @@ pub type Pantry { listed: List<Portion>, taken: Map<Ingredient, Int> }
 
 pub fn Pantry.new(listed: [Portion]) -> Pantry {
   claim every ingredient: Ingredient {
-    result.left(ingredient) == ingredients.total(listed, ingredient)
-  }
-
-  claim every ingredient: Ingredient {
     result.stock(ingredient) == listed.sum(portion => portion.weight_of(ingredient))
   }
 
